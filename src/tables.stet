@@ -1,0 +1,89 @@
+// Changing and listing a site's tables, whose rows come and go as CSV.
+import csv { Csv }
+import ./site { Building, Plant, Site, Spot, Sun }
+
+pub type Table = spots | buildings | suns | plants
+
+pub type Change =
+  | put(csv: Text)      // Adds rows, and replaces those that have the same names.
+  | replace(csv: Text)  // Makes these the table's only rows.
+  | remove(names: List<Text>)
+
+pub type BadRow = repeated(name: Text) | missing(name: Text)
+
+pub BadRow is Shown {
+  fn text(self) -> LogLine {
+    match self {
+      :repeated(name) => "two rows are named {name}"
+      :missing(name) => "no row is named {name}"
+    }
+  }
+}
+
+trait Row { key(self) -> Text }
+
+Spot is Row {
+  fn key(self) -> Text { @name }
+}
+
+Building is Row {
+  fn key(self) -> Text { @name }
+}
+
+Sun is Row {
+  fn key(self) -> Text { @name }
+}
+
+Plant is Row {
+  fn key(self) -> Text { @name }
+}
+
+// If this fails, the site is as it was.
+pub fn apply(edit site: Site, table: Table, change: Change) {
+  match table {
+    :spots => site.spots = changed(site.spots, change)
+    :buildings => site.buildings = changed(site.buildings, change)
+    :suns => site.suns = changed(site.suns, change)
+    :plants => site.plants = changed(site.plants, change)
+  }
+}
+
+fn changed<T: Row + Csv + Owned + Copy>(rows: [T], change: Change) -> List<T> {
+  var by_name = Map.of(rows, row => (row.key(), row))
+  match change {
+    :put(text) => for name, row in parse<T>(text) { by_name[name] = row }
+    :replace(text) => by_name = parse<T>(text)
+    :remove(names) => for name in Set.of(names) {
+      if by_name.swap_remove(name) is none { fail BadRow.missing(name) }
+    }
+  }
+
+  by_name.values().sorted_by(row => row.key())
+}
+
+fn parse<T: Row + Csv + Owned>(text: Str) -> Map<Text, T> {
+  var by_name = Map<Text, T>()
+  for row in take csv.decode<T>(text, ',', csv.RecordOptions { trim_cells: true }) {
+    name = row.key()
+    if by_name.has(name) { fail BadRow.repeated(name) }
+    by_name[name] = row
+  }
+
+  by_name
+}
+
+pub fn as_csv(site: Site, table: Table) -> Text {
+  match table {
+    :spots => write(site.spots)
+    :buildings => write(site.buildings)
+    :suns => write(site.suns)
+    :plants => write(site.plants)
+  }
+}
+
+fn write<T: Csv>(rows: [T]) -> Text {
+  var out = csv.Writer.for_programs(',', line_ending: :lf)
+  out.write_header<T>()
+  for row in rows { out.write_record(row) }
+  out.take_text()
+}

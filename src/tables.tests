@@ -1,0 +1,62 @@
+const header = "name,x,y,z,soil,slope\n"
+
+fn site_with(table: Table, text: Str) -> Site {
+  var site = Site {}
+  apply(edit site, table, :put(text))
+  site
+}
+
+fn refusal(table: Table, text: Str) -> Text {
+  _ = site_with(table, text) catch e { return "{e}" }
+  "accepted"
+}
+
+fn soils(site: Site) -> Text { site.spots.map(spot => "{spot.name}:{spot.soil}").join(" ") }
+
+test "rows are added, replaced and removed by name, and kept sorted" {
+  var site = site_with(:spots, "{header}c,0,0,0,clay,1\na, 0, 0, 0, loam, 1\n")
+  expect soils(site) == "a:loam c:clay"
+
+  apply(edit site, :spots, :put("{header}b,0,0,0,sand,1\nc,0,0,0,peat,1\n"))
+  expect soils(site) == "a:loam b:sand c:peat"
+
+  apply(edit site, :spots, :remove(["a", "a"]))
+  expect soils(site) == "b:sand c:peat"
+
+  apply(edit site, :spots, :replace("{header}d,0,0,0,silt,1\n"))
+  expect soils(site) == "d:silt"
+}
+
+test "removing a missing row removes none" {
+  var site = site_with(:spots, "{header}a,0,0,0,loam,1\n")
+  expect apply(edit site, :spots, :remove(["a", "b"])) fails BadRow.missing("b")
+  expect soils(site) == "a:loam"
+}
+
+test "a plant's soils share one cell" {
+  site = site_with(:plants, "name,soils,max_slope,min_shade,max_shade\nfern,clay; loam,30,4,12\n")
+  expect site.plants[0].soils.names == ["clay", "loam"]
+  expect as_csv(site, :plants)
+    == "name,soils,max_slope,min_shade,max_shade\nfern,clay;loam,30.000,4.000,12.000\n"
+}
+
+test "a bad spot is refused, with the reason" {
+  (rows, reason) = each(
+    ("a,0,0,0,loam,1\na,1,1,1,clay,1", "two rows are named a"),
+    (",0,0,0,loam,1", "name: can't be blank, on line 2"),
+    ("a,0,0,0,loam,-1", "slope: can't be negative, on line 2"),
+    ("a,0,0,0,loam;clay,1", "soil: has to be one soil's name, on line 2"),
+    ("a,0,0,0.0001,loam,1", "z: must be a number with at most 3 decimal places, on line 2"),
+    ("a,0,0,2000000000,loam,1", "z: has to be within a billion meters of 0, on line 2"),
+  )
+  expect refusal(:spots, "{header}{rows}\n") == reason
+}
+
+test "so is a bad row of another table, or an empty file" {
+  expect refusal(:spots, "") == "name: there's no column with this name, on line 1"
+  expect refusal(:suns, "name,x,y,z,hours\na,1,0,0,1\n").starts_with("z has to be above 0")
+  expect refusal(:buildings, "name,min_x,min_y,min_z,max_x,max_y,max_z\na,0,0,0,1,0,1\n")
+    == "each min has to be below its max, on line 2"
+  expect refusal(:plants, "name,soils,max_slope,min_shade,max_shade\nfern,clay;,30,4,12\n")
+    == "soils: has to be soils with ; between them, on line 2"
+}
