@@ -1,0 +1,49 @@
+// The layout of the store's files: a label, and then frames. A frame is its payload's size in 8
+// bytes, the payload, and a CRC-64.
+//
+// Each checksum covers the label and every frame up to it. So an intact frame from another file,
+// which a power cut can leave at the end of this one, isn't taken for part of it.
+import crc
+
+const word_size = 8
+
+pub type Writer { checksum: u64 }
+
+// The frames before the first one that's cut short or damaged.
+pub data Contents {
+  payloads: List<[u8]>,
+  is_whole: Bool,  // Nothing is left over after them.
+  writer: Writer,  // Makes frames that can follow them.
+}
+
+// Returns the bytes of a file that has one frame, and a writer for more.
+pub fn begin(label: Str, payload: [u8]) -> (List<u8>, Writer) {
+  var writer = Writer { checksum: crc.crc64(0, label) }
+  file = concat([label, writer.frame(payload)])
+  (file, writer)
+}
+
+pub fn Writer.frame(edit self, payload: [u8]) -> List<u8> {
+  var frame = concat([u64(payload.size).le_bytes(), payload])
+  @checksum = crc.crc64(@checksum, frame)
+  frame.put_le64(@checksum)
+  frame
+}
+
+pub fn read(label: Str, file: [u8]) -> Contents {
+  var payloads = List<[u8]>(), checksum = crc.crc64(0, label)
+  var rest = file.strip_prefix(label)
+    else return Contents { payloads, is_whole: false, writer: Writer { checksum } }
+
+  while rest.le64(0) is some(size) and size <= rest.size - 2 * word_size {
+    end = word_size + Int(size)
+    next = crc.crc64(checksum, rest[..end])
+    if rest.le64(end) != next { break }
+
+    payloads.push(rest[word_size..end])
+    checksum = next
+    rest = rest[end + word_size..]
+  }
+
+  Contents { payloads, is_whole: rest.is_empty(), writer: Writer { checksum } }
+}
