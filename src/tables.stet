@@ -84,6 +84,9 @@ pub fn as_csv(site: Site, table: Table) -> Text {
 fn write<T: Csv>(rows: [T]) -> Text {
   var out = csv.Writer.for_programs(',', line_ending: :lf)
   out.write_header<T>()
-  for row in rows { out.write_record(row) }
+  for row in rows {
+    out.write_record(row) catch _ { panic("every field fits in a cell") }
+  }
+
   out.take_text()
 }
