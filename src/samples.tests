@@ -1,0 +1,67 @@
+// Small sites for generated tests. They draw on few values, so that shadows fall on spots, rays
+// graze walls, and limits tie.
+import ./geometry { Component, Meters }
+import ./site { Building, Hours, Plant, Site, Slope, Soils, Spot, Sun }
+
+pub type Small = Int where 0 <= it <= 3
+pub type Step = Int where -1 <= it <= 1
+pub type SoilKind = clay | loam | sand
+
+pub data SmallSpot { x: Small, y: Small, z: Small, soil: SoilKind, slope: Small }
+pub data SmallBuilding { x: Small, y: Small, z: Small, height: Small }
+pub data SmallSun { x: Step, y: Step, is_high: Bool, hours: Small }
+pub data SmallPlant { soils: List<SoilKind>, max_slope: Small, min_shade: Small, range: Small }
+
+pub data SmallSite {
+  spots: List<SmallSpot>,
+  buildings: List<SmallBuilding>,
+  suns: List<SmallSun>,
+  plants: List<SmallPlant>,
+}
+
+pub fn SmallSite.site(self) -> Site {
+  Site {
+    spots: List.filled_by(@spots.size, at => @spots[at].spot("s{at}")),
+    buildings: List.filled_by(@buildings.size, at => @buildings[at].building("b{at}")),
+    suns: List.filled_by(@suns.size, at => @suns[at].sun("t{at}")),
+    plants: List.filled_by(@plants.size, at => @plants[at].plant("p{at}")),
+  }
+}
+
+pub fn SmallSpot.spot(self, name: Str) -> Spot {
+  Spot { name, x: Meters(@x), y: Meters(@y), z: Meters(@z), soil: @soil.name, slope: Slope(@slope) }
+}
+
+pub fn SmallBuilding.building(self, name: Str) -> Building {
+  Building {
+    name,
+    min_x: Meters(@x),
+    min_y: Meters(@y),
+    min_z: Meters(@z),
+    max_x: Meters(@x + 1),
+    max_y: Meters(@y + 2),
+    max_z: Meters(@z + @height + 1),
+  }
+}
+
+pub fn SmallSun.sun(self, name: Str) -> Sun {
+  Sun {
+    name,
+    x: Component.units(@x * 500_000),
+    y: Component.units(@y * 500_000),
+    z: if @is_high { 1 } else { 0.5 },
+    hours: Hours(@hours),
+  }
+}
+
+pub fn SmallPlant.plant(self, name: Str) -> Plant {
+  Plant {
+    name,
+    soils: Soils {
+      names: if @soils.is_empty() { ["loam"] } else { @soils.map(soil => soil.name) },
+    },
+    max_slope: Slope(@max_slope),
+    min_shade: Hours(@min_shade),
+    max_shade: Hours(@min_shade + 2 * @range),
+  }
+}
