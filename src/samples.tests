@@ -1,7 +1,9 @@
 // Small sites for generated tests. They draw on few values, so that shadows fall on spots, rays
 // graze walls, and limits tie.
 import ./geometry { Component, Meters }
-import ./site { Building, Hours, Plant, Site, Slope, Soils, Spot, Sun }
+import ./query { Query }
+import ./shade
+import ./site { Building, Hours, Name, Plant, Site, Slope, Soils, Spot, Sun }
 
 pub type Small = Int where 0 <= it <= 3
 pub type Step = Int where -1 <= it <= 1
@@ -64,4 +66,44 @@ pub fn SmallPlant.plant(self, name: Str) -> Plant {
     min_shade: Hours(@min_shade),
     max_shade: Hours(@min_shade + 2 * @range),
   }
+}
+
+pub data SmallQuery {
+  soils: List<SoilKind>,
+  min_slope: Small?,
+  max_slope: Small?,
+  min_shade: Small?,
+  max_shade: Small?,
+}
+
+pub fn SmallQuery.query(self) -> Query {
+  Query {
+    soils: @soils.map(soil => soil.name),
+    min_slope: @min_slope.map(n => Slope(n)),
+    max_slope: @max_slope.map(n => Slope(n)),
+    min_shade: @min_shade.map(n => Hours(n)),
+    max_shade: @max_shade.map(n => Hours(2 * n)),
+  }
+}
+
+// A slow model of a search, which traces every spot and tries every plant. It returns each match's
+// spot, plant and hours of shade.
+pub fn plain_search(site: Site, query: Query) -> List<(Name, Text, Hours)> {
+  var found = List<(Name, Text, Hours)>()
+  for spot in site.spots {
+    hours = shade.trace_spot(spot, shade.Scene.of(site)).hours
+    if not query.soils.is_empty() and not query.soils.has(spot.soil) { continue }
+    if query.min_slope is some(limit) and spot.slope < limit { continue }
+    if query.max_slope is some(limit) and spot.slope > limit { continue }
+    if query.min_shade is some(limit) and hours < limit { continue }
+    if query.max_shade is some(limit) and hours > limit { continue }
+
+    for plant in site.plants {
+      if not plant.soils.names.has(spot.soil) or spot.slope > plant.max_slope { continue }
+      if hours < plant.min_shade or hours > plant.max_shade { continue }
+      found.push((spot.name, plant.name, hours))
+    }
+  }
+
+  found
 }

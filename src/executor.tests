@@ -1,0 +1,64 @@
+import ./samples { SmallPlant, SmallQuery, SmallSite, SmallSpot }
+import ./site { Site }
+
+const orders: List<List<Filter>> = [
+  [:soil, :slope, :shade],
+  [:soil, :shade, :slope],
+  [:slope, :soil, :shade],
+  [:slope, :shade, :soil],
+  [:shade, :soil, :slope],
+  [:shade, :slope, :soil],
+]
+
+fn empty_cache(site: Site) -> Cache { Cache.restore(none, Scene.of(site), site.spots) }
+
+test "every order gives the plain model's matches" (small: SmallSite, asked: SmallQuery) {
+  (site, query) = (small.site(), asked.query())
+  expected = samples.plain_search(site, query)
+  for filters in orders {
+    for join_at in 0..=3 {
+      order = Order { before_join: filters[..join_at], after_join: filters[join_at..] }
+      var cache = empty_cache(site)
+      outcome = execute(order, query, site.spots, PlantIndex.of(site.plants), edit cache, _ => {})
+      found =
+        outcome.matches.flat_map(it => it.plants.map(plant => (it.spot.name, plant, it.hours)))
+      expect found == expected
+    }
+  }
+}
+
+// 600 spots, of which every other one has the only soil that the one plant takes.
+fn half_planted() -> Site {
+  SmallSite {
+    spots: List.filled_by(600, at => SmallSpot {
+      x: 0,
+      y: 0,
+      z: 0,
+      soil: if at % 2 == 0 { :loam } else { :clay },
+      slope: 0,
+    }),
+    buildings: [],
+    suns: [],
+    plants: [SmallPlant { soils: [:loam], max_slope: 0, min_shade: 0, range: 0 }],
+  }.site()
+}
+
+test "a spot that's rejected before its shade is needed isn't traced, and the rest are all saved" {
+  (order, batch_sizes) = each(
+    (Order { before_join: [:shade], after_join: [] }, copy [256, 256, 88][..]),
+    (Order { before_join: [], after_join: [:shade] }, copy [256, 44][..]),
+  )
+  site = half_planted()
+  var cache = empty_cache(site), saved = List<Int>()
+  outcome = execute(
+    order,
+    Query { max_shade: 1 },
+    site.spots,
+    PlantIndex.of(site.plants),
+    edit cache,
+    batch => saved.push(batch.results.size),
+  )
+
+  expect outcome.matches.size == 300 and outcome.passed.join == 300
+  expect saved == batch_sizes and cache.traced == saved.sum()
+}
