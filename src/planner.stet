@@ -1,0 +1,143 @@
+// Samples each step's cost and pass rate, and puts the steps in order.
+//
+// The join is ranked like a filter: it has a cost, and it rejects the spots that no plant takes. If
+// the steps are independent, sorting them by cost per spot rejected gives the least expected cost.
+import random
+import ./cache { Cache }
+import ./executor { Order }
+import ./join { PlantIndex }
+import ./query { Filter, Query }
+import ./site { Spot }
+
+// Fixed, so that a plan can be repeated.
+const sample_seed = 1
+
+pub type PerThousand = Int where 1 <= it <= 1000
+
+pub data Estimate {
+  cost: Size,  // Comparisons and box tests, for each spot.
+  rejects: PerThousand,
+}
+
+pub data Ranked { filter: Filter, estimate: Estimate }
+
+pub type Plan {
+  pub readonly before_join: List<Ranked>,
+  pub readonly join: Estimate,
+  pub readonly after_join: List<Ranked>,
+  pub readonly sample_size: Size,
+}
+  // The steps are in order of cost per spot rejected.
+  claim is_in_order(@before_join) and is_in_order(@after_join)
+  claim every it in @before_join { may_precede(it.estimate, @join) }
+  claim every it in @after_join { may_precede(@join, it.estimate) }
+
+// a.cost / a.rejects <= b.cost / b.rejects
+spec fn may_precede(a: Estimate, b: Estimate) -> Bool { a.cost * b.rejects <= b.cost * a.rejects }
+
+spec fn is_in_order(steps: [Ranked]) -> Bool {
+  every i in 1..steps.size { may_precede(steps[i - 1].estimate, steps[i].estimate) }
+}
+
+// The expected cost of a thousand spots, if `second` only sees those that `first` passes.
+spec fn cost_of_both(first: Estimate, second: Estimate) -> Int {
+  1000 * first.cost + (1000 - first.rejects) * second.cost
+}
+
+fn Estimate.is_better_than(self, other: Estimate) -> Bool {
+  // The better step is the one that's cheaper to run first.
+  claim result == (cost_of_both(self, other) < cost_of_both(other, self))
+
+  i128(@cost) * other.rejects < i128(other.cost) * @rejects
+}
+
+// The shade of the sampled spots stays in the cache, so the search doesn't trace them again.
+pub fn plan(query: Query, spots: [Spot], index: PlantIndex, edit cache: Cache) -> Plan {
+  claim result.order().covers(query)
+  claim cache.scene == old cache.scene
+  claim if (old cache).is_true() { cache.is_true() }
+
+  var rng = random.new(sample_seed)
+  sample = rng.sample(spots, sample_size(spots.size))
+
+  var filters = List<Ranked>()
+  for filter in Filter.all {
+    if not query.has(filter) { continue }
+    var rejected: Size = 0
+    for spot in sample {
+      rejected += Int(not executor.passes(filter, query, spot, edit cache))
+    }
+
+    cost = match filter {
+      :soil => query.soils.size
+      :slope => 1
+      :shade => shade_cost(sample, spots, cache)
+    }
+
+    filters.push(Ranked {
+      filter,
+      estimate: Estimate { cost, rejects: rate(rejected, sample.size) },
+    })
+  }
+
+  join = Estimate {
+    cost: mean(sample.sum(spot => index.cost(spot)), sample.size),
+    rejects: rate(sample.count(spot => index.join(spot).is_empty()), sample.size),
+  }
+
+  arrange(filters, join, sample.size)
+}
+
+// The square root, rounded up, so that sampling is a small share of a large search.
+fn sample_size(spots: Size) -> Size {
+  if spots == 0 { 0 } else { (spots - 1).isqrt() + 1 }
+}
+
+// Counts one more rejection and one more pass than were seen. Otherwise a cheap filter that
+// happened to pass the whole sample would seem useless, and go after the costliest one.
+fn rate(rejected: Size, sampled: Size) -> PerThousand {
+  (1000 * (rejected + 1)).ceil_div(sampled + 2)
+}
+
+fn mean(total: Size, count: Size) -> Size {
+  if count == 0 { 0 } else { total.ceil_div(count) }
+}
+
+// A lookup, and a trace for each spot that has no result yet. Those are counted among all spots,
+// since the sample is the same each time, and would soon make it seem that everything is saved.
+fn shade_cost(sample: [Spot], spots: [Spot], cache: Cache) -> Size {
+  one_trace = mean(sample.sum(spot => cache.known[spot].box_tests), sample.size)
+  1 + mean(one_trace * spots.count(spot => not cache.known.has(spot)), spots.size)
+}
+
+// Filters that tie keep their order, and go before a join that they tie with.
+fn arrange(filters: [Ranked], join: Estimate, sample_size: Size) -> Plan {
+  claim every it in filters { result.before_join.has(it) or result.after_join.has(it) }
+
+  var before_join = List<Ranked>(), after_join = List<Ranked>()
+  for it in filters {
+    if join.is_better_than(it.estimate) {
+      insert_in_order(edit after_join, it)
+    } else {
+      insert_in_order(edit before_join, it)
+    }
+  }
+
+  Plan { before_join, join, after_join, sample_size }
+}
+
+fn insert_in_order(edit steps: List<Ranked>, step: Ranked) {
+  proved require is_in_order(steps)
+  claim is_in_order(steps)
+  claim every it: Ranked { steps.has(it) == (it == step or (old steps).has(it)) }
+
+  at = steps.find_where(it => step.estimate.is_better_than(it.estimate)) else steps.size
+  steps.insert(at, step)
+}
+
+pub fn Plan.order(self) -> Order {
+  Order {
+    before_join: @before_join.map(it => it.filter),
+    after_join: @after_join.map(it => it.filter),
+  }
+}
