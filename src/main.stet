@@ -2,6 +2,12 @@
 import cli
 import io
 import system
+import ./cache { Cache }
+import ./query { Query }
+import ./report
+import ./search
+import ./shade { Scene }
+import ./site { Hours, Slope }
 import ./store
 import ./tables { Table }
 
@@ -12,14 +18,50 @@ type Command =
   | put(table: Table, file: cli.FileOrDash, Put)  // add or update rows from a CSV file
   | remove(table: Table, names: Names)            // remove rows by name
   | list(table: Table)                            // print a table as CSV
+  | search(Search)                                // print the spots that qualify, with their plants
 
 data Put {
   replace: Bool,  // remove the rows that the file doesn't have
 }
 
+data Search {
+  soil: List<Text>,  // allow this soil (may be repeated)
+  min_slope: Slope?,
+  max_slope: Slope?,
+  min_shade: Hours?,
+  max_shade: Hours?,
+  plant: List<Text>,  // join only to this plant (may be repeated)
+}
+  where is_range(min_slope, max_slope), "--min-slope is above --max-slope",
+    is_range(min_shade, max_shade), "--min-shade is above --max-shade"
+
+fn is_range<T: Ordered>(low: T?, high: T?) -> Bool {
+  if low is some(a) and high is some(b) { a <= b } else { true }
+}
+
+fn Search.query(self) -> Query {
+  Query {
+    soils: @soil,
+    min_slope: @min_slope,
+    max_slope: @max_slope,
+    min_shade: @min_shade,
+    max_shade: @max_shade,
+    plants: @plant,
+  }
+}
+
 type Names = List<Text> where it.size > 0
 
 Options is cli.Cli { store as "STORE", command as "COMMAND" }
+
+Search is cli.Cli {
+  soil as "--soil SOIL"
+  min_slope as "--min-slope PERCENT"
+  max_slope as "--max-slope PERCENT"
+  min_shade as "--min-shade HOURS"
+  max_shade as "--max-shade HOURS"
+  plant as "--plant NAME"
+}
 
 // Each case holds the message for the user.
 type Failure = bad_data(Text) | input_unreadable(Text) | output_lost(Text)
@@ -36,6 +78,15 @@ fn change(folder: Path, table: Table, change: tables.Change) {
   })
 }
 
+fn find(folder: Path, query: Query) {
+  site = store.load_site(folder)
+  search.check(site, query)
+  var cache = Cache.restore(none, Scene.of(site), site.spots)
+  answer = search.run(site, query, edit cache, _ => {})
+  print(report.matches(answer))
+  io.print_error(report.account(answer))
+}
+
 fn print(text: Str) {
   io.with_stdout(add => add(text)) catch e {
     fail Failure.output_lost("the output is incomplete: {e}")
@@ -47,6 +98,7 @@ fn run(folder: Path, command: Command) {
     :put(table, file, options) => put(folder, table, file.path(), options)
     :remove(table, names) => change(folder, table, :remove(names))
     :list(table) => print(tables.as_csv(store.load_site(folder), table))
+    :search(options) => find(folder, options.query())
   }
 }
 
@@ -61,6 +113,7 @@ fn main() -> u8 {
       Failure(:bad_data(message)) => report_error(1, message)
       Failure(:input_unreadable(message)) => report_error(2, message)
       Failure(:output_lost(message)) => report_error(3, message)
+      search.Refusal(reason) => report_error(1, "{reason}")
       store.Unusable(reason) => report_error(3, "{options.store.text()}: {reason.message}")
       io.Error(reason) => report_error(3, "{reason}")
     }

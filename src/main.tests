@@ -66,6 +66,62 @@ test "tables are kept from one run to the next" with scenarios {
   })
 }
 
+const heading = "spot,plant,soil,slope,shade_hours\n"
+
+test "a search prints its matches, its plan and what it avoided" with scenarios {
+  with_store(() => {
+    result = run_command("db search --max-slope 20 --min-shade 2.5")
+    expect result.exit_code == 0
+    expect result.stdout
+      == "{heading}north,fern,clay,5,4\nwest,fern,loam,10,2.5\nwest,thyme,loam,10,2.5\n"
+
+    // The sample is bank and west.
+    expect result.stderr == """
+      Plan, from a sample of 2 spots:
+      step            cost  passes  cost/rejection  spots in  spots out
+      slope              1   50.0%             2.0         4          3
+      join to plants     3   50.0%             6.0         3          3
+      shade              2   75.0%             8.0         3          2
+      plants' shade                                        2          2
+
+      Matches: 3, at 2 of 4 spots
+      Shade traced: 4 (2 for the sample), in 8 box tests
+      Shade avoided: 0 (0 reused, 0 not needed)
+
+      """
+  })
+}
+
+test "each option narrows the search" with scenarios {
+  (options, rows) = each(
+    ("--soil clay --soil peat", "north,fern,clay,5,4\n"),
+    ("--min-slope 10 --plant fern", "west,fern,loam,10,2.5\n"),
+    ("--max-shade 2.499", "lawn,thyme,loam,0,0\n"),
+    ("--plant thyme", "lawn,thyme,loam,0,0\nwest,thyme,loam,10,2.5\n"),
+    ("--soil peat", ""),
+  )
+  with_store(() => {
+    expect run_command("db search {options}").stdout == "{heading}{rows}"
+  })
+}
+
+test "a search that makes no sense is refused" with scenarios {
+  with_store(() => {
+    expect run_command("db search --plant oak") == refused(1, "no plant is named oak")
+    for options in [
+      "--min-shade 3 --max-shade 2",
+      "--min-slope 3 --max-slope 2",
+      "--max-slope -1",
+    ] {
+      expect run_command("db search {options}").exit_code == 2
+    }
+
+    succeed("db remove suns morning noon")
+    expect run_command("db search")
+      == refused(1, "there are no sun directions, so shade can't be worked out")
+  })
+}
+
 test "each refusal has its message and exit code" with scenarios {
   with_store(() => {
     expect run_command("db remove spots pond") == refused(1, "spots: no row is named pond")

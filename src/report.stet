@@ -1,0 +1,90 @@
+// What a search prints: its matches as CSV, and an account of its plan and its work.
+import csv
+import unicode
+import ./planner { Estimate, Ranked }
+import ./search { Answer }
+
+type Tenths = Decimal(1)
+
+// One row for each spot and plant.
+pub fn matches(answer: Answer) -> Text {
+  var out = csv.Writer.for_programs(',', line_ending: :lf)
+  out.write_row(["spot", "plant", "soil", "slope", "shade_hours"])
+  for it in answer.outcome.matches {
+    slope = it.spot.slope.text().without_trailing_zeros()
+    hours = it.hours.text().without_trailing_zeros()
+    for plant in it.plants {
+      for cell in [it.spot.name[..], plant, it.spot.soil, slope, hours] { out.write_cell(cell) }
+      out.end_row()
+    }
+  }
+
+  out.take_text()
+}
+
+pub fn account(answer: Answer) -> Text {
+  found = answer.outcome.matches
+  pairs = found.sum(it => it.plants.size)
+  avoided = answer.spots - answer.traced
+  """
+    Plan, from a sample of {answer.plan.sample_size.with_noun("spot", "spots")}:
+    {steps_table(answer)}
+    Matches: {pairs.with_commas()}, at {found.size.with_commas()} of {answer.spots.with_commas()} spots
+    Shade traced: {answer.traced.with_commas()} ({answer.traced_for_sample.with_commas()} for the sample), in {answer.box_tests.with_commas()} box tests
+    Shade avoided: {avoided.with_commas()} ({answer.reused.with_commas()} reused, {(avoided - answer.reused).with_commas()} not needed)
+    """
+}
+
+data Step { name: Text, estimate: Estimate, passed: Int }
+
+fn steps_table(answer: Answer) -> Text {
+  steps = answer.plan.before_join.map(it => filter_step(it, answer))
+    + [
+      Step {
+        name: "join to plants",
+        estimate: answer.plan.join,
+        passed: answer.outcome.passed.join,
+      },
+    ]
+    + answer.plan.after_join.map(it => filter_step(it, answer))
+
+  var rows: List<List<Text>> = [
+    ["step", "cost", "passes", "cost/rejection", "spots in", "spots out"],
+  ]
+  var reached = answer.spots
+  for step in steps {
+    rows.push(
+      [step.name]
+        + estimate_cells(step.estimate)
+        + [reached.with_commas(), step.passed.with_commas()]
+    )
+    reached = step.passed
+  }
+
+  rows.push([
+    "plants' shade",
+    "",
+    "",
+    "",
+    reached.with_commas(),
+    answer.outcome.matches.size.with_commas(),
+  ])
+  unicode.format_table(rows, [:left, :right, :right, :right, :right, :right])
+}
+
+fn filter_step(it: Ranked, answer: Answer) -> Step {
+  Step {
+    name: it.filter.name,
+    estimate: it.estimate,
+    passed: answer.outcome.passed.filters.get(it.filter) else 0,
+  }
+}
+
+fn estimate_cells(estimate: Estimate) -> List<Text> {
+  per_rejection = Tenths(estimate.cost * 1000).div(estimate.rejects, :half_up)
+  [
+    estimate.cost.with_commas(),
+    "{Tenths.units(1000 - estimate.rejects)}%",
+    per_rejection.text().with_commas(),
+  ]
+}

@@ -1,0 +1,70 @@
+// One whole search: checks what's asked, plans it and runs it.
+import ./cache { Batch, Cache }
+import ./executor { Outcome }
+import ./join { PlantIndex }
+import ./planner { Plan }
+import ./query { Query }
+import ./shade { Scene }
+import ./site { Plant, Site }
+
+pub type Refusal = no_suns | unknown_plant(name: Text)
+
+pub Refusal is Shown {
+  fn text(self) -> LogLine {
+    match self {
+      :no_suns => "there are no sun directions, so shade can't be worked out"
+      :unknown_plant(name) => "no plant is named {name}"
+    }
+  }
+}
+
+// These searches would otherwise give an answer that looks real: no shade anywhere, or no match.
+pub fn check(site: Site, query: Query) {
+  if site.suns.is_empty() { fail Refusal.no_suns }
+  for name in query.plants {
+    if not site.plants.any(plant => plant.name == name) { fail Refusal.unknown_plant(name) }
+  }
+}
+
+pub data Answer {
+  plan: Plan,
+  outcome: Outcome,
+  spots: Size,
+  traced: Size,
+  traced_for_sample: Size,
+  reused: Size,
+  box_tests: Size,
+}
+
+spec fn wanted_plants(site: Site, query: Query) -> [Plant] {
+  site.plants.filter(plant => query.plants.is_empty() or query.plants.has(plant.name))
+}
+
+pub fn run<E>(site: Site, query: Query, edit cache: Cache, save: fn(Batch) fails E) -> Answer {
+  proved require cache.scene == Scene.of(site)
+
+  // Whatever the plan, and whatever was saved, the matches are exactly the right ones.
+  claim if succeeds and (old cache).is_true() {
+    result.outcome.matches.map(it => it.spot) == site.spots.filter(
+      spot => executor.qualifies(spot, query, wanted_plants(site, query), old cache.scene)
+    )
+      and every it in result.outcome.matches {
+        executor.is_right(it, wanted_plants(site, query), old cache.scene)
+      }
+  }
+
+  index = PlantIndex.of(site.plants.filter(plant => query.allows_plant(plant.name)))
+  plan = planner.plan(query, site.spots, index, edit cache)
+  traced_for_sample = cache.traced
+  outcome = executor.execute(plan.order(), query, site.spots, index, edit cache, save)
+
+  Answer {
+    plan,
+    outcome,
+    spots: site.spots.size,
+    traced: cache.traced,
+    traced_for_sample,
+    reused: cache.reused(),
+    box_tests: cache.box_tests,
+  }
+}
