@@ -2,11 +2,9 @@
 import cli
 import io
 import system
-import ./cache { Cache }
 import ./query { Query }
 import ./report
 import ./search
-import ./shade { Scene }
 import ./site { Hours, Slope }
 import ./store
 import ./tables { Table }
@@ -79,12 +77,13 @@ fn change(folder: Path, table: Table, change: tables.Change) {
 }
 
 fn find(folder: Path, query: Query) {
-  site = store.load_site(folder)
-  search.check(site, query)
-  var cache = Cache.restore(none, Scene.of(site), site.spots)
-  answer = search.run(site, query, edit cache, _ => {})
-  print(report.matches(answer))
-  io.print_error(report.account(answer))
+  searched = store.search_site(folder, query)
+  print(report.matches(searched.answer))
+  if searched.found_damage {
+    io.print_error("Some saved results were damaged or half written, and have been dropped.")
+  }
+
+  io.print_error(report.account(searched.answer))
 }
 
 fn print(text: Str) {

@@ -46,7 +46,7 @@ fn refused(exit_code: u8, message: Str) -> CommandResult {
   CommandResult { exit_code, stderr: "shadeplan: {message}\n" }
 }
 
-const listings: List<Text> = ["db list spots", "db list buildings"]
+const listings: List<Text> = ["db list spots", "db list buildings", "db search"]
 
 test "tables are kept from one run to the next" with scenarios {
   with_store(() => {
@@ -151,10 +151,67 @@ test "damaged tables are refused, and never written over" (at: u16, new_byte: u8
   })
 }
 
+// Runs a search that needs the shade of lawn, north and west, and returns its last line.
+fn avoided() -> Text { last_line(run_command("db search").stderr) }
+
+fn last_line(text: Str) -> Text { text.lines().last() else panic("there's a report") }
+
+fn reused(count: Int) -> Text { "Shade avoided: {count + 1} ({count} reused, 1 not needed)" }
+
+test "results last until their spot, the suns or the buildings change" with scenarios {
+  (command, kept) = each(
+    ("db put spots spots.csv", 3),
+    ("db put buildings buildings.csv --replace", 3),
+    ("db put suns suns.csv", 3),
+    ("db remove plants thyme", 3),
+    ("db put spots moved.csv", 2),
+    ("db remove suns morning", 0),
+    ("db remove buildings house", 0),
+  )
+  with_store(() => {
+    expect avoided() == reused(0)
+    expect avoided() == reused(3)
+    succeed(command)
+    expect avoided() == reused(kept)
+    expect avoided() == reused(3)
+  })
+}
+
+test "the results file doesn't grow with spots that keep moving" with scenarios {
+  with_store(() => {
+    _ = avoided()
+    first_size = read_file_bytes("db/results.db")?.size else panic("it was saved")
+    for x in 20..50 {
+      _ = run_command("db put spots -", input: "name,x,y,z,soil,slope\nwest,{x},5,0,loam,10\n")
+      expect avoided() == reused(2)
+    }
+
+    expect read_file_bytes("db/results.db") is some(file) and file.size < 3 * first_size
+  })
+}
+
+test "damaged results are traced again" (at: u16, new_byte: u8?) with scenarios {
+  with_store(() => {
+    expected = run_command("db search").stdout
+    whole = read_file_bytes("db/results.db") else panic("it was saved")
+    var file = copy whole
+    index = Int(at) % file.size
+    if new_byte is some(byte) { file[index] = byte } else { file.truncate(index) }
+    if file == whole { file.push(0) }
+    write_file("db/results.db", file)
+
+    result = run_command("db search")
+    expect result.exit_code == 0 and result.stdout == expected
+    expect new_byte is none or result.stderr.starts_with("Some saved results were damaged")
+    expect avoided() == reused(3)
+  })
+}
+
 table Concurrent | arguments: Str {
   put            | "db put spots moved.csv"
   remove         | "db remove buildings house"
   list           | "db list spots"
+  search         | "db search --min-shade 1"
 }
 
 test "two commands at once act as if one ran after the other" with scenarios {

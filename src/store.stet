@@ -1,7 +1,13 @@
 // A store is a folder. Its file site.db has all four tables, and is replaced whole by each change.
+// Its file results.db has the saved shade. Whoever writes either holds a lock on the folder.
 import bytes
 import io
+import ./cache { Cache }
 import ./frames
+import ./query { Query }
+import ./results_log
+import ./search { Answer }
+import ./shade { Scene }
 import ./site { Site }
 
 const site_label = "shadeplan site 1\n"
@@ -35,6 +41,21 @@ pub fn change_site<E>(folder: Path, may_create: Bool, change: fn(edit Site) fail
   change(edit site)
   (file, _) = frames.begin(site_label, bytes.encode(site))
   io.save("{folder}/site.db", file)
+}
+
+pub data Searched { answer: Answer, found_damage: Bool }
+
+// Everything that was traced is durable once this returns.
+pub fn search_site(folder: Path, query: Query) -> Searched {
+  _lock = lock(folder)
+  site = load_site(folder)
+  search.check(site, query)
+
+  found = results_log.read(folder)
+  var cache = Cache.restore(found.saved, Scene.of(site), site.spots)
+  var log = results_log.open(folder, found, cache)
+  answer = search.run(site, query, edit cache, batch => log.add(batch))
+  Searched { answer, found_damage: found.is_damaged }
 }
 
 fn lock(folder: Path) -> io.Lock {
