@@ -2,12 +2,17 @@
 import cli
 import io
 import system
+import ./cache
 import ./query { Query }
 import ./report
 import ./search
+import ./shade
 import ./site { Hours, Slope }
 import ./store
 import ./tables { Table }
+
+// Every trace goes through the cache, which counts it.
+claim never uses shade.trace_spot except [cache.Cache.shade_of]
 
 // Finds planting spots by soil, slope and hours of shade.
 data Options { store: cli.File, command: Command }

@@ -1,6 +1,7 @@
 // These tests run the real main on a simulated machine.
+import ./samples { SmallBuilding, SmallPlant, SmallSite, SmallSpot, SmallSun, Small }
 import server/scenarios {
-  CommandResult, check_all_or_nothing, check_concurrent, read_file_bytes, run_command,
+  CommandResult, check_all_or_nothing, check_concurrent, power_loss, read_file_bytes, run_command,
   start_command, write_file,
 }
 
@@ -226,6 +227,84 @@ test "whatever fails, a change is made whole or not at all" with scenarios {
 
 test "so is the change that makes a store" with scenarios {
   with_store(() => check_all_or_nothing("new put spots spots.csv", reads: ["new list spots"]))
+}
+
+test "whatever fails during a search, later ones give the right answer" with scenarios {
+  // The search under test makes the results file, adds to it, or replaces it.
+  earlier = each("", "db put spots moved.csv", "db remove buildings house")
+  with_store(() => {
+    if earlier != "" {
+      _ = avoided()
+      succeed(earlier)
+    }
+
+    // Whether that file has the new results yet doesn't show in the matches.
+    check_all_or_nothing("db search --min-shade 1", reads: listings, ignored_files: [
+      "db/results.db",
+    ])
+  })
+}
+
+test "the results of a finished search survive a power cut" with scenarios {
+  with_store(() => {
+    expect avoided() == reused(0)
+    power_loss()
+    expect avoided() == reused(3)
+  })
+}
+
+// Each row is chosen by its position, so that edits often meet.
+type Edit =
+  | spot(Small, SmallSpot)
+  | building(Small, SmallBuilding)
+  | sun(Small, SmallSun)
+  | plant(Small, SmallPlant)
+  | demolish
+  | cut_power
+
+fn put_at<T: Copy>(edit rows: List<T>, at: Small, take row: T) {
+  if at < rows.size { rows[at] = row } else { rows.push(row) }
+}
+
+fn apply(edit small: SmallSite, change: Edit) {
+  match change {
+    :spot(at, row) => put_at(edit small.spots, at, row)
+    :building(at, row) => put_at(edit small.buildings, at, row)
+    :sun(at, row) => put_at(edit small.suns, at, row)
+    :plant(at, row) => put_at(edit small.plants, at, row)
+    :demolish => _ = small.buildings.pop()
+    :cut_power => power_loss()
+  }
+}
+
+type Rounds = List<(Edit, Small)> where it.size <= 12
+
+test "after any edits, a search matches a model that saves nothing" (rounds: Rounds)
+    with scenarios {
+  var small = SmallSite {
+    spots: List.filled_by(4, x => SmallSpot { x, y: 1, z: 0, soil: :loam, slope: 0 }),
+    buildings: [SmallBuilding { x: 1, y: 0, z: 1, height: 1 }],
+    suns: [SmallSun { x: 1, y: 0, is_high: false, hours: 2 }],
+    plants: [SmallPlant { soils: [:clay, :loam, :sand], max_slope: 3, min_shade: 0, range: 3 }],
+  }
+
+  scenarios.run(main, autostart: false, () => {
+    for (change, min_shade) in rounds {
+      apply(edit small, change)
+      site = small.site()
+      for table in Table.all {
+        expect run_command("db put {table} - --replace", input: tables.as_csv(site, table))
+          == CommandResult {}
+      }
+
+      expected = samples.plain_search(site, Query { min_shade: Hours(min_shade) })
+      printed = run_command("db search --min-shade {min_shade}")
+      rows = printed.stdout.lines()[1..].map(line => line.split(',').list())
+      expect printed.exit_code == 0
+      expect rows.map(row => "{row[0]} {row[1]} {row[4]}")
+        == expected.map(((spot, plant, hours)) => "{spot} {plant} {hours.to_int(:down)}")
+    }
+  })
 }
 
 test "a reader that goes away ends the tool with 141" with scenarios {
