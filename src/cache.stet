@@ -96,6 +96,7 @@ pub fn Cache.reused(self) -> Int { @asked.size - @traced }
 // Returns the results that have been traced since the last call.
 pub fn Cache.take_unsaved(edit self) -> Batch {
   claim @scene == old @scene and result.results == old @unsaved and @unsaved.is_empty()
+  claim identical(@known, old @known) and @traced == old @traced
   claim if (old self).is_true() { @is_true() and are_true(result.results, @scene) }
 
   Batch { results: replace(edit @unsaved, []) }

@@ -17,7 +17,7 @@ pub data Passed { filters: Map<Filter, Int> = Map(), join: Int = 0 }
 
 pub data Outcome { matches: List<Match>, passed: Passed }
 
-// The next three functions say what a search means, with no order, index or cache.
+// These spec functions say what a search means, with no order, index or cache.
 pub spec fn meets(filter: Filter, query: Query, spot: Spot, scene: Scene) -> Bool {
   match filter {
     :soil => query.soils.is_empty() or query.soils.has(spot.soil)

@@ -15,6 +15,7 @@ import ./tables { Table }
 claim never uses shade.trace_spot except [cache.Cache.shade_of]
 
 // Finds planting spots by soil, slope and hours of shade.
+// STORE is a folder, and TABLE is spots, buildings, suns or plants.
 data Options { store: cli.File, command: Command }
 
 type Command =
@@ -28,12 +29,12 @@ data Put {
 }
 
 data Search {
-  soil: List<Text>,  // allow this soil (may be repeated)
-  min_slope: Slope?,
-  max_slope: Slope?,
-  min_shade: Hours?,
-  max_shade: Hours?,
-  plant: List<Text>,  // join only to this plant (may be repeated)
+  soil: List<Text>,   // allow this soil
+  min_slope: Slope?,  // only spots at least this steep
+  max_slope: Slope?,  // only spots at most this steep
+  min_shade: Hours?,  // only spots with at least this much shade
+  max_shade: Hours?,  // only spots with at most this much shade
+  plant: List<Text>,  // join only to this plant
 }
   where is_range(min_slope, max_slope), "--min-slope is above --max-slope",
     is_range(min_shade, max_shade), "--min-shade is above --max-shade"
