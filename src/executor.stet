@@ -76,7 +76,6 @@ pub fn execute<E>(
 
   var matches = List<Match>(), passed = Passed {}
   for at, spot in spots {
-    invariant cache.scene == old cache.scene
     invariant if (old cache).is_true() {
       cache.is_true()
         and matches.map(it => it.spot)
