@@ -1,7 +1,67 @@
 #!/bin/sh
-# Tries the built program, $PROGRAM, on a real disk. It runs in an empty folder.
+# Runs the built program, $PROGRAM, on a large site and a real disk. It runs in an empty folder.
 set -eu
 
-printf 'name,x,y,z,hours\nnoon,0.000000,-1.000000,1.000000,4.000\n' > suns.csv
-"$PROGRAM" garden put suns suns.csv
-"$PROGRAM" garden list suns | diff suns.csv -
+fail() { echo "$1"; exit 1; }
+
+# 50,000 spots on a grid, 400 towers, 24 sun directions and 40 plants.
+awk 'BEGIN {
+  split("clay loam sand chalk", soils)
+  print "name,x,y,z,soil,slope"
+  for (i = 0; i < 50000; i++)
+    printf "s%d,%d,%d,0,%s,%d\n", i, i % 250 * 4, int(i / 250) * 5, soils[i % 4 + 1], i * 7 % 31
+}' > spots.csv
+awk 'BEGIN {
+  print "name,min_x,min_y,min_z,max_x,max_y,max_z"
+  for (i = 0; i < 400; i++) {
+    x = i % 20 * 50; y = int(i / 20) * 50
+    printf "b%d,%d,%d,0,%d,%d,%d\n", i, x, y, x + 15, y + 15, 5 + i * 13 % 40
+  }
+}' > buildings.csv
+awk 'BEGIN {
+  print "name,x,y,z,hours"
+  for (i = 0; i < 24; i++) {
+    a = 3.14159 * (i + 0.5) / 24
+    printf "t%d,%.6f,%.6f,%.6f,0.5\n", i, cos(a), -0.7 * sin(a), 0.7 * sin(a)
+  }
+}' > suns.csv
+awk 'BEGIN {
+  print "name,soils,max_slope,min_shade,max_shade"
+  for (i = 0; i < 40; i++)
+    printf "p%d,%s,%d,%d,%d\n", i, i % 2 ? "clay;loam" : "sand", i % 31, i % 10, i % 10 + 3
+}' > plants.csv
+
+for store in whole killed shared; do
+  for table in spots buildings suns plants; do "$PROGRAM" $store put $table $table.csv; done
+done
+
+# No plant takes the 12,500 chalk spots, or the 806 steepest on clay or loam. Those are never traced,
+# apart from 64 that are in the sample. The rest are traced just once.
+"$PROGRAM" whole search --min-shade 4 > expected 2> first
+"$PROGRAM" whole search --min-shade 4 > again 2> second
+[ "$(wc -l < expected)" -eq 71012 ] || fail "the number of matches has changed"
+grep -q '(0 reused, 13,242 not needed)' first || fail "$(cat first)"
+grep -q '^Shade avoided: 50,000 ' second || fail "$(cat second)"
+cmp expected again
+
+# A search that's killed keeps the batches that it has saved.
+"$PROGRAM" killed search --min-shade 4 > /dev/null 2>&1 &
+search=$!
+for _ in $(seq 3000); do
+  [ -f killed/results.db ] && [ "$(wc -c < killed/results.db)" -gt 100000 ] && break
+  sleep 0.01
+done
+kill -9 $search 2> /dev/null || true
+wait $search 2> /dev/null || true
+"$PROGRAM" killed search --min-shade 4 > resumed 2> report
+grep -q '([1-9][0-9,]* reused' report || fail "$(cat report)"
+cmp expected resumed
+
+# Of two searches at once, one does the tracing and the other reuses it.
+"$PROGRAM" shared search --min-shade 4 > one 2> one_report &
+search=$!
+"$PROGRAM" shared search --min-shade 4 > two 2> two_report
+wait $search
+[ "$(cat one_report two_report | grep -c '^Shade traced: 0 ')" = 1 ] || fail "both traced"
+cmp expected one
+cmp expected two
