@@ -19,3 +19,27 @@
 6. A damaged file never gives me a wrong answer.
 7. The calculations that are reported as avoided really weren't made, and no search traces a spot
    twice.
+
+## Other rules
+- A ray that only touches a building is blocked, so no light slips between two that share a wall. A
+  spot on a roof, or on a wall that faces the sun, isn't shaded by that building. One inside is.
+- Only buildings cast shade. The ground doesn't.
+- A spot that no plant suits isn't a match.
+- Names and soils are compared exactly, case included. Rows and matches are sorted by name, bytewise.
+- A file with a bad or repeated row changes nothing, and nor does a `remove` with an unknown name.
+- A search is refused if there are no sun directions, or if `--plant` names no stored plant. An unknown
+  `--soil` just matches nothing.
+- Coordinates are within a billion meters of 0, which keeps the tracing exact, and one sun direction
+  stands for at most a year's hours. A number with too many decimal places is refused, not rounded.
+- The sample is the square root of the number of spots, rounded up, and is drawn with a fixed seed. A
+  pass rate counts one more pass and one more rejection than were seen, so it's never 100%.
+- Steps that tie run in the order soil, slope, shade, join.
+- Only shade is saved, as hours, so it serves any later limits. Soil and slope cost less to test than
+  to look up.
+- "Unchanged" compares contents when a search begins. Putting the same rows again, in any order, keeps
+  the results, and so does a change that's undone before the next search. Any other change to the suns
+  or the buildings, even a rename, drops them all.
+- A search saves its results about every 256 traces, and fails if it can't. Changes and other searches
+  wait for it to finish.
+- Damaged results are dropped, with a notice, and traced again. A damaged site.db stops every command,
+  and is never written over.
