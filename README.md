@@ -81,7 +81,7 @@ results.db is a log of traced shade, which is safe to delete.
   on every read.
 - That the estimates are reasonable, that the steps run in the plan's order, and that no other order of
   independent steps has a lower expected cost.
-- Reading CSV and options, and printing the matches and the report's counts. Whole runs with random
-  edits are compared with a slow model that saves nothing.
+- Reading CSV and options, turning rows into points and boxes, and printing the matches and the
+  report's counts. Whole runs with random edits are compared with a slow model that saves nothing.
 - Size. test/run.sh searches 50,000 spots. By hand, 100,000 spots, 1,000 buildings, 48 sun directions
   and 500 plants took 4 to 7 s for a new search, and under a second and 120 MB with saved results.

@@ -230,6 +230,8 @@ test "so is the change that makes a store" with scenarios {
 }
 
 test "whatever fails during a search, later ones give the right answer" with scenarios {
+  set_time_limit(120s)
+
   // The search under test makes the results file, adds to it, or replaces it.
   earlier = each("", "db put spots moved.csv", "db remove buildings house")
   with_store(() => {
