@@ -24,14 +24,16 @@ pub type Cache {
 }
 
 pub spec fn are_true(results: [Result], scene: Scene) -> Bool {
-  every it in results { it.shade.hours.units == true_shade(it.spot, scene) }
+  every it in results {
+    it.shade.hours.units == true_shade(it.spot.position(), scene)
+  }
 }
 
 // This can't be a claim on the type, since only tracing them again could show that the results in a
 // file are true.
 pub spec fn Cache.is_true(self) -> Bool {
   are_true(@unsaved, @scene)
-    and every spot, shade in @known { shade.hours.units == true_shade(spot, @scene) }
+    and every spot, shade in @known { shade.hours.units == true_shade(spot.position(), @scene) }
 }
 
 // Keeps the saved results that still apply to these spots in this scene.
@@ -71,7 +73,7 @@ pub fn Cache.restore(saved: Saved?, take scene: Scene, spots: [Spot]) -> Cache {
 pub fn Cache.shade_of(edit self, spot: Spot) -> Shade {
   claim @scene == old @scene
   claim if (old self).is_true() {
-    @is_true() and result.hours.units == true_shade(spot, @scene)
+    @is_true() and result.hours.units == true_shade(spot.position(), @scene)
   }
 
   // A spot is traced only if it isn't known, each trace is counted, and nothing is forgotten.
@@ -82,7 +84,7 @@ pub fn Cache.shade_of(edit self, spot: Spot) -> Shade {
   @asked.add(spot)
   if @known.get(spot) is some(found) { return found }
 
-  fresh = shade.trace_spot(spot, @scene)
+  fresh = shade.trace_spot(spot.position(), @scene)
   @known[spot] = fresh
   @unsaved.push(Result { spot, shade: fresh })
   @traced += 1

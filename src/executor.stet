@@ -23,15 +23,15 @@ pub spec fn meets(filter: Filter, query: Query, spot: Spot, scene: Scene) -> Boo
     :soil => query.soils.is_empty() or query.soils.has(spot.soil)
     :slope => (if query.min_slope is some(low) { low <= spot.slope })
       and (if query.max_slope is some(high) { spot.slope <= high })
-    :shade => (if query.min_shade is some(low) { low.units <= true_shade(spot, scene) })
-      and (if query.max_shade is some(high) { true_shade(spot, scene) <= high.units })
+    :shade => (if query.min_shade is some(low) { low.units <= true_shade(spot.position(), scene) })
+      and (if query.max_shade is some(high) { true_shade(spot.position(), scene) <= high.units })
   }
 }
 
 pub spec fn suits(plant: Plant, spot: Spot, scene: Scene) -> Bool {
   plant.soils.names.has(spot.soil)
     and spot.slope <= plant.max_slope
-    and plant.min_shade.units <= true_shade(spot, scene) <= plant.max_shade.units
+    and plant.min_shade.units <= true_shade(spot.position(), scene) <= plant.max_shade.units
 }
 
 pub spec fn qualifies(spot: Spot, query: Query, plants: [Plant], scene: Scene) -> Bool {
@@ -42,7 +42,7 @@ pub spec fn qualifies(spot: Spot, query: Query, plants: [Plant], scene: Scene) -
 }
 
 pub spec fn is_right(found: Match, plants: [Plant], scene: Scene) -> Bool {
-  found.hours.units == true_shade(found.spot, scene)
+  found.hours.units == true_shade(found.spot.position(), scene)
     and found.plants
       == plants.filter(plant => suits(plant, found.spot, scene)).map(plant => plant.name)
 }

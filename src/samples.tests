@@ -91,7 +91,7 @@ pub fn SmallQuery.query(self) -> Query {
 pub fn plain_search(site: Site, query: Query) -> List<(Name, Text, Hours)> {
   var found = List<(Name, Text, Hours)>()
   for spot in site.spots {
-    hours = shade.trace_spot(spot, shade.Scene.of(site)).hours
+    hours = shade.trace_spot(spot.position(), shade.Scene.of(site)).hours
     if not query.soils.is_empty() and not query.soils.has(spot.soil) { continue }
     if query.min_slope is some(limit) and spot.slope < limit { continue }
     if query.max_slope is some(limit) and spot.slope > limit { continue }

@@ -18,7 +18,7 @@ fn is_hidden_by_walking(sun: SmallSun, spot: SmallSpot, building: SmallBuilding)
 
 test "tracing agrees with walking along each ray" (small: SmallSite, spot: SmallSpot) {
   hidden = small.suns.filter(sun => small.buildings.any(it => is_hidden_by_walking(sun, spot, it)))
-  shade = trace_spot(spot.spot("a"), Scene.of(small.site()))
+  shade = trace_spot(spot.spot("a").position(), Scene.of(small.site()))
   expect shade.hours.units == 1000 * hidden.sum(sun => sun.hours)
 }
 
@@ -33,6 +33,6 @@ test "a sun behind two buildings counts once, and its ray stops at the first" {
   under = SmallSpot { x: 0, y: 0, z: 0, soil: :loam, slope: 0 }
   beside = SmallSpot { ..under, x: 3 }
 
-  expect trace_spot(under.spot("under"), scene) == Shade { hours: 3, box_tests: 1 }
-  expect trace_spot(beside.spot("beside"), scene) == Shade { hours: 0, box_tests: 2 }
+  expect trace_spot(under.spot("under").position(), scene) == Shade { hours: 3, box_tests: 1 }
+  expect trace_spot(beside.spot("beside").position(), scene) == Shade { hours: 0, box_tests: 2 }
 }
