@@ -16,18 +16,26 @@ pub data Contents {
   writer: Writer,  // Makes frames that can follow them.
 }
 
-// Returns the bytes of a file that has one frame, and a writer for more.
-pub fn begin(label: Str, payload: [u8]) -> (List<u8>, Writer) {
+// Passes the pieces of a file to `add`, and returns a writer for more frames.
+pub fn write_file<E>(label: Str, payloads: [[u8]], add: fn([u8]) fails E) -> Writer {
   var writer = Writer { checksum: crc.crc64(0, label) }
-  file = concat([label, writer.frame(payload)])
-  (file, writer)
+  add(label)
+  for payload in payloads { writer.write(payload, add) }
+  writer
 }
 
 pub fn Writer.frame(edit self, payload: [u8]) -> List<u8> {
-  var frame = concat([u64(payload.size).le_bytes(), payload])
-  @checksum = crc.crc64(@checksum, frame)
-  frame.put_le64(@checksum)
+  var frame = List<u8>()
+  @write(payload, piece => frame.extend(piece))
   frame
+}
+
+fn Writer.write<E>(edit self, payload: [u8], add: fn([u8]) fails E) {
+  size = u64(payload.size).le_bytes()
+  @checksum = crc.crc64(crc.crc64(@checksum, size), payload)
+  add(size)
+  add(payload)
+  add(@checksum.le_bytes())
 }
 
 pub fn read(label: Str, file: [u8]) -> Contents {
@@ -46,4 +54,12 @@ pub fn read(label: Str, file: [u8]) -> Contents {
   }
 
   Contents { payloads, is_whole: rest.is_empty(), writer: Writer { checksum } }
+}
+
+// Cuts a file down to its first payload, which `read` found to have this size, with no second copy.
+pub fn into_first_payload(label: Str, take file: List<u8>, size: Size) -> List<u8> {
+  var payload = file
+  payload.remove_range(0, label.size + word_size)
+  payload.truncate(size)
+  payload
 }

@@ -1,8 +1,8 @@
 const label = "test 1\n"
 
 fn file_of(first: [u8], others: [List<u8>]) -> List<u8> {
-  (start, first_writer) = begin(label, first)
-  var file = start, writer = copy first_writer
+  var file = List<u8>()
+  var writer = write_file(label, [first], piece => file.extend(piece))
   for payload in others { file.append(writer.frame(payload)) }
   file
 }
@@ -16,6 +16,7 @@ test "frames read back, and more can follow them" (first: List<u8>, others: List
   contents = read(label, file)
   expect contents.is_whole
   expect payloads_in(file) == [first] + others
+  expect into_first_payload(label, file, first.size) == first
 
   var writer = copy contents.writer
   expect payloads_in(file + writer.frame([7])) == [first] + others + [[7]]

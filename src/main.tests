@@ -178,6 +178,24 @@ test "results last until their spot, the suns or the buildings change" with scen
   })
 }
 
+// Version 1 of the program wrote these, for the tables above and a search with no conditions.
+const site_1: [u8] = embed "../test/version_1/site.db"
+const results_1: [u8] = embed "../test/version_1/results.db"
+const version_1: List<(Str, [u8])> = [("db/site.db", site_1), ("db/results.db", results_1)]
+
+test "a store from version 1 keeps its tables and its results" with scenarios {
+  scenarios.run(main, autostart: false, files: files + version_1, () => {
+    for table in Table.all {
+      succeed("new put {table} {table}.csv")
+      expect run_command("db list {table}") == run_command("new list {table}")
+    }
+
+    if each(true, false) { succeed("db put plants plants.csv") }
+    for _ in 0..2 { expect avoided() == reused(3) }
+    expect run_command("db search").stdout == run_command("new search").stdout
+  })
+}
+
 test "the results file doesn't grow with spots that keep moving" with scenarios {
   with_store(() => {
     _ = avoided()

@@ -59,11 +59,14 @@ fn Found.writer_for(self, cache: Cache) -> frames.Writer? {
 }
 
 fn rewrite(folder: Path, cache: Cache) -> frames.Writer {
-  var (file, writer) = frames.begin(label, bytes.encode(cache.scene))
   results = cache.known.map((spot, shade) => Result { spot, shade })
-  file.append(writer.frame(bytes.encode(Batch { results })))
-  io.save("{folder}/results.db", file)
-  writer
+  (scene, batch) = (bytes.encode(cache.scene), bytes.encode(Batch { results }))
+  var writer: frames.Writer? = none
+  io.save_with("{folder}/results.db", add => {
+    writer = frames.write_file(label, [scene, batch], add)
+  })
+
+  writer else panic("the file was written")
 }
 
 // The batch is durable once this returns. After a failure, the log mustn't be used again.

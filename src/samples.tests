@@ -4,6 +4,7 @@ import ./geometry { Component, Meters }
 import ./query { Query }
 import ./shade
 import ./site { Building, Hours, Name, Plant, Site, Slope, Soils, Spot, Sun }
+import ./spots { SpotTable }
 
 pub type Small = Int where 0 <= it <= 3
 pub type Step = Int where -1 <= it <= 1
@@ -23,7 +24,7 @@ pub data SmallSite {
 
 pub fn SmallSite.site(self) -> Site {
   Site {
-    spots: List.filled_by(@spots.size, at => @spots[at].spot("s{at}")),
+    spots: SpotTable.of(List.filled_by(@spots.size, at => @spots[at].spot("s{at}"))),
     buildings: List.filled_by(@buildings.size, at => @buildings[at].building("b{at}")),
     suns: List.filled_by(@suns.size, at => @suns[at].sun("t{at}")),
     plants: List.filled_by(@plants.size, at => @plants[at].plant("p{at}")),
@@ -90,7 +91,7 @@ pub fn SmallQuery.query(self) -> Query {
 // spot, plant and hours of shade.
 pub fn plain_search(site: Site, query: Query) -> List<(Name, Text, Hours)> {
   var found = List<(Name, Text, Hours)>()
-  for spot in site.spots {
+  for spot in site.spots.all() {
     hours = shade.trace_spot(spot.position(), shade.Scene.of(site)).hours
     if not query.soils.is_empty() and not query.soils.has(spot.soil) { continue }
     if query.min_slope is some(limit) and spot.slope < limit { continue }

@@ -45,7 +45,7 @@ pub fn run<E>(site: Site, query: Query, edit cache: Cache, save: fn(Batch) fails
 
   // Whatever the plan, and whatever was saved, the matches are exactly the right ones.
   claim if succeeds and (old cache).is_true() {
-    result.outcome.matches.map(it => it.spot) == site.spots.filter(
+    result.outcome.matches.map(it => it.spot) == site.spots.all().filter(
       spot => executor.qualifies(spot, query, wanted_plants(site, query), old cache.scene)
     )
       and every it in result.outcome.matches {
@@ -54,9 +54,10 @@ pub fn run<E>(site: Site, query: Query, edit cache: Cache, save: fn(Batch) fails
   }
 
   index = PlantIndex.of(site.plants.filter(plant => query.allows_plant(plant.name)))
-  plan = planner.plan(query, site.spots, index, edit cache)
+  spots = site.spots.all()
+  plan = planner.plan(query, spots, index, edit cache)
   traced_for_sample = cache.traced
-  outcome = executor.execute(plan.order(), query, site.spots, index, edit cache, save)
+  outcome = executor.execute(plan.order(), query, spots, index, edit cache, save)
 
   Answer {
     plan,

@@ -2,6 +2,7 @@
 import bytes { Bytes }
 import csv { Csv }
 import ./geometry { Block, Component, Coordinate, Direction, Point }
+import ./spots { SpotTable }
 
 pub type Name = Text where not it.is_empty(), "can't be blank"
 pub type Soil = Text where not it.is_empty() and not it.has(';'), "has to be one soil's name"
@@ -51,13 +52,11 @@ pub Plant is Bytes, Csv
 
 // Each table is sorted by name, so the order in which its rows arrived doesn't count as a change.
 pub data Site {
-  spots: List<Spot> = [],
+  spots: SpotTable = SpotTable.of([]),
   buildings: List<Building> = [],
   suns: List<Sun> = [],
   plants: List<Plant> = [],
 }
-
-pub Site is Bytes { is_saved = true }
 
 pub fn Spot.position(self) -> Point { Point { x: @x, y: @y, z: @z } }
 

@@ -1,16 +1,13 @@
 // A store is a folder. Its file site.db has all four tables, and is replaced whole by each change.
 // Its file results.db has the saved shade. Whoever writes either holds a lock on the folder.
-import bytes
 import io
 import ./cache { Cache }
-import ./frames
 import ./query { Query }
 import ./results_log
 import ./search { Answer }
 import ./shade { Scene }
 import ./site { Site }
-
-const site_label = "shadeplan site 1\n"
+import ./site_file
 
 pub table Unusable | message: LogLine {
   missing          | "there's no store here yet: `put` makes one"
@@ -23,10 +20,7 @@ pub fn load_site(folder: Path) -> Site {
     fail Unusable.missing
   }
 
-  contents = frames.read(site_label, file)
-  [payload] = contents.payloads else fail Unusable.damaged
-  if not contents.is_whole { fail Unusable.damaged }
-  bytes.try_decode<Site>(payload) else fail Unusable.damaged
+  site_file.read(file) else fail Unusable.damaged
 }
 
 // Makes the whole change durable, or none of it. Other changes wait their turn.
@@ -39,8 +33,7 @@ pub fn change_site<E>(folder: Path, may_create: Bool, change: fn(edit Site) fail
   }
 
   change(edit site)
-  (file, _) = frames.begin(site_label, bytes.encode(site))
-  io.save("{folder}/site.db", file)
+  io.save_with("{folder}/site.db", add => site_file.write(site, add))
 }
 
 pub data Searched { answer: Answer, found_damage: Bool }
@@ -52,7 +45,7 @@ pub fn search_site(folder: Path, query: Query) -> Searched {
   search.check(site, query)
 
   found = results_log.read(folder)
-  var cache = Cache.restore(found.saved, Scene.of(site), site.spots)
+  var cache = Cache.restore(found.saved, Scene.of(site), site.spots.all())
   var log = results_log.open(folder, found, cache)
   answer = search.run(site, query, edit cache, batch => log.add(batch))
   Searched { answer, found_damage: found.is_damaged }

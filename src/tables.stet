@@ -1,6 +1,7 @@
 // Changing and listing a site's tables, whose rows come and go as CSV.
 import csv { Csv }
 import ./site { Building, Plant, Site, Spot, Sun }
+import ./spots { SpotTable }
 
 pub type Table = spots | buildings | suns | plants
 
@@ -41,7 +42,7 @@ Plant is Row {
 // If this fails, the site is as it was.
 pub fn apply(edit site: Site, table: Table, change: Change) {
   match table {
-    :spots => site.spots = changed(site.spots, change)
+    :spots => site.spots = SpotTable.of(changed(site.spots.all(), change))
     :buildings => site.buildings = changed(site.buildings, change)
     :suns => site.suns = changed(site.suns, change)
     :plants => site.plants = changed(site.plants, change)
@@ -74,7 +75,7 @@ fn parse<T: Row + Csv + Owned>(text: Str) -> Map<Text, T> {
 
 pub fn as_csv(site: Site, table: Table) -> Text {
   match table {
-    :spots => write(site.spots)
+    :spots => write(site.spots.all())
     :buildings => write(site.buildings)
     :suns => write(site.suns)
     :plants => write(site.plants)

@@ -11,7 +11,9 @@ fn refusal(table: Table, text: Str) -> Text {
   "accepted"
 }
 
-fn soils(site: Site) -> Text { site.spots.map(spot => "{spot.name}:{spot.soil}").join(" ") }
+fn soils(site: Site) -> Text {
+  site.spots.all().map(spot => "{spot.name}:{spot.soil}").join(" ")
+}
 
 test "rows are added, replaced and removed by name, and kept sorted" {
   var site = site_with(:spots, "{header}c,0,0,0,clay,1\na, 0, 0, 0, loam, 1\n")

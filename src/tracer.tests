@@ -9,7 +9,7 @@ fn expect_plain_shades(scene: Scene, points: [Point]) {
 
 test "on small sites, where rays graze walls, it gives the plain answers" (small: SmallSite) {
   site = small.site()
-  expect_plain_shades(Scene.of(site), site.spots.map(spot => spot.position()))
+  expect_plain_shades(Scene.of(site), site.spots.all().map(spot => spot.position()))
 }
 
 const billion_meters = 1_000_000_000_000
