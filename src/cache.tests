@@ -1,4 +1,5 @@
 import ./samples { SmallBuilding, SmallSpot, SmallSun }
+import ./site { Hours }
 
 const roof = SmallBuilding { x: 0, y: 0, z: 1, height: 0 }
 const overhead = SmallSun { x: 0, y: 0, is_high: true, hours: 3 }
@@ -8,28 +9,38 @@ fn covered() -> Scene {
   Scene { suns: [overhead.sun("noon")], buildings: [roof.building("roof")] }
 }
 
+fn table_of(spot: SmallSpot) -> SpotTable { SpotTable.of([spot.spot("a")]) }
+
+fn hours_of_first(edit cache: Cache) -> Hours {
+  cache.learn([0], _ => panic("one result isn't a batch"))
+  cache.shade_of(0).hours
+}
+
 // Returns a cache for a second search, after the first has traced the spot under the roof.
-fn second_cache(scene: Scene, spot: Spot) -> Cache {
-  var first = Cache.restore(none, covered(), [under.spot("a")])
-  expect first.shade_of(under.spot("a")).hours == 3
-  Cache.restore(Saved { scene: covered(), results: first.take_unsaved().results }, scene, [spot])
+fn second_cache(scene: Scene, spots: SpotTable) -> Cache {
+  first_spots = table_of(under)
+  var first = Cache.restore(none, covered(), first_spots)
+  expect hours_of_first(edit first) == 3
+  Cache.restore(Saved { scene: covered(), results: first.take_unsaved().results }, scene, spots)
 }
 
 test "a spot is traced once, however often it's needed" {
-  var cache = Cache.restore(none, covered(), [under.spot("a")])
-  for _ in 0..3 { expect cache.shade_of(under.spot("a")).hours == 3 }
-  expect (cache.traced, cache.reused(), cache.unsaved.size) == (1, 0, 1)
+  spots = table_of(under)
+  var cache = Cache.restore(none, covered(), spots)
+  for _ in 0..3 { expect hours_of_first(edit cache) == 3 }
+  expect (cache.traced, cache.reused, cache.unsaved.size) == (1, 0, 1)
 }
 
 test "a saved result is reused while nothing has changed" {
-  var cache = second_cache(covered(), under.spot("a"))
-  for _ in 0..3 { expect cache.shade_of(under.spot("a")).hours == 3 }
-  expect (cache.traced, cache.reused(), cache.unsaved.size) == (0, 1, 0)
+  spots = table_of(under)
+  var cache = second_cache(covered(), spots)
+  for _ in 0..3 { expect hours_of_first(edit cache) == 3 }
+  expect (cache.traced, cache.reused, cache.unsaved.size) == (0, 1, 0)
 }
 
 test "it's dropped after any edit to its spot" {
-  spot = each(SmallSpot { ..under, x: 3 }, SmallSpot { ..under, slope: 1 }).spot("a")
-  expect second_cache(covered(), spot).known.is_empty()
+  spots = table_of(each(SmallSpot { ..under, x: 3 }, SmallSpot { ..under, slope: 1 }))
+  expect second_cache(covered(), spots).known == [none]
 }
 
 test "it's dropped after any change to the suns or the buildings" {
@@ -39,5 +50,5 @@ test "it's dropped after any change to the suns or the buildings" {
     Scene { ..covered(), suns: [SmallSun { ..overhead, x: -1 }.sun("noon")] },
     Scene { ..covered(), suns: [SmallSun { ..overhead, hours: 1 }.sun("noon")] },
   )
-  expect second_cache(scene, under.spot("a")).known.is_empty()
+  expect second_cache(scene, table_of(under)).known == [none]
 }

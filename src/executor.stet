@@ -1,12 +1,10 @@
-// Runs a search's tests on each spot, in the order that it's given.
+// Runs a search's steps in the order that it's given. Each sees the spots that the last one passed.
 import ./cache { Batch, Cache }
 import ./join { PlantIndex }
 import ./query { Filter, Query }
 import ./shade { Scene, true_shade }
 import ./site { Hours, Plant, Spot }
-
-// A search that's killed loses at most about this many results.
-const batch_size = 256
+import ./spots { SpotId }
 
 pub data Order { before_join: List<Filter>, after_join: List<Filter> }
 
@@ -57,7 +55,6 @@ pub spec fn Order.covers(self, query: Query) -> Bool {
 pub fn execute<E>(
   order: Order,
   query: Query,
-  spots: [Spot],
   index: PlantIndex,
   edit cache: Cache,
   save: fn(Batch) fails E,
@@ -65,110 +62,79 @@ pub fn execute<E>(
   proved require order.covers(query)
 
   // The order isn't mentioned, so reordering the tests never changes the answer.
-  claim if succeeds and (old cache).is_true() {
+  tested claim if succeeds and (old cache).is_true() {
     result.matches.map(it => it.spot)
-        == spots.filter(spot => qualifies(spot, query, index.plants, old cache.scene))
+        == cache.spots.all().filter(spot => qualifies(spot, query, index.plants, old cache.scene))
       and every it in result.matches { is_right(it, index.plants, old cache.scene) }
   }
 
   claim if succeeds { cache.unsaved.is_empty() }
-  claim if (old cache).is_true() { cache.is_true() }
+  tested claim if (old cache).is_true() { cache.is_true() }
 
-  var matches = List<Match>(), passed = Passed {}
-  for at, spot in spots {
-    invariant if (old cache).is_true() {
-      cache.is_true()
-        and matches.map(it => it.spot)
-          == spots[..at].filter(spot => qualifies(spot, query, index.plants, old cache.scene))
-        and every it in matches { is_right(it, index.plants, old cache.scene) }
-    }
-
-    if match_spot(order, query, spot, index, edit cache, edit passed) is some(found) {
-      matches.push(found)
-    }
-
-    if cache.unsaved.size >= batch_size { save(cache.take_unsaved()) }
+  var left = cache.spots.ids(), passed = Passed {}
+  for filter in order.before_join {
+    keep_passing(filter, query, edit left, edit cache, save)
+    passed.filters[filter] = left.size
   }
 
+  left.retain(at => not index.join(cache.spots.spot(at)).is_empty())
+  passed.join = left.size
+
+  // These depend only on the spot, so they run once for all of its plants.
+  for filter in order.after_join {
+    keep_passing(filter, query, edit left, edit cache, save)
+    passed.filters[filter] = left.size
+  }
+
+  cache.learn(left, save)
   if not cache.unsaved.is_empty() { save(cache.take_unsaved()) }
+
+  matches = left.filter_map(at => {
+    (spot, hours) = (cache.spots.spot(at), cache.shade_of(at).hours)
+    plants = index.join(spot).filter(it => it.min_shade <= hours <= it.max_shade).map(it => it.name)
+    if plants.is_empty() { none } else { Match { spot, hours, plants } }
+  })
+
   Outcome { matches, passed }
 }
 
-fn match_spot(
-  order: Order,
+// Drops the spots that the filter rejects. Only a filter on shade traces them.
+pub fn keep_passing<E>(
+  filter: Filter,
   query: Query,
-  spot: Spot,
-  index: PlantIndex,
+  edit ids: List<SpotId>,
   edit cache: Cache,
-  edit passed: Passed,
-) -> Match? {
-  proved require order.covers(query)
-  claim cache.scene == old cache.scene
-  claim if (old cache).is_true() {
+  save: fn(Batch) fails E,
+) {
+  claim cache.scene == old cache.scene and cache.spots == old cache.spots
+  tested claim if (old cache).is_true() {
     cache.is_true()
-      and (result is not none) == qualifies(spot, query, index.plants, cache.scene)
-      and if result is some(found) {
-        found.spot == spot and is_right(found, index.plants, cache.scene)
+      and if succeeds {
+        ids == (old ids).filter(at => meets(filter, query, cache.spots.spot(at), cache.scene))
       }
   }
 
-  if not passes_all(order.before_join, query, spot, edit cache, edit passed) { return none }
-
-  partners = index.join(spot)
-  if partners.is_empty() { return none }
-  passed.join += 1
-
-  // These depend only on the spot, so they run once for all of its plants.
-  if not passes_all(order.after_join, query, spot, edit cache, edit passed) { return none }
-
-  hours = cache.shade_of(spot).hours
-  proof join.filter_twice(
-    index.plants,
-    it => it.soils.names.has(spot.soil) and spot.slope <= it.max_slope,
-    it => it.min_shade <= hours <= it.max_shade,
-  )
-  proof if (old cache).is_true() {
-    filter_same(
-      index.plants,
-      it => (it.soils.names.has(spot.soil) and spot.slope <= it.max_slope)
-        and it.min_shade <= hours <= it.max_shade,
-      plant => suits(plant, spot, cache.scene),
-    )
-  }
-
-  plants = partners.filter(it => it.min_shade <= hours <= it.max_shade).map(it => it.name)
-  if plants.is_empty() { none } else { Match { spot, hours, plants } }
-}
-
-fn passes_all(
-  filters: [Filter],
-  query: Query,
-  spot: Spot,
-  edit cache: Cache,
-  edit passed: Passed,
-) -> Bool {
-  claim cache.scene == old cache.scene
-  claim if (old cache).is_true() {
-    cache.is_true() and result == filters.all(filter => meets(filter, query, spot, cache.scene))
-  }
-
-  for filter in filters {
-    if not passes(filter, query, spot, edit cache) { return false }
-    passed.filters.increment(filter)
-  }
-
-  true
-}
-
-pub fn passes(filter: Filter, query: Query, spot: Spot, edit cache: Cache) -> Bool {
-  claim cache.scene == old cache.scene
-  claim if (old cache).is_true() {
-    cache.is_true() and result == meets(filter, query, spot, cache.scene)
-  }
-
   match filter {
-    :soil => query.allows_soil(spot.soil)
-    :slope => query.allows_slope(spot.slope)
-    :shade => query.allows_shade(cache.shade_of(spot).hours)
+    :soil => {
+      is_allowed = cache.spots.soils.map(soil => query.allows_soil(soil))
+      keep(edit ids, at => is_allowed[cache.spots.soil_number(at)])
+    }
+    :slope => keep(edit ids, at => query.allows_slope(cache.spots.slope(at)))
+    :shade => {
+      cache.learn(ids, save)
+      keep(edit ids, at => query.allows_shade(cache.shade_of(at).hours))
+    }
   }
+}
+
+// Like `retain`, but with no branch to mispredict.
+inline fn keep(edit ids: List<SpotId>, passes: fn(SpotId) -> Bool) {
+  var kept: Size = 0
+  for place in 0..ids.size {
+    at = ids[place]
+    ids[kept] = at
+    kept += Int(passes(at))
+  }
+
+  ids.truncate(kept)
 }

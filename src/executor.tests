@@ -10,7 +10,7 @@ const orders: List<List<Filter>> = [
   [:shade, :slope, :soil],
 ]
 
-fn empty_cache(site: Site) -> Cache { Cache.restore(none, Scene.of(site), site.spots.all()) }
+fn empty_cache(site: Site) -> Cache { Cache.restore(none, Scene.of(site), site.spots) }
 
 test "every order gives the plain model's matches" (small: SmallSite, asked: SmallQuery) {
   (site, query) = (small.site(), asked.query())
@@ -19,8 +19,7 @@ test "every order gives the plain model's matches" (small: SmallSite, asked: Sma
     for join_at in 0..=3 {
       order = Order { before_join: filters[..join_at], after_join: filters[join_at..] }
       var cache = empty_cache(site)
-      outcome =
-        execute(order, query, site.spots.all(), PlantIndex.of(site.plants), edit cache, _ => {})
+      outcome = execute(order, query, PlantIndex.of(site.plants), edit cache, _ => {})
       found =
         outcome.matches.flat_map(it => it.plants.map(plant => (it.spot.name, plant, it.hours)))
       expect found == expected
@@ -54,7 +53,6 @@ test "a spot that's rejected before its shade is needed isn't traced, and the re
   outcome = execute(
     order,
     Query { max_shade: 1 },
-    site.spots.all(),
     PlantIndex.of(site.plants),
     edit cache,
     batch => saved.push(batch.results.size),

@@ -10,9 +10,11 @@ import ./shade
 import ./site { Hours, Slope }
 import ./store
 import ./tables { Table }
+import ./tracer
 
 // Every trace goes through the cache, which counts it.
-claim never uses shade.trace_spot except [cache.Cache.shade_of]
+claim never uses tracer.Tracer.trace except [cache.Cache.learn]
+claim never uses shade.trace_spot
 
 // Finds planting spots by soil, slope and hours of shade.
 // STORE is a folder, and TABLE is spots, buildings, suns or plants.

@@ -3,11 +3,11 @@
 // The join is ranked like a filter: it has a cost, and it rejects the spots that no plant takes. If
 // the steps are independent, sorting them by cost per spot rejected gives the least expected cost.
 import random
-import ./cache { Cache }
+import ./cache { Batch, Cache }
 import ./executor { Order }
 import ./join { PlantIndex }
 import ./query { Filter, Query }
-import ./site { Spot }
+import ./spots { SpotId }
 
 // Fixed, so that a plan can be repeated.
 const sample_seed = 1
@@ -52,37 +52,40 @@ fn Estimate.is_better_than(self, other: Estimate) -> Bool {
 }
 
 // The shade of the sampled spots stays in the cache, so the search doesn't trace them again.
-pub fn plan(query: Query, spots: [Spot], index: PlantIndex, edit cache: Cache) -> Plan {
-  claim result.order().covers(query)
-  claim cache.scene == old cache.scene
-  claim if (old cache).is_true() { cache.is_true() }
+pub fn plan<E>(
+  query: Query,
+  index: PlantIndex,
+  edit cache: Cache,
+  save: fn(Batch) fails E,
+) -> Plan {
+  claim if succeeds { result.order().covers(query) }
+  claim cache.scene == old cache.scene and cache.spots == old cache.spots
+  tested claim if (old cache).is_true() { cache.is_true() }
 
   var rng = random.new(sample_seed)
-  sample = rng.sample(spots, sample_size(spots.size))
+  sample = rng.sample(cache.spots.ids(), sample_size(cache.spots.size))
 
   var filters = List<Ranked>()
   for filter in Filter.all {
     if not query.has(filter) { continue }
-    var rejected: Size = 0
-    for spot in sample {
-      rejected += Int(not executor.passes(filter, query, spot, edit cache))
-    }
+    var passed = copy sample
+    executor.keep_passing(filter, query, edit passed, edit cache, save)
 
     cost = match filter {
       :soil => query.soils.size
       :slope => 1
-      :shade => shade_cost(sample, spots, cache)
+      :shade => shade_cost(sample, cache)
     }
 
     filters.push(Ranked {
       filter,
-      estimate: Estimate { cost, rejects: rate(rejected, sample.size) },
+      estimate: Estimate { cost, rejects: rate(sample.size - passed.size, sample.size) },
     })
   }
 
   join = Estimate {
-    cost: mean(sample.sum(spot => index.cost(spot)), sample.size),
-    rejects: rate(sample.count(spot => index.join(spot).is_empty()), sample.size),
+    cost: mean(sample.sum(at => index.cost(cache.spots.spot(at))), sample.size),
+    rejects: rate(sample.count(at => index.join(cache.spots.spot(at)).is_empty()), sample.size),
   }
 
   arrange(filters, join, sample.size)
@@ -105,9 +108,9 @@ fn mean(total: Size, count: Size) -> Size {
 
 // A lookup, and a trace for each spot that has no result yet. Those are counted among all spots,
 // since the sample is the same each time, and would soon make it seem that everything is saved.
-fn shade_cost(sample: [Spot], spots: [Spot], cache: Cache) -> Size {
-  one_trace = mean(sample.sum(spot => cache.known[spot].box_tests), sample.size)
-  1 + mean(one_trace * spots.count(spot => not cache.known.has(spot)), spots.size)
+fn shade_cost(sample: [SpotId], cache: Cache) -> Size {
+  one_trace = mean(sample.sum(at => cache.shade_of(at).box_tests), sample.size)
+  1 + mean(one_trace * cache.known.count(it => it is none), cache.spots.size)
 }
 
 // Filters that tie keep their order, and go before a join that they tie with.

@@ -61,9 +61,9 @@ fn garden(plant_soils: [SoilKind]) -> Site {
 
 // Plans a search after the first `known` spots have been traced.
 fn plan_for(site: Site, query: Query, known: Size = 0) -> Plan {
-  var cache = Cache.restore(none, Scene.of(site), site.spots.all())
-  for spot in site.spots.all()[..known] { _ = cache.shade_of(spot) }
-  plan(query, site.spots.all(), PlantIndex.of(site.plants), edit cache)
+  var cache = Cache.restore(none, Scene.of(site), site.spots)
+  cache.learn(site.spots.ids()[..known], _ => {})
+  plan(query, PlantIndex.of(site.plants), edit cache, _ => {})
 }
 
 test "the estimates are close to the true costs and rates" {
@@ -89,9 +89,9 @@ test "shade goes after a selective join, until its results are saved" {
 
 test "a sample that's already traced doesn't make shade seem cheap" {
   site = garden([:loam])
-  var cache = Cache.restore(none, Scene.of(site), site.spots.all())
+  var cache = Cache.restore(none, Scene.of(site), site.spots)
   for _ in 0..2 {
-    chosen = plan(Query { min_shade: 1 }, site.spots.all(), PlantIndex.of(site.plants), edit cache)
+    chosen = plan(Query { min_shade: 1 }, PlantIndex.of(site.plants), edit cache, _ => {})
     expect chosen.after_join.map(it => it.estimate.cost) == [98]
   }
 }
@@ -103,8 +103,8 @@ test "a cheap filter that passes the whole sample still goes before shade" {
 
 test "with no condition on shade, planning traces nothing" {
   site = garden([:loam])
-  var cache = Cache.restore(none, Scene.of(site), site.spots.all())
-  _ = plan(Query { max_slope: 1 }, site.spots.all(), PlantIndex.of(site.plants), edit cache)
+  var cache = Cache.restore(none, Scene.of(site), site.spots)
+  _ = plan(Query { max_slope: 1 }, PlantIndex.of(site.plants), edit cache, _ => {})
   expect cache.traced == 0
 }
 

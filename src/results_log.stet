@@ -54,12 +54,20 @@ fn Found.writer_for(self, cache: Cache) -> frames.Writer? {
   claim if result is not none { @saved is some(saved) and saved.scene == cache.scene }
 
   saved = try @saved
-  if saved.scene != cache.scene or saved.results.size > 2 * cache.known.size { return none }
+  if saved.scene != cache.scene
+      or saved.results.size > 2 * cache.known.count(it => it is not none) {
+    return none
+  }
+
   @writer
 }
 
 fn rewrite(folder: Path, cache: Cache) -> frames.Writer {
-  results = cache.known.map((spot, shade) => Result { spot, shade })
+  var results = List<Result>()
+  for at, known in cache.known {
+    if known is some(shade) { results.push(Result { spot: cache.spots.spot(at), shade }) }
+  }
+
   (scene, batch) = (bytes.encode(cache.scene), bytes.encode(Batch { results }))
   var writer: frames.Writer? = none
   io.save_with("{folder}/results.db", add => {

@@ -41,10 +41,10 @@ spec fn wanted_plants(site: Site, query: Query) -> [Plant] {
 }
 
 pub fn run<E>(site: Site, query: Query, edit cache: Cache, save: fn(Batch) fails E) -> Answer {
-  proved require cache.scene == Scene.of(site)
+  proved require cache.scene == Scene.of(site) and cache.spots == site.spots
 
   // Whatever the plan, and whatever was saved, the matches are exactly the right ones.
-  claim if succeeds and (old cache).is_true() {
+  tested claim if succeeds and (old cache).is_true() {
     result.outcome.matches.map(it => it.spot) == site.spots.all().filter(
       spot => executor.qualifies(spot, query, wanted_plants(site, query), old cache.scene)
     )
@@ -54,10 +54,9 @@ pub fn run<E>(site: Site, query: Query, edit cache: Cache, save: fn(Batch) fails
   }
 
   index = PlantIndex.of(site.plants.filter(plant => query.allows_plant(plant.name)))
-  spots = site.spots.all()
-  plan = planner.plan(query, spots, index, edit cache)
+  plan = planner.plan(query, index, edit cache, save)
   traced_for_sample = cache.traced
-  outcome = executor.execute(plan.order(), query, spots, index, edit cache, save)
+  outcome = executor.execute(plan.order(), query, index, edit cache, save)
 
   Answer {
     plan,
@@ -65,7 +64,7 @@ pub fn run<E>(site: Site, query: Query, edit cache: Cache, save: fn(Batch) fails
     spots: site.spots.size,
     traced: cache.traced,
     traced_for_sample,
-    reused: cache.reused(),
+    reused: cache.reused,
     box_tests: cache.box_tests,
   }
 }

@@ -7,6 +7,9 @@ import ./site { Slope, Soil, Spot }
 const word_size = 8
 const max_coordinate: Coordinate = 1_000_000_000
 
+// A spot's place in its table.
+pub type SpotId = u32
+
 // A spot whose texts are borrowed.
 pub data SpotRow { name: Str, position: Point, soil: Str, slope: Slope }
 
@@ -213,5 +216,7 @@ pub fn SpotTable.spot(self, at: Size) -> Spot {
   SpotRow { name, position, soil, slope } = @row(at)
   Spot { name, x: position.x, y: position.y, z: position.z, soil, slope }
 }
+
+pub fn SpotTable.ids(self) -> List<SpotId> { List.filled_by(@size, at => SpotId(at)) }
 
 pub fn SpotTable.all(self) -> List<Spot> { List.filled_by(@size, at => @spot(at)) }

@@ -45,7 +45,7 @@ pub fn search_site(folder: Path, query: Query) -> Searched {
   search.check(site, query)
 
   found = results_log.read(folder)
-  var cache = Cache.restore(found.saved, Scene.of(site), site.spots.all())
+  var cache = Cache.restore(found.saved, Scene.of(site), site.spots)
   var log = results_log.open(folder, found, cache)
   answer = search.run(site, query, edit cache, batch => log.add(batch))
   Searched { answer, found_damage: found.is_damaged }

@@ -12,7 +12,7 @@ import ./site { Building, Hours }
 const max_sun_hours: Hours = 8784  // The limit in `site.Sun`.
 
 const tile_rows = 4
-const tile_size = tile_rows * lanes
+pub const tile_size = tile_rows * lanes
 
 // In millimeters. Distances are measured from a tile's corner, and an F32 holds them exactly up to
 // twice this. So the distance from a spot to a wall is exact, or else the wall is far from the
