@@ -4,11 +4,12 @@ import ./join { PlantIndex }
 import ./query { Filter, Query }
 import ./shade { Scene, true_shade }
 import ./site { Hours, Plant, Spot }
-import ./spots { SpotId }
+import ./spots { SpotId, SpotTable }
 
 pub data Order { before_join: List<Filter>, after_join: List<Filter> }
 
-pub data Match { spot: Spot, hours: Hours, plants: List<Text> }
+// A spot that some plant suits. The index finds which, as they're printed.
+pub data Match { spot: SpotId, hours: Hours }
 
 // How many spots got past each step.
 pub data Passed { filters: Map<Filter, Int> = Map(), join: Int = 0 }
@@ -39,10 +40,8 @@ pub spec fn qualifies(spot: Spot, query: Query, plants: [Plant], scene: Scene) -
     and plants.any(plant => suits(plant, spot, scene))
 }
 
-pub spec fn is_right(found: Match, plants: [Plant], scene: Scene) -> Bool {
-  found.hours.units == true_shade(found.spot.position(), scene)
-    and found.plants
-      == plants.filter(plant => suits(plant, found.spot, scene)).map(plant => plant.name)
+pub spec fn is_right(found: Match, spots: SpotTable, scene: Scene) -> Bool {
+  found.hours.units == true_shade(spots.position(found.spot), scene)
 }
 
 pub spec fn Order.covers(self, query: Query) -> Bool {
@@ -59,13 +58,14 @@ pub fn execute<E>(
   edit cache: Cache,
   save: fn(Batch) fails E,
 ) -> Outcome {
+  require index.soils == cache.spots.soils
   proved require order.covers(query)
 
   // The order isn't mentioned, so reordering the tests never changes the answer.
   tested claim if succeeds and (old cache).is_true() {
-    result.matches.map(it => it.spot)
+    result.matches.map(it => cache.spots.spot(it.spot))
         == cache.spots.all().filter(spot => qualifies(spot, query, index.plants, old cache.scene))
-      and every it in result.matches { is_right(it, index.plants, old cache.scene) }
+      and every it in result.matches { is_right(it, cache.spots, old cache.scene) }
   }
 
   claim if succeeds { cache.unsaved.is_empty() }
@@ -77,7 +77,7 @@ pub fn execute<E>(
     passed.filters[filter] = left.size
   }
 
-  left.retain(at => not index.join(cache.spots.spot(at)).is_empty())
+  keep_joining(index, edit left, cache.spots)
   passed.join = left.size
 
   // These depend only on the spot, so they run once for all of its plants.
@@ -89,13 +89,25 @@ pub fn execute<E>(
   cache.learn(left, save)
   if not cache.unsaved.is_empty() { save(cache.take_unsaved()) }
 
-  matches = left.filter_map(at => {
-    (spot, hours) = (cache.spots.spot(at), cache.shade_of(at).hours)
-    plants = index.join(spot).filter(it => it.min_shade <= hours <= it.max_shade).map(it => it.name)
-    if plants.is_empty() { none } else { Match { spot, hours, plants } }
-  })
+  Outcome { matches: suited(left, index, cache), passed }
+}
 
-  Outcome { matches, passed }
+simd fn suited(ids: [SpotId], index: PlantIndex, cache: Cache) -> List<Match> {
+  var matches = List<Match>()
+  matches.reserve_exact(ids.size)
+  for spot in ids {
+    hours = cache.shade_of(spot).hours
+    if index.by_soil[cache.spots.soil_number(spot)].any_suits(cache.spots.slope(spot), hours) {
+      matches.push(Match { spot, hours })
+    }
+  }
+
+  matches
+}
+
+// Drops the spots whose soil and slope no plant takes.
+pub fn keep_joining(index: PlantIndex, edit ids: List<SpotId>, spots: SpotTable) {
+  keep(edit ids, at => index.by_soil[spots.soil_number(at)].any_takes(spots.slope(at)))
 }
 
 // Drops the spots that the filter rejects. Only a filter on shade traces them.

@@ -12,6 +12,17 @@ const orders: List<List<Filter>> = [
 
 fn empty_cache(site: Site) -> Cache { Cache.restore(none, Scene.of(site), site.spots) }
 
+fn plants_for(found: Match, site: Site, index: PlantIndex) -> List<Text> {
+  candidates = index.by_soil[site.spots.soil_number(found.spot)]
+  var names = List<Text>()
+  for at, plant in candidates.plants {
+    mask = candidates.suited(at / join.run_size, site.spots.slope(found.spot), found.hours)
+    if ((mask >> (at % join.run_size)) & 1) == 1 { names.push(index.plants[plant].name) }
+  }
+
+  names
+}
+
 test "every order gives the plain model's matches" (small: SmallSite, asked: SmallQuery) {
   (site, query) = (small.site(), asked.query())
   expected = samples.plain_search(site, query)
@@ -19,10 +30,11 @@ test "every order gives the plain model's matches" (small: SmallSite, asked: Sma
     for join_at in 0..=3 {
       order = Order { before_join: filters[..join_at], after_join: filters[join_at..] }
       var cache = empty_cache(site)
-      outcome = execute(order, query, PlantIndex.of(site.plants), edit cache, _ => {})
-      found =
-        outcome.matches.flat_map(it => it.plants.map(plant => (it.spot.name, plant, it.hours)))
-      expect found == expected
+      index = PlantIndex.of(site.plants, site.spots.soils)
+      outcome = execute(order, query, index, edit cache, _ => {})
+      found = outcome.matches.map(it => (site.spots.spot(it.spot).name, it.hours))
+      expect found == expected.chunks_by(row => row.0).map(rows => (rows[0].0, rows[0].2))
+      expect outcome.matches.flat_map(it => plants_for(it, site, index)) == expected.map(it => it.1)
     }
   }
 }
@@ -53,7 +65,7 @@ test "a spot that's rejected before its shade is needed isn't traced, and the re
   outcome = execute(
     order,
     Query { max_shade: 1 },
-    PlantIndex.of(site.plants),
+    PlantIndex.of(site.plants, site.spots.soils),
     edit cache,
     batch => saved.push(batch.results.size),
   )

@@ -5,10 +5,11 @@ import system
 import ./cache
 import ./query { Query }
 import ./report
+import ./rows
 import ./search
 import ./shade
 import ./site { Hours, Slope }
-import ./store
+import ./store { Searched }
 import ./tables { Table }
 import ./tracer
 
@@ -85,26 +86,31 @@ fn change(folder: Path, table: Table, change: tables.Change) {
 }
 
 fn find(folder: Path, query: Query) {
-  searched = store.search_site(folder, query)
-  print(report.matches(searched.answer))
-  if searched.found_damage {
+  Searched { answer, spots, found_damage } = store.search_site(folder, query)
+  var pairs: Size = 0
+  print(add => {
+    pairs = rows.print(answer.outcome.matches, spots, answer.index, add)
+  })
+
+  if found_damage {
     io.print_error("Some saved results were damaged or half written, and have been dropped.")
   }
 
-  io.print_error(report.account(searched.answer))
+  io.print_error(report.account(answer, pairs))
 }
 
-fn print(text: Str) {
-  io.with_stdout(add => add(text)) catch e {
-    fail Failure.output_lost("the output is incomplete: {e}")
-  }
+fn print(fill: fn(fn([u8]) fails io.Error) fails io.Error) {
+  io.with_stdout(fill) catch e { fail Failure.output_lost("the output is incomplete: {e}") }
 }
 
 fn run(folder: Path, command: Command) {
   match command {
     :put(table, file, options) => put(folder, table, file.path(), options)
     :remove(table, names) => change(folder, table, :remove(names))
-    :list(table) => print(tables.as_csv(store.load_site(folder), table))
+    :list(table) => {
+      text = tables.as_csv(store.load_site(folder), table)
+      print(add => add(text))
+    }
     :search(options) => find(folder, options.query())
   }
 }

@@ -83,9 +83,11 @@ pub fn plan<E>(
     })
   }
 
+  var joined = copy sample
+  executor.keep_joining(index, edit joined, cache.spots)
   join = Estimate {
-    cost: mean(sample.sum(at => index.cost(cache.spots.spot(at))), sample.size),
-    rejects: rate(sample.count(at => index.join(cache.spots.spot(at)).is_empty()), sample.size),
+    cost: mean(sample.sum(at => index.by_soil[cache.spots.soil_number(at)].cost()), sample.size),
+    rejects: rate(sample.size - joined.size, sample.size),
   }
 
   arrange(filters, join, sample.size)

@@ -63,7 +63,7 @@ fn garden(plant_soils: [SoilKind]) -> Site {
 fn plan_for(site: Site, query: Query, known: Size = 0) -> Plan {
   var cache = Cache.restore(none, Scene.of(site), site.spots)
   cache.learn(site.spots.ids()[..known], _ => {})
-  plan(query, PlantIndex.of(site.plants), edit cache, _ => {})
+  plan(query, PlantIndex.of(site.plants, site.spots.soils), edit cache, _ => {})
 }
 
 test "the estimates are close to the true costs and rates" {
@@ -91,7 +91,12 @@ test "a sample that's already traced doesn't make shade seem cheap" {
   site = garden([:loam])
   var cache = Cache.restore(none, Scene.of(site), site.spots)
   for _ in 0..2 {
-    chosen = plan(Query { min_shade: 1 }, PlantIndex.of(site.plants), edit cache, _ => {})
+    chosen = plan(
+      Query { min_shade: 1 },
+      PlantIndex.of(site.plants, site.spots.soils),
+      edit cache,
+      _ => {},
+    )
     expect chosen.after_join.map(it => it.estimate.cost) == [98]
   }
 }
@@ -104,7 +109,12 @@ test "a cheap filter that passes the whole sample still goes before shade" {
 test "with no condition on shade, planning traces nothing" {
   site = garden([:loam])
   var cache = Cache.restore(none, Scene.of(site), site.spots)
-  _ = plan(Query { max_slope: 1 }, PlantIndex.of(site.plants), edit cache, _ => {})
+  _ = plan(
+    Query { max_slope: 1 },
+    PlantIndex.of(site.plants, site.spots.soils),
+    edit cache,
+    _ => {},
+  )
   expect cache.traced == 0
 }
 

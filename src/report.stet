@@ -1,30 +1,13 @@
-// What a search prints: its matches as CSV, and an account of its plan and its work.
-import csv
+// A search's account of its plan and its work.
 import unicode
 import ./planner { Estimate, Ranked }
 import ./search { Answer }
 
 type Tenths = Decimal(1)
 
-// One row for each spot and plant.
-pub fn matches(answer: Answer) -> Text {
-  var out = csv.Writer.for_programs(',', line_ending: :lf)
-  out.write_row(["spot", "plant", "soil", "slope", "shade_hours"])
-  for it in answer.outcome.matches {
-    slope = it.spot.slope.text().without_trailing_zeros()
-    hours = it.hours.text().without_trailing_zeros()
-    for plant in it.plants {
-      for cell in [it.spot.name[..], plant, it.spot.soil, slope, hours] { out.write_cell(cell) }
-      out.end_row()
-    }
-  }
-
-  out.take_text()
-}
-
-pub fn account(answer: Answer) -> Text {
+// `pairs` is the number of rows that were printed.
+pub fn account(answer: Answer, pairs: Size) -> Text {
   found = answer.outcome.matches
-  pairs = found.sum(it => it.plants.size)
   avoided = answer.spots - answer.traced
   """
     Plan, from a sample of {answer.plan.sample_size.with_noun("spot", "spots")}:

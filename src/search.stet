@@ -28,6 +28,7 @@ pub fn check(site: Site, query: Query) {
 
 pub data Answer {
   plan: Plan,
+  index: PlantIndex,
   outcome: Outcome,
   spots: Size,
   traced: Size,
@@ -45,21 +46,20 @@ pub fn run<E>(site: Site, query: Query, edit cache: Cache, save: fn(Batch) fails
 
   // Whatever the plan, and whatever was saved, the matches are exactly the right ones.
   tested claim if succeeds and (old cache).is_true() {
-    result.outcome.matches.map(it => it.spot) == site.spots.all().filter(
+    result.outcome.matches.map(it => site.spots.spot(it.spot)) == site.spots.all().filter(
       spot => executor.qualifies(spot, query, wanted_plants(site, query), old cache.scene)
-    )
-      and every it in result.outcome.matches {
-        executor.is_right(it, wanted_plants(site, query), old cache.scene)
-      }
+    ) and every it in result.outcome.matches { executor.is_right(it, site.spots, old cache.scene) }
   }
 
-  index = PlantIndex.of(site.plants.filter(plant => query.allows_plant(plant.name)))
+  index =
+    PlantIndex.of(site.plants.filter(plant => query.allows_plant(plant.name)), site.spots.soils)
   plan = planner.plan(query, index, edit cache, save)
   traced_for_sample = cache.traced
   outcome = executor.execute(plan.order(), query, index, edit cache, save)
 
   Answer {
     plan,
+    index,
     outcome,
     spots: site.spots.size,
     traced: cache.traced,

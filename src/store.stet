@@ -8,6 +8,7 @@ import ./search { Answer }
 import ./shade { Scene }
 import ./site { Site }
 import ./site_file
+import ./spots { SpotTable }
 
 pub table Unusable | message: LogLine {
   missing          | "there's no store here yet: `put` makes one"
@@ -36,7 +37,7 @@ pub fn change_site<E>(folder: Path, may_create: Bool, change: fn(edit Site) fail
   io.save_with("{folder}/site.db", add => site_file.write(site, add))
 }
 
-pub data Searched { answer: Answer, found_damage: Bool }
+pub data Searched { answer: Answer, spots: SpotTable, found_damage: Bool }
 
 // Everything that was traced is durable once this returns.
 pub fn search_site(folder: Path, query: Query) -> Searched {
@@ -48,7 +49,7 @@ pub fn search_site(folder: Path, query: Query) -> Searched {
   var cache = Cache.restore(found.saved, Scene.of(site), site.spots)
   var log = results_log.open(folder, found, cache)
   answer = search.run(site, query, edit cache, batch => log.add(batch))
-  Searched { answer, found_damage: found.is_damaged }
+  Searched { answer, spots: site.spots, found_damage: found.is_damaged }
 }
 
 fn lock(folder: Path) -> io.Lock {
