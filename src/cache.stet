@@ -1,5 +1,4 @@
 // Remembers each spot's shade, for as long as its inputs stay the same.
-import bytes { Bytes }
 import ./shade { Scene, Shade, true_shade }
 import ./site { Spot }
 import ./spots { SpotId, SpotRow, SpotTable }
@@ -11,19 +10,33 @@ const batch_size = 256
 // It has the whole spot, so that any edit to the spot makes it another's result.
 pub data Result { spot: Spot, shade: Shade }
 
-pub data Batch { results: List<Result> }
-
-pub Batch is Bytes { is_saved = true }
+// Spots of the cache's table, with their shade.
+pub type Batch = List<(SpotId, Shade)>
 
 // What earlier searches saved, and the scene that they traced against.
-pub data Saved { scene: Scene, results: List<Result> }
+pub data Saved {
+  scene: Scene,
+  spots: SpotTable,
+  shades: List<Shade?>,  // For each of those spots.
+  others: List<Result>,  // For spots that weren't in that table.
+} where shades.size == spots.size
+
+fn Saved.results(self) -> List<Result> {
+  var results = copy @others
+  for at, it in @shades {
+    if it is some(shade) { results.push(Result { spot: @spots.spot(at), shade }) }
+  }
+
+  results
+}
 
 // A cache serves one search, and its scene and its spots never change.
 pub type Cache {
   pub readonly scene: Scene,
   pub readonly spots: read SpotTable,
-  pub readonly known: List<Shade?>,  // For each spot.
-  pub readonly unsaved: List<Result> = [],
+  pub readonly known: List<Shade?>,   // For each spot.
+  pub readonly others: List<Result>,  // What was saved for spots that have since changed.
+  pub readonly unsaved: Batch = [],
   asked: List<Bool>,                 // Whether each spot's shade has been needed.
   pub readonly reused: Size = 0,     // How many of those had a saved result,
   pub readonly traced: Size = 0,     // and how many didn't.
@@ -37,50 +50,70 @@ pub spec fn are_true(results: [Result], scene: Scene) -> Bool {
   }
 }
 
+pub spec fn Cache.is_true_batch(self, batch: Batch) -> Bool {
+  every it in batch {
+    it.1.hours.units == true_shade(@spots.position(it.0), @scene)
+  }
+}
+
 // This can't be a claim on the type, since only tracing them again could show that the results in a
 // file are true.
 pub spec fn Cache.is_true(self) -> Bool {
-  are_true(@unsaved, @scene) and every at in 0..@known.size {
+  are_true(@others, @scene) and @is_true_batch(@unsaved) and every at in 0..@known.size {
     if @known[at] is some(shade) { shade.hours.units == true_shade(@spots.position(at), @scene) }
   }
 }
 
 // Keeps the saved results that still apply to these spots in this scene.
-pub fn Cache.restore(saved: Saved?, take scene: Scene, spots: SpotTable) -> Cache {
+pub fn Cache.restore(take saved: Saved?, take scene: Scene, spots: SpotTable) -> Cache {
   from spots
   claim result.scene == old scene and result.spots == spots and result.unsaved.is_empty()
 
   // A result is kept only if its spot and its scene are unchanged, and then it always is.
+  // (A file's `others` are never for a spot in its own table.)
   tested claim every at in 0..spots.size {
     if result.known[at] is some(shade) {
-      saved is some(earlier)
+      old saved is some(earlier)
         and earlier.scene == result.scene
-        and earlier.results.has(Result { spot: spots.spot(at), shade })
+        and earlier.results().has(Result { spot: spots.spot(at), shade })
     }
   }
 
-  tested claim if saved is some(earlier) and earlier.scene == result.scene {
-    every at in 0..spots.size {
-      if earlier.results.any(it => it.spot == spots.spot(at)) { result.known[at] is not none }
+  tested claim if old saved is some(earlier) and earlier.scene == result.scene {
+    every it in earlier.results() {
+      if spots.all().has(it.spot) and not (earlier.others.has(it) and earlier.spots == spots) {
+        any at in 0..spots.size { spots.spot(at) == it.spot and result.known[at] is not none }
+      }
     }
   }
 
   // However the site has changed, what was true when it was saved can't give a stale answer.
-  tested claim if saved is none
-      or (saved is some(earlier) and are_true(earlier.results, earlier.scene)) {
+  tested claim if old saved is none
+      or (old saved is some(earlier) and are_true(earlier.results(), earlier.scene)) {
     result.is_true()
   }
 
-  var known = List<Shade?>.filled(spots.size, none)
-  if saved is some(earlier) and earlier.scene == scene {
-    var shades = Map<SpotRow, Shade>()
-    for it in earlier.results { shades[SpotRow.of(it.spot)] = it.shade }
-    for at, edit it in known {
-      if shades.get(spots.row(at)) is some(shade) { it = shade }
-    }
+  (known, others) = match take saved {
+    some(earlier) if earlier.scene == scene => carry_over(earlier, spots)
+    else => (List<Shade?>.filled(spots.size, none), List<Result>())
   }
 
-  Cache { scene, spots, known, asked: List.filled(spots.size, false) }
+  Cache { scene, spots, known, others, asked: List.filled(spots.size, false) }
+}
+
+// Returns the saved shade of each of these spots, and the results that are for none of them.
+fn carry_over(take saved: Saved, spots: SpotTable) -> (List<Shade?>, List<Result>) {
+  if saved.spots == spots { return (saved.shades, saved.others) }
+
+  var places = Map<SpotRow, Size>()
+  for at in 0..spots.size { places[spots.row(at)] = at }
+
+  var known = List<Shade?>.filled(spots.size, none), others = List<Result>()
+  for it in take saved.results() {
+    if places.get(SpotRow.of(it.spot)) is some(at) { known[at] = it.shade } else { others.push(it) }
+  }
+
+  (known, others)
 }
 
 // Makes these spots' shade known. It passes new results to `save` whenever it has a batch of them.
@@ -110,17 +143,16 @@ pub fn Cache.learn<E>(edit self, wanted: [SpotId], save: fn(Batch) fails E) {
   if unknown.is_empty() { return }
 
   tracer.sort_into_tiles(edit unknown, at => @spots.position(at))
-  scene = copy @scene
-  prepared = Tracer.of(scene)
+  prepared = Tracer.of(@scene)
   for tile in unknown.chunks(tracer.tile_size) {
     for place, shade in prepared.trace(tile.map(at => @spots.position(at))) {
       @known[tile[place]] = shade
-      @unsaved.push(Result { spot: @spots.spot(tile[place]), shade })
+      @unsaved.push((tile[place], shade))
       @traced += 1
       @box_tests += shade.box_tests
     }
 
-    if @unsaved.size >= batch_size { save(@take_unsaved()) }
+    if @unsaved.size >= batch_size { save(@unsaved.take()) }
   }
 }
 
@@ -130,9 +162,9 @@ pub inline fn Cache.shade_of(self, at: SpotId) -> Shade {
 
 // Returns the results that have been traced since the last call.
 pub fn Cache.take_unsaved(edit self) -> Batch {
-  claim @scene == old @scene and result.results == old @unsaved and @unsaved.is_empty()
+  claim @scene == old @scene and result == old @unsaved and @unsaved.is_empty()
   claim identical(@known, old @known) and @traced == old @traced
-  claim if (old self).is_true() { @is_true() and are_true(result.results, @scene) }
+  claim if (old self).is_true() { @is_true() and @is_true_batch(result) }
 
-  Batch { results: replace(edit @unsaved, []) }
+  @unsaved.take()
 }

@@ -21,7 +21,8 @@ fn second_cache(scene: Scene, spots: SpotTable) -> Cache {
   first_spots = table_of(under)
   var first = Cache.restore(none, covered(), first_spots)
   expect hours_of_first(edit first) == 3
-  Cache.restore(Saved { scene: covered(), results: first.take_unsaved().results }, scene, spots)
+  saved = Saved { scene: covered(), spots: first_spots, shades: first.known, others: [] }
+  Cache.restore(saved, scene, spots)
 }
 
 test "a spot is traced once, however often it's needed" {
@@ -36,6 +37,11 @@ test "a saved result is reused while nothing has changed" {
   var cache = second_cache(covered(), spots)
   for _ in 0..3 { expect hours_of_first(edit cache) == 3 }
   expect (cache.traced, cache.reused, cache.unsaved.size) == (0, 1, 0)
+}
+
+test "it follows its spot when others are added before it" {
+  spots = SpotTable.of([under.spot("A"), under.spot("a")])
+  expect second_cache(covered(), spots).known == [none, Shade { hours: 3, box_tests: 1 }]
 }
 
 test "it's dropped after any edit to its spot" {

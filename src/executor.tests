@@ -67,7 +67,7 @@ test "a spot that's rejected before its shade is needed isn't traced, and the re
     Query { max_shade: 1 },
     PlantIndex.of(site.plants, site.spots.soils),
     edit cache,
-    batch => saved.push(batch.results.size),
+    batch => saved.push(batch.size),
   )
 
   expect outcome.matches.size == 300 and outcome.passed.join == 300

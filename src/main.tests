@@ -196,6 +196,17 @@ test "a store from version 1 keeps its tables and its results" with scenarios {
   })
 }
 
+test "a spot that's moved and searched for still has its result when it's moved back"
+    with scenarios {
+  with_store(() => {
+    expect avoided() == reused(0)
+    succeed("db put spots moved.csv")
+    expect avoided() == reused(2)
+    succeed("db put spots spots.csv")
+    expect avoided() == reused(3)
+  })
+}
+
 test "the results file doesn't grow with spots that keep moving" with scenarios {
   with_store(() => {
     _ = avoided()

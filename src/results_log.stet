@@ -1,84 +1,132 @@
-// The store's file results.db. Its first frame is a scene, and each later one is a batch of results
-// that were traced against that scene.
+// The store's file results.db. Its first two frames are a table of spots and a scene. Each later
+// one is a batch of results that were traced for those spots against that scene.
 //
 // Changes to the tables never touch this file. Each search compares it with the tables instead, so
 // no crash can come between a change and the dropping of the results that it spoiled.
-import bytes
+import bytes { Bytes }
 import io
 import ./cache { Batch, Cache, Result, Saved }
 import ./frames
-import ./shade { Scene }
+import ./shade { Scene, Shade }
+import ./site { Hours }
+import ./spots { SpotId, SpotTable }
 
 // Change this whenever tracing would give other answers, so that older results are dropped.
-const label = "shadeplan results 1\n"
+const label = "shadeplan results 2\n"
+
+data Preface { scene: Scene, others: List<Result> }
+
+data Columns { spots: List<SpotId>, hours: List<Hours>, box_tests: List<Size> }
+  where hours.size == spots.size and box_tests.size == spots.size
+
+Preface is Bytes { is_saved = true }
+Columns is Bytes { is_saved = true }
 
 // What could be read of the file. Anything after a damaged frame is lost, and will be traced again.
-pub type Found {
-  pub readonly saved: Saved?,
-  pub readonly is_damaged: Bool,
+pub data Found {
+  saved: Saved?,
+  is_damaged: Bool,
   writer: frames.Writer?,  // None unless more frames can follow the file as it is.
 }
+
+const unreadable = Found { saved: none, is_damaged: true, writer: none }
 
 pub fn read(folder: Path) -> Found {
   file = io.read("{folder}/results.db") catch io.Error { reason: :missing, .. } {
     return Found { saved: none, is_damaged: false, writer: none }
   }
 
-  contents = frames.read(label, file)
-  saved = decode(contents.payloads)
-  is_whole = contents.is_whole and saved is not none
-  Found { saved, is_damaged: not is_whole, writer: if is_whole { contents.writer } else { none } }
+  (if file.starts_with(label_1) { decode_version_1(file) } else { decode(file) }) else unreadable
 }
 
-fn decode(payloads: [[u8]]) -> Saved? {
-  scene = try bytes.try_decode<Scene>(try payloads.first())
-  var results = List<Result>()
-  for payload in payloads[1..] {
-    results.append((try bytes.try_decode<Batch>(payload)).results)
+fn decode(take file: List<u8>) -> Found? {
+  contents = frames.read(label, file)
+  [packed, preface, ..] = contents.payloads else return none
+  Preface { scene, others } = try bytes.try_decode<Preface>(preface)
+
+  var shades = List<Shade?>.filled(try spots.size_of(packed), none)
+  for payload in contents.payloads[2..] {
+    batch = try bytes.try_decode<Columns>(payload)
+    for at, spot in batch.spots {
+      if spot >= shades.size { return none }
+      shades[spot] = Shade { hours: batch.hours[at], box_tests: batch.box_tests[at] }
+    }
   }
 
-  Saved { scene, results }
+  (size, is_whole, writer) = (packed.size, contents.is_whole, copy contents.writer)
+  table = try SpotTable.from_bytes(frames.into_first_payload(label, file, size))
+  Found {
+    saved: Saved { scene, spots: table, shades, others },
+    is_damaged: not is_whole,
+    writer: if is_whole { writer } else { none },
+  }
 }
 
-pub unique type Log { file: io.Appender, writer: frames.Writer }
+// Version 1 had a scene, and then batches that had each result's whole spot.
+const label_1 = "shadeplan results 1\n"
 
-// Opens the file for `cache` to add to. The caller has to hold the store's lock from before `read`.
-pub fn open(folder: Path, found: Found, cache: Cache) -> Log {
-  writer = found.writer_for(cache) else rewrite(folder, cache)
-  Log { file: io.open_appender("{folder}/results.db"), writer }
+data BatchV1 { results: List<Result> }
+
+BatchV1 is Bytes { is_saved = true }
+
+fn decode_version_1(file: [u8]) -> Found? {
+  contents = frames.read(label_1, file)
+  scene = try bytes.try_decode<Scene>(try contents.payloads.first())
+  var others = List<Result>()
+  for payload in contents.payloads[1..] {
+    others.append((try bytes.try_decode<BatchV1>(payload)).results)
+  }
+
+  saved = Saved { scene, spots: SpotTable.of([]), shades: [], others }
+  Found { saved, is_damaged: not contents.is_whole, writer: none }
 }
 
-// Returns none if the file has to be written again: because it's missing or damaged, it's for
-// another scene, or most of its results are for spots that have since changed.
-fn Found.writer_for(self, cache: Cache) -> frames.Writer? {
-  claim if result is not none { @saved is some(saved) and saved.scene == cache.scene }
+// Returns none if the file has to be written again: because it's missing or damaged, or it's for
+// another scene or another table of spots.
+pub fn Found.writer_for(self, scene: Scene, spots: SpotTable) -> frames.Writer? {
+  claim if result is not none {
+    @saved is some(saved) and saved.scene == scene and saved.spots == spots
+  }
 
   saved = try @saved
-  if saved.scene != cache.scene
-      or saved.results.size > 2 * cache.known.count(it => it is not none) {
-    return none
-  }
-
-  @writer
+  if saved.scene == scene and saved.spots == spots { @writer } else { none }
 }
 
-fn rewrite(folder: Path, cache: Cache) -> frames.Writer {
-  var results = List<Result>()
-  for at, known in cache.known {
-    if known is some(shade) { results.push(Result { spot: cache.spots.spot(at), shade }) }
+// Writes the file again with what the cache has. Results for spots that have since changed are
+// kept, in case they change back, unless they're most of the results or the file was damaged.
+pub fn rewrite(folder: Path, cache: Cache, was_damaged: Bool) -> frames.Writer {
+  var known = Batch()
+  for at, it in cache.known {
+    if it is some(shade) { known.push((SpotId(at), shade)) }
   }
 
-  (scene, batch) = (bytes.encode(cache.scene), bytes.encode(Batch { results }))
+  others = if was_damaged or cache.others.size > known.size { [] } else { cache.others[..] }
+  (preface, batch) = (bytes.encode(Preface { scene: cache.scene, others }), encode(known))
   var writer: frames.Writer? = none
   io.save_with("{folder}/results.db", add => {
-    writer = frames.write_file(label, [scene, batch], add)
+    writer = frames.write_file(label, [cache.spots.bytes, preface, batch], add)
   })
 
   writer else panic("the file was written")
 }
 
+fn encode(batch: Batch) -> List<u8> {
+  bytes.encode(Columns {
+    spots: batch.map(((spot, _)) => spot),
+    hours: batch.map(((_, shade)) => shade.hours),
+    box_tests: batch.map(((_, shade)) => shade.box_tests),
+  })
+}
+
+pub unique type Log { file: io.Appender, writer: frames.Writer }
+
+// Opens the file to add to. The caller has to hold the store's lock from before `read`.
+pub fn open(folder: Path, take writer: frames.Writer) -> Log {
+  Log { file: io.open_appender("{folder}/results.db"), writer }
+}
+
 // The batch is durable once this returns. After a failure, the log mustn't be used again.
 pub fn Log.add(edit self, batch: Batch) {
-  @file.add(@writer.frame(bytes.encode(batch)))
+  @file.add(@writer.frame(encode(batch)))
   @file.sync()
 }

@@ -27,6 +27,8 @@ pub type SpotTable {
   names_start: Size,
 }
 
+pub SpotTable is Equal
+
 const column_count = 6
 type Field = name_end | x | y | z | soil | slope
 
@@ -127,6 +129,13 @@ inline fn Column.store(self, edit packed: [u8], at: Size, number: Int) {
 
 inline fn Column.excess(self, packed: [u8], at: Size) -> u64 {
   packed.load_le64(@start + at * @range.width) & @mask
+}
+
+// Returns how many spots a table's bytes say that it has. Each takes at least a byte, for its name.
+pub fn size_of(packed: [u8]) -> Size? {
+  var header_size = 0
+  header = try bytes.try_decode_at<Header>(packed, edit header_size)
+  if header.size <= packed.size { header.size } else { none }
 }
 
 // Returns none unless every row of the table is a valid spot.

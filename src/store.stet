@@ -45,11 +45,13 @@ pub fn search_site(folder: Path, query: Query) -> Searched {
   site = load_site(folder)
   search.check(site, query)
 
+  scene = Scene.of(site)
   found = results_log.read(folder)
-  var cache = Cache.restore(found.saved, Scene.of(site), site.spots)
-  var log = results_log.open(folder, found, cache)
+  (writer, found_damage) = (found.writer_for(scene, site.spots), found.is_damaged)
+  var cache = Cache.restore(take found.saved, scene, site.spots)
+  var log = results_log.open(folder, writer else results_log.rewrite(folder, cache, found_damage))
   answer = search.run(site, query, edit cache, batch => log.add(batch))
-  Searched { answer, spots: site.spots, found_damage: found.is_damaged }
+  Searched { answer, spots: site.spots, found_damage }
 }
 
 fn lock(folder: Path) -> io.Lock {
