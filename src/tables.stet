@@ -1,7 +1,8 @@
 // Changing and listing a site's tables, whose rows come and go as CSV.
 import csv { Csv }
 import ./site { Building, Plant, Site, Spot, Sun }
-import ./spots { SpotTable }
+import ./spot_csv
+import ./spots { SpotRow, SpotTable }
 
 pub type Table = spots | buildings | suns | plants
 
@@ -42,11 +43,46 @@ Plant is Row {
 // If this fails, the site is as it was.
 pub fn apply(edit site: Site, table: Table, change: Change) {
   match table {
-    :spots => site.spots = SpotTable.of(changed(site.spots.all(), change))
+    :spots => site.spots = changed_spots(site.spots, change)
     :buildings => site.buildings = changed(site.buildings, change)
     :suns => site.suns = changed(site.suns, change)
     :plants => site.plants = changed(site.plants, change)
   }
+}
+
+fn changed_spots(table: SpotTable, change: Change) -> SpotTable {
+  quick = match change {
+    :put(text) => put_usual_spots(table, text)
+    :replace(text) => put_usual_spots(SpotTable.of([]), text)
+    :remove(_) => none
+  }
+
+  quick else SpotTable.of(changed(table.all(), change))
+}
+
+// Builds no record or text for a spot. Returns none if the file is unusual or repeats a name.
+fn put_usual_spots(table: SpotTable, text: Str) -> SpotTable? {
+  var rows = try spot_csv.parse(text)
+  rows.sort_by(row => row.name)
+  for at in 1..rows.size {
+    if rows[at - 1].name == rows[at].name { return none }
+  }
+
+  if table.size == 0 { return SpotTable.of_rows(rows) }
+
+  var merged = List<SpotRow>(), next: Size = 0
+  for at in 0..table.size {
+    kept = table.row(at)
+    while next < rows.size and rows[next].name <= kept.name {
+      merged.push(rows[next])
+      next += 1
+    }
+
+    if next == 0 or rows[next - 1].name != kept.name { merged.push(kept) }
+  }
+
+  merged.extend(rows[next..])
+  SpotTable.of_rows(merged)
 }
 
 fn changed<T: Row + Csv + Owned + Copy>(rows: [T], change: Change) -> List<T> {

@@ -29,6 +29,28 @@ test "rows are added, replaced and removed by name, and kept sorted" {
   expect soils(site) == "d:silt"
 }
 
+fn rows_named(numbers: [u8], soil: Str) -> Text {
+  header + numbers.map(it => "s{it % 20},{it},0,0,{soil},1\n").join("")
+}
+
+test "spots are put as the rows of any table are" (first: List<u8>, second: List<u8>) {
+  stored = SpotTable.of(
+    changed(List<Spot>(), :put(rows_named(Set.of(first.map(it => it % 20)).keys(), "clay")))
+  )
+  change: Change = if each(true, false) {
+    :put(rows_named(second, "loam"))
+  } else {
+    :replace(rows_named(second, "loam"))
+  }
+
+  plain = changed(stored.all(), change) catch e {
+    expect changed_spots(stored, change) fails BadRow.repeated(_)
+    return
+  }
+
+  expect changed_spots(stored, change) == SpotTable.of(plain)
+}
+
 test "removing a missing row removes none" {
   var site = site_with(:spots, "{header}a,0,0,0,loam,1\n")
   expect apply(edit site, :spots, :remove(["a", "b"])) fails BadRow.missing("b")
