@@ -118,7 +118,7 @@ fn carry_over(take saved: Saved, spots: SpotTable) -> (List<Shade?>, List<Result
 
 // Makes these spots' shade known. It passes new results to `save` whenever it has a batch of them.
 // If that fails, the cache mustn't be used again.
-pub fn Cache.learn<E>(edit self, wanted: [SpotId], save: fn(Batch) fails E) {
+pub fn Cache.learn<E>(edit self, wanted: [SpotId], save: nonblocking fn(Batch) fails E) {
   claim @scene == old @scene and @spots == old @spots
   tested claim if (old self).is_true() { @is_true() }
 
@@ -144,16 +144,37 @@ pub fn Cache.learn<E>(edit self, wanted: [SpotId], save: fn(Batch) fails E) {
 
   tracer.sort_into_tiles(edit unknown, at => @spots.position(at))
   prepared = Tracer.of(@scene)
-  for tile in unknown.chunks(tracer.tile_size) {
-    for place, shade in prepared.trace(tile.map(at => @spots.position(at))) {
-      @known[tile[place]] = shade
-      @unsaved.push((tile[place], shade))
-      @traced += 1
-      @box_tests += shade.box_tests
-    }
+  (batches, table) = (batches_of(unknown, @unsaved.size), @spots)
 
-    if @unsaved.size >= batch_size { save(@unsaved.take()) }
-  }
+  // The other cores trace the next batch while this one waits for the disk.
+  var in_flight = List.filled(2, List<Shade>())
+  _ = in_flight.pipeline(
+    batches.size,
+    (number, edit shades) => {
+      shades = prepared.trace_on_all_cores(batches[number].map(at => table.position(at)))
+      true
+    },
+    (number, edit shades) => {
+      for place, at in batches[number] {
+        @known[at] = shades[place]
+        @unsaved.push((at, shades[place]))
+        @traced += 1
+        @box_tests += shades[place].box_tests
+      }
+
+      if @unsaved.size >= batch_size { save(@unsaved.take()) }
+    },
+  )
+}
+
+// The first batch makes up for the results that are already waiting to be saved.
+fn batches_of(ids: [SpotId], waiting: Size) -> List<[SpotId]> {
+  from ids
+
+  first = ids.first_items((batch_size - waiting % batch_size).round_up(tracer.tile_size))
+  var batches = [first].list()
+  for batch in ids[first.size..].chunks(batch_size) { batches.push(batch) }
+  batches
 }
 
 pub inline fn Cache.shade_of(self, at: SpotId) -> Shade {

@@ -56,7 +56,7 @@ pub fn execute<E>(
   query: Query,
   index: PlantIndex,
   edit cache: Cache,
-  save: fn(Batch) fails E,
+  save: nonblocking fn(Batch) fails E,
 ) -> Outcome {
   require index.soils == cache.spots.soils
   proved require order.covers(query)
@@ -116,7 +116,7 @@ pub fn keep_passing<E>(
   query: Query,
   edit ids: List<SpotId>,
   edit cache: Cache,
-  save: fn(Batch) fails E,
+  save: nonblocking fn(Batch) fails E,
 ) {
   claim cache.scene == old cache.scene and cache.spots == old cache.spots
   tested claim if (old cache).is_true() {

@@ -56,7 +56,7 @@ pub fn plan<E>(
   query: Query,
   index: PlantIndex,
   edit cache: Cache,
-  save: fn(Batch) fails E,
+  save: nonblocking fn(Batch) fails E,
 ) -> Plan {
   claim if succeeds { result.order().covers(query) }
   claim cache.scene == old cache.scene and cache.spots == old cache.spots

@@ -5,6 +5,7 @@
 // no crash can come between a change and the dropping of the results that it spoiled.
 import bytes { Bytes }
 import io
+import system { Disk }
 import ./cache { Batch, Cache, Result, Saved }
 import ./frames
 import ./shade { Scene, Shade }
@@ -118,15 +119,30 @@ fn encode(batch: Batch) -> List<u8> {
   })
 }
 
-pub unique type Log { file: io.Appender, writer: frames.Writer }
+pub unique type Log { file: io.File, size: Size, writer: frames.Writer }
 
 // Opens the file to add to. The caller has to hold the store's lock from before `read`.
 pub fn open(folder: Path, take writer: frames.Writer) -> Log {
-  Log { file: io.open_appender("{folder}/results.db"), writer }
+  file = io.open_to_write("{folder}/results.db")
+  size = file.size()
+  Log { file, size, writer }
 }
 
 // The batch is durable once this returns. After a failure, the log mustn't be used again.
 pub fn Log.add(edit self, batch: Batch) {
-  @file.add(@writer.frame(encode(batch)))
-  @file.sync()
+  frame = @writer.frame(encode(batch))
+  @write_durably(frame) catch e {
+    // Bytes that the disk has lost would still read back, and the next search would add after them.
+    // If they can't be cut off either, their checksum gives them away.
+    _ = Disk.truncate_and_reopen(@file.handle, @size)
+    fail e
+  }
+
+  @size += frame.size
+}
+
+// `File.sync` waits, which a pipeline's stage isn't allowed to do. This blocks instead.
+fn Log.write_durably(self, frame: [u8]) {
+  @file.write_at(@size, frame)
+  if Disk.sync(@file.handle, whole: false) is :failed(reason) { fail @file.error(reason) }
 }

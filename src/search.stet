@@ -41,7 +41,12 @@ spec fn wanted_plants(site: Site, query: Query) -> [Plant] {
   site.plants.filter(plant => query.plants.is_empty() or query.plants.has(plant.name))
 }
 
-pub fn run<E>(site: Site, query: Query, edit cache: Cache, save: fn(Batch) fails E) -> Answer {
+pub fn run<E>(
+  site: Site,
+  query: Query,
+  edit cache: Cache,
+  save: nonblocking fn(Batch) fails E,
+) -> Answer {
   proved require cache.scene == Scene.of(site) and cache.spots == site.spots
 
   // Whatever the plan, and whatever was saved, the matches are exactly the right ones.

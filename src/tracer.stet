@@ -4,6 +4,7 @@
 // for the whole tile, and most of the rest for a spot. What's left is tested against a fan's rays
 // at once, in floating point. A ray that's too close to an edge to call is left to the exact test.
 import masks
+import parallel
 import ./fans { Fan, Heading, Limits, Row, Sector, lanes }
 import ./geometry { Point }
 import ./shade { Scene, Shade }
@@ -89,6 +90,10 @@ pub fn sort_into_tiles<T: Plain>(edit spots: [T], position: fn(T) -> Point) {
   for start in 0..spots.size by strip_size {
     spots[start..min(start + strip_size, spots.size)].sort_by_int(it => position(it).y.units)
   }
+}
+
+pub fn Tracer.trace_on_all_cores(self, points: [Point]) -> List<Shade> {
+  parallel.map(points.chunks(tile_size).list(), tile => @trace(tile)).flatten()
 }
 
 // Returns each point's shade. They may be in any order.
