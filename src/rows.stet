@@ -3,13 +3,15 @@
 // A spot's rows differ only in the plant. So each is written as a plant's cell, and then all that
 // lies between that and the next row's.
 import csv
+import hint
 import masks
+import cpu/simd512
 import ./executor { Match }
 import ./join { PlantIndex, run_size }
 import ./spots { SpotTable }
 
-// The output is passed on in pieces of about this size.
-const piece_size = 64 * 1024
+// A piece of the output has as many spots as could make this many rows.
+const most_rows_in_piece = 8192
 
 // Short texts are copied in one move of this size, so each is followed by this much room.
 const move_size = 32
@@ -22,15 +24,16 @@ data Cells { bytes: List<u8>, spans: List<Span> }
 data Span { start: Size, size: Size }
 
 type Printer {
+  spots: read SpotTable,
+  index: read PlantIndex,
   plants: List<List<Span>>,  // For each soil's candidates.
   plant_cells: List<u8>,
   soils: Cells,
   are_names_plain: Bool,
-  between: List<u8> = [],
-  out: List<u8>,
-  used: Size = 0,  // How much of `out` has been written.
-  rows: Size = 0,
 }
+
+// Its buffers are used again for later pieces.
+data Piece { out: List<u8> = [], size: Size = 0, rows: Size = 0, between: List<u8> = [] }
 
 // Returns how many rows follow the heading.
 pub fn print<E>(
@@ -40,71 +43,85 @@ pub fn print<E>(
   add: fn([u8]) fails E,
 ) -> Size {
   plants = cells(index.plants.map(it => it.name))
-  heading = "spot,plant,soil,slope,shade_hours\n"
-  var printer = Printer {
+  printer = Printer {
+    spots,
+    index,
     plants: index.by_soil.map(it => it.plants.map(at => plants.spans[at])),
     plant_cells: plants.bytes,
     soils: cells(spots.soils),
     are_names_plain: is_plain(spots.names()),
-    out: copy heading.bytes,
-    used: heading.size,
   }
 
-  printer.out.grow_by(min(matches.size * 256, piece_size), 0)
-  var done: Size = 0
-  loop {
-    done += printer.fill(matches[done..], spots, index)
-    add(printer.out[..printer.used])
-    printer.used = 0
-    if done == matches.size { return printer.rows }
+  add("spot,plant,soil,slope,shade_hours\n")
+  most_plants = index.by_soil.map(it => it.cost()).max() else 1
+  var piece = Piece {}, rows: Size = 0
+  for part in matches.chunks(most_rows_in_piece.ceil_div(most_plants)) {
+    printer.fill(part, edit piece)
+    add(piece.out[..piece.size])
+    rows += piece.rows
   }
+
+  rows
 }
 
-// Writes the first matches, until there's a piece to pass on, and returns how many it wrote.
-simd fn Printer.fill(edit self, matches: [Match], spots: SpotTable, index: PlantIndex) -> Size {
-  for done, it in matches {
-    if @used >= piece_size { return done }
+simd fn Printer.fill(self, matches: [Match], edit piece: Piece) {
+  simd512.enable()
+  var at: Size = 0, rows: Size = 0
+  for it in matches {
+    (soil, slope) = (@spots.soil_number(it.spot), @spots.slope(it.spot))
+    (row_end, size) = @write_between(it, edit piece.between)
+    (candidates, plants, between) = (@index.by_soil[soil], @plants[soil], piece.between[..])
 
-    (soil, slope) = (spots.soil_number(it.spot), spots.slope(it.spot))
-    @between.clear()
-    @between.push(',')
-    @between.extend(@soils.bytes[@soils.spans[soil].start..][..@soils.spans[soil].size])
-    @between.push(',')
-    add_thousandths(edit @between, slope.units)
-    @between.push(',')
-    add_thousandths(edit @between, it.hours.units)
-    @between.push('\n')
-    row_end = @between.size
-
-    name = spots.name(it.spot)
-    if @are_names_plain { @between.extend(name) } else { add_cell(edit @between, name) }
-    @between.push(',')
-    size = @between.size
-    @between.grow_by(2 * move_size, 0)
-
-    @out.grow_to(@used + size + move_size, 0)
-    put(edit @out, @used, @between, Span { start: row_end, size: size - row_end })
-    var at = @used + size - row_end
-    (candidates, plants) = (index.by_soil[soil], @plants[soil])
+    make_room(edit piece.out, at + size)
+    put(edit piece.out, at, between, Span { start: row_end, size: size - row_end })
+    at += size - row_end
     for run in 0..plants.size.ceil_div(run_size) {
       var suited = candidates.suited(run, slope, it.hours)
-      @rows += suited.count_ones()
+      rows += suited.count_ones()
       while suited != 0 {
         plant = plants[run * run_size + masks.first_set_bit(suited)]
         suited = masks.clear_first_set_bit(suited)
-        end = at + plant.size + size
-        if end + move_size > @out.size { @out.grow_to(end + move_size + 4096, 0) }
-        put(edit @out, at, @plant_cells, plant)
-        put(edit @out, at + plant.size, @between, Span { start: 0, size })
-        at = end
+        make_room(edit piece.out, at + plant.size + size)
+        put(edit piece.out, at, @plant_cells, plant)
+        put(edit piece.out, at + plant.size, between, Span { start: 0, size })
+        at += plant.size + size
       }
     }
 
     // No row follows the last, so the name that would begin one is taken back.
-    @used = at - (size - row_end)
+    at -= size - row_end
   }
 
-  matches.size
+  (piece.size, piece.rows) = (at, rows)
+}
+
+// Writes the end of one of a spot's rows and the start of the next, and returns where each ends.
+inline fn Printer.write_between(self, it: Match, edit out: List<u8>) -> (Size, Size) {
+  (soil, name) = (@soils.spans[@spots.soil_number(it.spot)], @spots.name(it.spot))
+
+  // At worst, the name is all quotes, which are doubled.
+  make_room(edit out, soil.size + 2 * longest_number + 2 * name.size + 2 * move_size)
+  out[0] = ','
+  put(edit out, 1, @soils.bytes, soil)
+  slope_end = put_number(edit out, 1 + soil.size, @spots.slope(it.spot).units)
+  row_end = put_number(edit out, slope_end, it.hours.units) + 1
+  out[row_end - 1] = '\n'
+
+  name_end = if @are_names_plain {
+    put_all(edit out, row_end, name)
+  } else {
+    put_all(edit out, row_end, cell(name))
+  }
+
+  out[name_end] = ','
+  (row_end, name_end + 1)
+}
+
+inline fn make_room(edit out: List<u8>, size: Size) {
+  if size + move_size > out.size {
+    hint.cold_path()
+    out.grow_to(size + 4096, 0)
+  }
 }
 
 // This may overwrite up to `move_size` bytes after them.
@@ -112,26 +129,51 @@ inline fn put(edit out: [u8], at: Size, from: [u8], span: Span) {
   if span.size <= move_size {
     out[at..at + move_size].copy_from(from[span.start..span.start + move_size])
   } else {
-    out[at..at + span.size].copy_from(from[span.start..span.start + span.size])
+    _ = put_all(edit out, at, from[span.start..span.start + span.size])
   }
 }
 
-// With no trailing zeros.
-inline fn add_thousandths(edit out: List<u8>, units: Int) {
-  out.extend_number(units / 1000, 10)
-  var rest = units % 1000
-  if rest != 0 { out.push('.') }
-  while rest != 0 {
-    out.push('0' + u8(rest / 100))
-    rest = rest % 100 * 10
+inline fn put_all(edit out: [u8], at: Size, text: [u8]) -> Size {
+  out[at..at + text.size].copy_from(text)
+  at + text.size
+}
+
+const longest_number = ",9223372036854775.807".size
+
+// Up to four characters, as a word.
+data Short { word: u32, size: u8 }
+
+fn Short.of(text: Str) -> Short {
+  Short { word: u32(text.bytes.load_le64_padded()), size: u8(text.size) }
+}
+
+const wholes = List.filled_by(1000, n => Short.of(",{n}"))
+
+const fractions =
+  List.filled_by(1000, n => Short.of("0.{n.zero_pad(3)}".without_trailing_zeros()[1..]))
+
+// Writes a comma and a number of thousandths, with no trailing zeros, and returns where they end.
+inline fn put_number(edit out: [u8], at: Size, units: Int) -> Size {
+  (whole, fraction) = (units / 1000, fractions[units % 1000])
+  point = if whole < wholes.size {
+    put_short(edit out, at, wholes[whole])
+  } else {
+    put_all(edit out, at, ",{whole}")
   }
+
+  put_short(edit out, point, fraction)
+}
+
+inline fn put_short(edit out: [u8], at: Size, text: Short) -> Size {
+  out.store_le32(at, text.word)
+  at + text.size
 }
 
 fn cells(texts: [Text]) -> Cells {
   var bytes = List<u8>(), spans = List<Span>()
   for text in texts {
     start = bytes.size
-    add_cell(edit bytes, text)
+    bytes.append(cell(text))
     spans.push(Span { start, size: bytes.size - start })
   }
 
@@ -141,13 +183,13 @@ fn cells(texts: [Text]) -> Cells {
 
 fn is_plain(text: [u8]) -> Bool { text.skip(0, plain) == text.size }
 
-fn add_cell(edit out: List<u8>, text: [u8]) {
-  if is_plain(text) { return out.extend(text) }
+fn cell(text: [u8]) -> List<u8> {
+  if is_plain(text) { return text }
 
   // The first cell of a file has rules of its own, so this one goes on a second row.
   var writer = csv.Writer.for_programs(',', line_ending: :lf)
   writer.write_row(["x"])
   writer.write_row([text.utf8() else panic("it was a text")])
   written = writer.take_text()
-  out.extend(written.bytes[2..written.size - 1])
+  written.bytes[2..written.size - 1]
 }

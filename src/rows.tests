@@ -74,14 +74,15 @@ test "odd names and numbers are printed as a CSV writer prints them" (plants: u8
 }
 
 test "a long answer comes in pieces" {
-  spots = List.filled_by(20, at => Spot { name: "s{at}", x: 0, y: 0, z: 0, soil: "loam", slope: 1 })
+  spots =
+    List.filled_by(120, at => Spot { name: "s{at}", x: 0, y: 0, z: 0, soil: "loam", slope: 1 })
   plants = List.filled_by(70, at => Plant {
-    name: "p".repeat(1 + 2 * at),
+    name: "p".repeat(1 + at),
     soils: Soils { names: ["loam"] },
     max_slope: 1,
     min_shade: 0,
     max_shade: 2,
   })
 
-  expect expect_plain_rows(covered_site(spots, plants, 2)) == 2
+  expect expect_plain_rows(covered_site(spots, plants, 2)) == 3
 }
