@@ -69,6 +69,11 @@ pub fn Cache.restore(take saved: Saved?, take scene: Scene, spots: SpotTable) ->
   from spots
   claim result.scene == old scene and result.spots == spots and result.unsaved.is_empty()
 
+  // After any change to the suns or the buildings, nothing is kept.
+  claim if not (old saved is some(earlier) and earlier.scene == result.scene) {
+    result.others.is_empty() and every it in result.known { it is none }
+  }
+
   // A result is kept only if its spot and its scene are unchanged, and then it always is.
   // (A file's `others` are never for a spot in its own table.)
   tested claim every at in 0..spots.size {
@@ -128,7 +133,9 @@ pub fn Cache.learn<E>(edit self, wanted: [SpotId], save: nonblocking fn(Batch) f
   }
 
   tested claim every at in 0..@known.size {
-    if (old @known)[at] is not none or not wanted.has(SpotId(at)) { @known[at] == (old @known)[at] }
+    if (old @known)[at] is not none or not wanted.any(it => it == at) {
+      @known[at] == (old @known)[at]
+    }
   }
 
   tested claim @traced - old @traced

@@ -12,7 +12,8 @@ import ./shade { Scene, Shade }
 import ./site { Hours }
 import ./spots { SpotId, SpotTable }
 
-// Change this whenever tracing would give other answers, so that older results are dropped.
+// If tracing is ever to give other answers, change this and stop reading version 1, so that older
+// results are dropped.
 const label = "shadeplan results 2\n"
 
 data Preface { scene: Scene, others: List<Result> }

@@ -3,7 +3,6 @@
 // A spot's rows differ only in the plant. So each is written as a plant's cell, and then all that
 // lies between that and the next row's.
 import csv
-import hint
 import masks
 import cpu/simd512
 import ./executor { Match }
@@ -119,7 +118,6 @@ inline fn Printer.write_between(self, it: Match, edit out: List<u8>) -> (Size, S
 
 inline fn make_room(edit out: List<u8>, size: Size) {
   if size + move_size > out.size {
-    hint.cold_path()
     out.grow_to(size + 4096, 0)
   }
 }

@@ -44,12 +44,13 @@ grep -q '(0 reused, 13,242 not needed)' first || fail "$(cat first)"
 grep -q '^Shade avoided: 50,000 ' second || fail "$(cat second)"
 cmp expected again
 
-# A search that's killed keeps the batches that it has saved.
+# A search that's killed keeps the batches that it has saved. They follow a copy of the spots.
+enough=$(($(wc -c < killed/site.db) + 20000))
 "$PROGRAM" killed search --min-shade 4 > /dev/null 2>&1 &
 search=$!
-for _ in $(seq 3000); do
-  [ -f killed/results.db ] && [ "$(wc -c < killed/results.db)" -gt 100000 ] && break
-  sleep 0.01
+for _ in $(seq 30000); do
+  [ -f killed/results.db ] && [ "$(wc -c < killed/results.db)" -gt $enough ] && break
+  sleep 0.001
 done
 kill -9 $search 2> /dev/null || true
 wait $search 2> /dev/null || true
