@@ -117,9 +117,7 @@ inline fn Printer.write_between(self, it: Match, edit out: List<u8>) -> (Size, S
 }
 
 inline fn make_room(edit out: List<u8>, size: Size) {
-  if size + move_size > out.size {
-    out.grow_to(size + 4096, 0)
-  }
+  if size + move_size > out.size { out.grow_to(size + 4096, 0) }
 }
 
 // This may overwrite up to `move_size` bytes after them.

@@ -50,17 +50,30 @@ pub fn apply(edit site: Site, table: Table, change: Change) {
   }
 }
 
+// It first tries a way that builds no record or text for a spot. The general way words any refusal.
 fn changed_spots(table: SpotTable, change: Change) -> SpotTable {
   quick = match change {
     :put(text) => put_usual_spots(table, text)
     :replace(text) => put_usual_spots(SpotTable.of([]), text)
-    :remove(_) => none
+    :remove(names) => remove_known_spots(table, Set.of(names))
   }
 
   quick else SpotTable.of(changed(table.all(), change))
 }
 
-// Builds no record or text for a spot. Returns none if the file is unusual or repeats a name.
+// Returns none if a name is unknown.
+fn remove_known_spots(table: SpotTable, names: Set<Text>) -> SpotTable? {
+  var kept = List<SpotRow>()
+  kept.reserve_exact(table.size)
+  for at in 0..table.size {
+    row = table.row(at)
+    if not names.has(row.name) { kept.push(row) }
+  }
+
+  if kept.size == table.size - names.size { SpotTable.of_rows(kept) } else { none }
+}
+
+// Returns none if the file is unusual or repeats a name.
 fn put_usual_spots(table: SpotTable, text: Str) -> SpotTable? {
   var rows = try spot_csv.parse(text)
   rows.sort_by(row => row.name)
