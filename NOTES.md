@@ -7,7 +7,10 @@
 - **Is a spot "unchanged" if only its soil or slope is edited?** Its shade would be the same, but the
   spec says "its spot", so any edit to a spot has it traced again.
 - **What is a cost?** Here it's a count of comparisons and ray-against-box tests, and not a time, so
-  that the same store and the same search always get the same plan.
+  that the same store and the same search always get the same plan. A trace costs the box tests that
+  a plain scan would make, in name order up to each ray's first blocker, and the report gives that
+  number too. The tracer rules most boxes out in bulk, so this overstates shade beside the other steps.
+  Should it count the tracer's own work? That would change plans and reports, but no match.
 
 ## Rules that must always hold
 1. A search lists exactly the spots that meet my conditions, each with exactly the plants that suit
@@ -39,7 +42,7 @@
 - "Unchanged" compares contents when a search begins. Putting the same rows again, in any order, keeps
   the results, and so does a change that's undone before the next search. Any other change to the suns
   or the buildings, even a rename, drops them all.
-- A search saves its results about every 256 traces, and fails if it can't. Changes and other searches
-  wait for it to finish.
+- A search saves its results about every 256 traces, and fails if it can't. It traces the next batch
+  while one is being saved, so a crash can lose two. Changes and other searches wait for it to finish.
 - Damaged results are dropped, with a notice, and traced again. A damaged site.db stops every command,
   and is never written over.

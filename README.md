@@ -34,8 +34,9 @@ The matches go to standard output as CSV, and the report to standard error:
     Shade traced: 17 (7 for the sample), in 541 box tests
     Shade avoided: 30 (0 reused, 30 not needed)
 
-The costs and pass rates are estimates, and the spots are actual counts. Run it again, and the last
-line is `Shade avoided: 47 (17 reused, 30 not needed)`.
+The costs and pass rates are estimates, and the spots are actual counts. Box tests are counted as if
+each ray tried the buildings in name order until one blocked it, though most are ruled out in bulk.
+Run it again, and the last line is `Shade avoided: 47 (17 reused, 30 not needed)`.
 
 ## Commands
 
@@ -59,29 +60,43 @@ an unreadable input, and 3 if the store or the output can't be used.
 Numbers have up to 3 decimal places, or 6 in a sun's vector.
 
 A store has two checksummed files. site.db has the tables, and is replaced whole by each change.
-results.db is a log of traced shade, which is safe to delete.
+results.db is a log of traced shade, which is safe to delete. Files from version 1 are still read,
+and each is converted when it's next written. Version 1 can't read the new ones.
+
+## Speed
+
+bench/campus.sh writes a campus of 20,000 spots, 600 buildings, 386 sun directions and 200 plants.
+bench/day.sh puts it in a new store, and runs five searches that print 1.4 million rows. On four cores,
+with the output discarded, that takes about 0.13 s and 6 MB, where version 1 took 41 s and 45 MB.
+A search that traces every spot takes about 30 ms, and spends most of it syncing its batches of results.
+`STET_CORES=1` keeps it to one core, and the day then takes 0.19 s.
 
 ## What's proved
 
-- A ray is blocked exactly when some point of it, past the spot, is in a building. A spot's shade is
-  the sum of the hours of the blocked sun directions.
-- A search finds exactly the spots that meet its conditions and suit some plant, each with its true
-  shade and exactly the plants that suit it, whatever the order of the tests. This assumes that the
-  saved results were true when they were saved. A search keeps true all that it remembers.
+- The exact ray test says that a ray is blocked just when some point of it, past the spot, is in a
+  building. The plain way to trace a spot adds up the hours of just the blocked sun directions.
+  Searches use a faster way, which is only tested against that one.
 - A plan has every condition that was asked for, and its filters and join are in order of estimated
   cost per spot rejected.
-- Of the results that were read from the file, a search keeps just those whose spot, suns and buildings
-  are the same as now, so no change to the site makes it use a stale one.
-- Asking for a spot's shade traces it only if it isn't known yet, and every trace is counted.
+- If the suns or the buildings differ from those that were read with the saved results, a search keeps
+  none of those results. Dropping the result of a spot that has changed is only tested.
 
 ## What's only tested
 
-- The files: that what's saved reads back, that results are filed under the scene they were traced in,
-  and that kills, power cuts, failing disks and simultaneous commands do no harm. Checksums are checked
-  on every read.
+- That the fast tracer gives the plain one's hours and costs. It works in floating point, and leaves a
+  ray that's too close to call to the exact test. The two are compared at scales from millimeters to a
+  million kilometers, on rays that graze edges.
+- That a search finds exactly the spots that meet its conditions and suit some plant, each with its
+  true shade and exactly the plants that suit it, whatever the order of the tests.
+- That a saved result is kept for just the spots that are unchanged, that a spot is traced only if its
+  shade isn't known yet, and that every trace is counted.
+- The files: that what's saved reads back, that results are filed under the spots and the scene they
+  were traced for, that version 1's still open, and that kills, power cuts, failing disks and
+  simultaneous commands do no harm. Checksums are checked on every read.
 - That the estimates are reasonable, that the steps run in the plan's order, and that no other order of
   independent steps has a lower expected cost.
-- Reading CSV and options, turning rows into points and boxes, and printing the matches and the
-  report's counts. Whole runs with random edits are compared with a slow model that saves nothing.
-- Size. test/run.sh searches 50,000 spots. By hand, 100,000 spots, 1,000 buildings, 48 sun directions
-  and 500 plants took 4 to 7 s for a new search, and under a second and 120 MB with saved results.
+- Reading CSV and options, packing spots, turning rows into points and boxes, and printing the matches
+  and the report's counts. Whole runs with random edits are compared with a slow model that saves
+  nothing.
+- Size and threads. test/run.sh searches 50,000 spots. test/campus.sh checks that the campus's day
+  prints just what version 1 printed, on one core and on four.
