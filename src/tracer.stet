@@ -7,6 +7,7 @@ import masks
 import parallel
 import ./fans { Fan, Heading, Limits, Row, Sector, lanes }
 import ./geometry { Point }
+import ./rough { Gap, max_offset, past_start }
 import ./shade { Scene, Shade }
 import ./site { Building, Hours }
 
@@ -14,19 +15,6 @@ const max_sun_hours: Hours = 8784  // The limit in `site.Sun`.
 
 const tile_rows = 4
 pub const tile_size = tile_rows * lanes
-
-// In millimeters. Distances are measured from a tile's corner, and an F32 holds them exactly up to
-// twice this. So the distance from a spot to a wall is exact, or else the wall is far from the
-// tile.
-const max_tile_width = 1 << 22
-
-// Each height at which a ray enters or leaves a box is off by at most 5 parts in 2^24. The two are
-// only trusted to be in order if they differ by 32 parts.
-const a_little_more: F32 = 1.0 + 1.0 / 524_288.0
-const a_little_less: F32 = 1.0 - 1.0 / 524_288.0
-
-// A ray's start doesn't count. It has risen more than this when it leaves a box that's ahead of it.
-const least_rise: F32 = 1e-7
 
 pub type Tracer { pub readonly scene: read Scene, sectors: List<Sector>, walls: List<Walls> }
   claim identical(@sectors, fans.sectors(@scene.suns)) and identical(@walls, all_walls(@scene))
@@ -48,8 +36,26 @@ const no_gaps = Gaps {
   far_z: no_row,
 }
 
+// A number for each spot of a tile.
+type Column = [F32; tile_size]
+
+const no_column = [F32(0); tile_size]
+
+// The same for one box, from each spot of a tile.
+data SpotGaps {
+  near_x: Column = no_column,
+  far_x: Column = no_column,
+  near_y: Column = no_column,
+  far_y: Column = no_column,
+  near_z: Column = no_column,
+  far_z: Column = no_column,
+}
+
 // A tile as a sector's rays see it, so that they run forward on every axis from its corner.
-data Tile { points: [Point], corner: [F64; 3], width: [F32; 3], offsets: [[Row; tile_rows]; 3] }
+data Tile { points: [Point], x: Side, y: Side, z: Side }
+
+// One axis of a tile, along which the rays go this way.
+data Side { sign: Int, corner: Int, width: F32, offsets: Column }
 
 // For each ray of a fan, 0 if it's clear, and otherwise twice the number of the first building that
 // may block it, counted from 1. That has 1 added if it's too close to call.
@@ -78,6 +84,8 @@ fn walls_of(buildings: [Building]) -> Walls {
 
   walls
 }
+
+type Axis = Int where 0 <= it < 3
 
 fn units(point: Point) -> [Int; 3] { [point.x.units, point.y.units, point.z.units] }
 
@@ -116,7 +124,7 @@ fn first_tile(points: [Point]) -> [Point] {
   for at, point in points.first_items(tile_size) {
     for axis, it in units(point) {
       (low[axis], high[axis]) = (min(low[axis], it), max(high[axis], it))
-      if high[axis] - low[axis] > max_tile_width { return points[..at] }
+      if high[axis] - low[axis] > max_offset { return points[..at] }
     }
   }
 
@@ -124,21 +132,24 @@ fn first_tile(points: [Point]) -> [Point] {
 }
 
 fn Tile.of(points: [Point], heading: Heading) -> Tile {
-  var corner = [0.0; 3], width = [F32(0); 3], offsets = [[no_row; tile_rows]; 3]
-  for axis, sign in [heading.x, heading.y, 1] {
-    var low = units(points[0])[axis], high = low
-    for point in points {
-      (low, high) = (min(low, units(point)[axis]), max(high, units(point)[axis]))
-    }
+  Tile {
+    points,
+    x: Side.of(points, 0, heading.x),
+    y: Side.of(points, 1, heading.y),
+    z: Side.of(points, 2, 1),
+  }
+}
 
-    start = if sign < 0 { high } else { low }
-    (corner[axis], width[axis]) = (F64(start), F32(high - low))
-    for at, point in points {
-      offsets[axis][at / lanes][at % lanes] = F32((units(point)[axis] - start).abs())
-    }
+inline fn Side.of(points: [Point], axis: Axis, sign: Int) -> Side {
+  var low = units(points[0])[axis], high = low
+  for point in points {
+    (low, high) = (min(low, units(point)[axis]), max(high, units(point)[axis]))
   }
 
-  Tile { points, corner, width, offsets }
+  corner = if sign < 0 { high } else { low }
+  var offsets = no_column
+  for at, point in points { offsets[at] = F32(F64((units(point)[axis] - corner).abs())) }
+  Side { sign, corner, width: F32(F64(high - low)), offsets }
 }
 
 simd fn Tracer.trace_tile(self, points: [Point], edit gaps: [Gaps], edit shades: [Shade]) {
@@ -147,7 +158,7 @@ simd fn Tracer.trace_tile(self, points: [Point], edit gaps: [Gaps], edit shades:
   var blockers = [[u32(0); lanes]; tile_size], totals = [no_totals; tile_size]
   for sector in @sectors {
     tile = Tile.of(points, sector.heading)
-    for at, walls in @walls { measure(walls, tile, sector.heading, edit gaps[at]) }
+    for at, walls in @walls { measure(walls, tile, edit gaps[at]) }
 
     for run in sector.fans.chunks(@fans_per_total()) {
       for fan in run {
@@ -184,30 +195,72 @@ inline fn sum(row: [u32; lanes]) -> Int {
 }
 
 // The gaps from the tile's corner to 16 buildings.
-inline fn measure(walls: Walls, tile: Tile, heading: Heading, edit gaps: Gaps) {
-  measure_axis(walls, 0, heading.x, tile.corner[0], edit gaps.near_x, edit gaps.far_x)
-  measure_axis(walls, 1, heading.y, tile.corner[1], edit gaps.near_y, edit gaps.far_y)
-  measure_axis(walls, 2, 1, tile.corner[2], edit gaps.near_z, edit gaps.far_z)
+inline fn measure(walls: Walls, tile: Tile, edit gaps: Gaps) {
+  measure_axis(walls.low[0], walls.high[0], tile.x, edit gaps.near_x, edit gaps.far_x)
+  measure_axis(walls.low[1], walls.high[1], tile.y, edit gaps.near_y, edit gaps.far_y)
+  measure_axis(walls.low[2], walls.high[2], tile.z, edit gaps.near_z, edit gaps.far_z)
 }
 
 inline fn measure_axis(
-  walls: Walls,
-  axis: Size,
-  sign: Int,
-  from: F64,
+  low: [F64; lanes],
+  high: [F64; lanes],
+  side: Side,
   edit near: Row,
   edit far: Row,
 ) {
-  require axis < 3
-
-  if sign < 0 {
-    for lane in 0..lanes { near[lane] = F32(from - walls.high[axis][lane]) }
-    for lane in 0..lanes { far[lane] = F32(from - walls.low[axis][lane]) }
+  from = F64(side.corner)
+  if side.sign < 0 {
+    for lane in 0..lanes { near[lane] = F32(from - high[lane]) }
+    for lane in 0..lanes { far[lane] = F32(from - low[lane]) }
   } else {
-    // A ray that runs along a face is in the box, so the box is widened to take it in.
-    extra = if sign == 0 { 0.5 } else { 0.0 }
-    for lane in 0..lanes { near[lane] = F32(walls.low[axis][lane] - (from + extra)) }
-    for lane in 0..lanes { far[lane] = F32(walls.high[axis][lane] - (from - extra)) }
+    // A ray that runs along the far face is in the box, so the box is widened to take it in.
+    behind = F64(side.corner - Int(side.sign == 0))
+    for lane in 0..lanes { near[lane] = F32(low[lane] - from) }
+    for lane in 0..lanes { far[lane] = F32(high[lane] - behind) }
+  }
+}
+
+inline fn Gaps.of_box(self, box: Size) -> Gap {
+  Gap {
+    near_x: @near_x[box],
+    far_x: @far_x[box],
+    near_y: @near_y[box],
+    far_y: @far_y[box],
+    near_z: @near_z[box],
+    far_z: @far_z[box],
+  }
+}
+
+inline fn SpotGaps.of_spot(self, at: Size) -> Gap {
+  Gap {
+    near_x: @near_x[at],
+    far_x: @far_x[at],
+    near_y: @near_y[at],
+    far_y: @far_y[at],
+    near_z: @near_z[at],
+    far_z: @far_z[at],
+  }
+}
+
+// Turns a gap from the tile's corner into one from a spot.
+inline fn Tile.gap_from(self, at: Size, box: Gap) -> Gap {
+  Gap {
+    near_x: box.near_x - @x.offsets[at],
+    far_x: box.far_x - @x.offsets[at],
+    near_y: box.near_y - @y.offsets[at],
+    far_y: box.far_y - @y.offsets[at],
+    near_z: past_start(box.near_z - @z.offsets[at]),
+    far_z: box.far_z - @z.offsets[at],
+  }
+}
+
+// Or into one that takes in every spot's.
+inline fn Tile.widest_gap(self, box: Gap) -> Gap {
+  Gap {
+    ..box,
+    near_x: box.near_x - @x.width,
+    near_y: box.near_y - @y.width,
+    near_z: past_start(box.near_z - @z.width),
   }
 }
 
@@ -221,97 +274,64 @@ simd fn find_blockers(
   edit blockers: [Blockers; tile_size],
 ) {
   (limits, rise_x, rise_y) = (fan.limits, fan.rise_x, fan.rise_y)
-  rows = min(tile.points.size.ceil_div(lanes), tile_rows)
-  in_tile = u64.max_value() >> (tile_size - tile.points.size)
-  var near_x = [F32(0); tile_size], near_y = [F32(0); tile_size], near_z = [F32(0); tile_size]
-  var far_x = [F32(0); tile_size], far_y = [F32(0); tile_size], far_z = [F32(0); tile_size]
-
+  var spot_gaps = SpotGaps {}
   for group, gaps in reverse all_gaps {
-    var candidates = masks.bitmask_x16(
-      lane => may_meet(
-        limits,
-        gaps.near_x[lane] - tile.width[0],
-        gaps.far_x[lane],
-        gaps.near_y[lane] - tile.width[1],
-        gaps.far_y[lane],
-        larger(gaps.near_z[lane] - tile.width[2], least_rise),
-        gaps.far_z[lane],
-      )
-    )
-
+    var candidates =
+      masks.bitmask_x16(box => tile.widest_gap(gaps.of_box(box)).may_block_any(limits))
     while candidates != 0 {
       box = candidates.bit_width() - 1
       candidates ^= u16(1) << box
       number = group * lanes + box + 1
       if number > buildings { continue }
 
-      (x0, x1, y0, y1) = (gaps.near_x[box], gaps.far_x[box], gaps.near_y[box], gaps.far_y[box])
-      (z0, z1) = (gaps.near_z[box], gaps.far_z[box])
-      var spots: u64 = 0
-      for row in 0..rows {
-        start = row * lanes
-        for lane in 0..lanes {
-          near_x[start + lane] = x0 - tile.offsets[0][row][lane]
-          far_x[start + lane] = x1 - tile.offsets[0][row][lane]
-          near_y[start + lane] = y0 - tile.offsets[1][row][lane]
-          far_y[start + lane] = y1 - tile.offsets[1][row][lane]
-          near_z[start + lane] = larger(z0 - tile.offsets[2][row][lane], least_rise)
-          far_z[start + lane] = z1 - tile.offsets[2][row][lane]
-        }
-
-        found = masks.bitmask_x16(lane => {
-          at = start + lane
-          may_meet(limits, near_x[at], far_x[at], near_y[at], far_y[at], near_z[at], far_z[at])
-        })
-
-        spots |= u64(found) << start
-      }
-
-      spots &= in_tile
-      (sure, unsure) = (u32(2 * number), u32(2 * number + 1))
-      while spots != 0 {
-        at = masks.first_set_bit(spots)
-        spots = masks.clear_first_set_bit(spots)
-        (nx, ny, nz, fx, fy, fz) =
-          (near_x[at], near_y[at], near_z[at], far_x[at], far_y[at], far_z[at])
-        var found = blockers[at]
-        for lane in 0..lanes {
-          enters = larger(larger(nx * rise_x[lane], ny * rise_y[lane]), nz)
-          leaves = smaller(smaller(fx * rise_x[lane], fy * rise_y[lane]), fz)
-          found[lane] = if enters <= leaves * a_little_more { unsure } else { found[lane] }
-          found[lane] = if enters <= leaves * a_little_less { sure } else { found[lane] }
-        }
-
-        blockers[at] = found
-      }
+      spots = spots_behind(gaps.of_box(box), tile, limits, edit spot_gaps)
+      mark_spots(spots, spot_gaps, rise_x, rise_y, number, edit blockers)
     }
   }
 }
 
-// Returns false only if no ray within the limits meets the box. `near_z` is at least `least_rise`.
-inline fn may_meet(
-  limits: Limits,
-  near_x: F32,
-  far_x: F32,
-  near_y: F32,
-  far_y: F32,
-  near_z: F32,
-  far_z: F32,
-) -> Bool {
-  enters = larger(larger(near_x * limits.least_rise_x, near_y * limits.least_rise_y), least_rise)
-  (enters <= far_z)
-    & (near_z <= smaller(far_x * limits.most_rise_x, far_y * limits.most_rise_y))
-    & (near_x * limits.least_y_per_x <= far_y)
-    & (near_y * limits.least_x_per_y <= far_x)
+// Has a bit for each spot that the box may shade from a ray within the limits.
+inline fn spots_behind(box: Gap, tile: Tile, limits: Limits, edit gaps: SpotGaps) -> u64 {
+  var spots: u64 = 0
+  for row in 0..min(tile.points.size.ceil_div(lanes), tile_rows) {
+    start = row * lanes
+    for lane in 0..lanes {
+      at = start + lane
+      gap = tile.gap_from(at, box)
+      (gaps.near_x[at], gaps.near_y[at], gaps.near_z[at]) = (gap.near_x, gap.near_y, gap.near_z)
+      (gaps.far_x[at], gaps.far_y[at], gaps.far_z[at]) = (gap.far_x, gap.far_y, gap.far_z)
+    }
+
+    found = masks.bitmask_x16(lane => gaps.of_spot(start + lane).may_block_any(limits))
+    spots |= u64(found) << start
+  }
+
+  spots & (u64.max_value() >> (tile_size - tile.points.size))
 }
 
-// These are one instruction each, as they needn't handle NaN.
-inline fn larger(a: F32, b: F32) -> F32 {
-  if a > b { a } else { b }
-}
+// Tests a fan's rays against the building with this number, from each of these spots.
+inline fn mark_spots(
+  spots: u64,
+  gaps: SpotGaps,
+  rise_x: Row,
+  rise_y: Row,
+  number: Size,
+  edit blockers: [Blockers; tile_size],
+) {
+  (sure, unsure) = (u32(2 * number), u32(2 * number + 1))
+  var left = spots
+  while left != 0 {
+    at = masks.first_set_bit(left)
+    left = masks.clear_first_set_bit(left)
+    gap = gaps.of_spot(at)
+    var found = blockers[at]
+    for lane in 0..lanes {
+      found[lane] = if gap.may_block(rise_x[lane], rise_y[lane]) { unsure } else { found[lane] }
+      found[lane] = if gap.surely_blocks(rise_x[lane], rise_y[lane]) { sure } else { found[lane] }
+    }
 
-inline fn smaller(a: F32, b: F32) -> F32 {
-  if a < b { a } else { b }
+    blockers[at] = found
+  }
 }
 
 // Gives the rays that were too close to call to the exact test.
