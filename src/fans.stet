@@ -30,11 +30,14 @@ pub data Fan {
 
 pub spec fn Fan.is_sound(self, heading: Heading) -> Bool {
   opaque
-  @suns.size <= lanes
-    and (every lane in 0..@suns.size { @has_ray(lane) and Heading.of(@suns[lane]) == heading })
-    and every lane in 0..lanes {
-      @hours[lane] == if lane < @suns.size { @suns[lane].hours.units } else { 0 }
-    }
+  @has_hours()
+    and every lane in 0..@suns.size { @has_ray(lane) and Heading.of(@suns[lane]) == heading }
+}
+
+pub spec fn Fan.has_hours(self) -> Bool {
+  @suns.size <= lanes and every lane in 0..lanes {
+    @hours[lane] == if lane < @suns.size { @suns[lane].hours.units } else { 0 }
+  }
 }
 
 pub spec fn Fan.has_ray(self, lane: Int) -> Bool {

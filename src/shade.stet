@@ -68,10 +68,13 @@ pub spec fn boxes_tried(sun: Sun, spot: Point, buildings: [Building]) -> Int {
   }
 }
 
+pub spec fn Shade.is_for(self, spot: Point, scene: Scene) -> Bool {
+  @hours.units == true_shade(spot, scene) and @box_tests == true_cost(spot, scene)
+}
+
 // The plain way, which says what tracer.stet has to answer.
 pub fn trace_spot(spot: Point, scene: Scene) -> Shade {
-  claim result.hours.units == true_shade(spot, scene)
-  claim result.box_tests == true_cost(spot, scene)
+  claim result.is_for(spot, scene)
 
   var hours: Hours = 0, box_tests: Size = 0
   for done, sun in scene.suns {

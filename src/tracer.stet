@@ -3,13 +3,15 @@
 // It takes a tile of nearby spots and a fan of nearby suns at a time. Most buildings are ruled out
 // for the whole tile, and most of the rest for a spot. What's left is tested against a fan's rays
 // at once, in floating point. A ray that's too close to an edge to call is left to the exact test.
+part proofs/tracer
+
 import masks
 import parallel
 import ./fans { Fan, Heading, Limits, Row, Sector, lanes }
-import ./geometry { Point }
-import ./rough { Gap, max_offset, past_start }
-import ./shade { Scene, Shade }
-import ./site { Building, Hours }
+import ./geometry { Block, Point }
+import ./rough { Gap, max_offset, past_start, to_far, to_near }
+import ./shade { Scene, Shade, blocks, boxes_tried, hours_lost }
+import ./site { Building, Hours, Sun }
 
 const max_sun_hours: Hours = 8784  // The limit in `site.Sun`.
 
@@ -17,7 +19,7 @@ const tile_rows = 4
 pub const tile_size = tile_rows * lanes
 
 pub type Tracer { pub readonly scene: read Scene, sectors: List<Sector>, walls: List<Walls> }
-  claim identical(@sectors, fans.sectors(@scene.suns)) and identical(@walls, all_walls(@scene))
+  claim fans.are_sectors_of(@sectors, @scene.suns) and are_walls_of(@walls, @scene.buildings)
 
 // The buildings' faces on each axis, 16 buildings at a time. The spare lanes repeat the last.
 data Walls { low: [[F64; lanes]; 3], high: [[F64; lanes]; 3] }
@@ -67,14 +69,35 @@ data Totals { hours: [u32; lanes], box_tests: [u32; lanes] }
 const no_totals = Totals { hours: [0; lanes], box_tests: [0; lanes] }
 
 pub fn Tracer.of(scene: Scene) -> Tracer {
-  Tracer { scene, sectors: fans.sectors(scene.suns), walls: all_walls(scene) }
+  claim result.scene == scene
+
+  Tracer { scene, sectors: fans.sectors(scene.suns), walls: all_walls(scene.buildings) }
 }
 
-fn all_walls(scene: Scene) -> List<Walls> { scene.buildings.chunks(lanes).map(it => walls_of(it)) }
+fn all_walls(buildings: [Building]) -> List<Walls> {
+  claim are_walls_of(result, buildings)
 
+  var all = List<Walls>()
+  for group in 0..buildings.size.ceil_div(lanes) {
+    invariant all.size == group
+    invariant every at in 0..min(group * lanes, buildings.size) {
+      all[at / lanes].has(at % lanes, buildings[at])
+    }
+
+    all.push(walls_of(buildings[group * lanes..]))
+  }
+
+  all
+}
+
+// Takes the first 16.
 fn walls_of(buildings: [Building]) -> Walls {
+  claim every lane in 0..min(lanes, buildings.size) { result.has(lane, buildings[lane]) }
+
   var walls = Walls { low: [[0.0; lanes]; 3], high: [[0.0; lanes]; 3] }
   for lane in 0..lanes {
+    invariant every done in 0..min(lane, buildings.size) { walls.has(done, buildings[done]) }
+
     block = buildings[min(lane, buildings.size - 1)].block()
     for axis in 0..3 {
       walls.low[axis][lane] = F64(units(block.low)[axis])
@@ -91,37 +114,58 @@ fn units(point: Point) -> [Int; 3] { [point.x.units, point.y.units, point.z.unit
 
 // Puts spots in the order in which they're quickest to trace: strips, each a whole number of tiles.
 pub fn sort_into_tiles<T: Plain>(edit spots: [T], position: fn(T) -> Point) {
+  claim is_permutation(spots, old spots)
+
   if spots.size <= tile_size { return }
 
   spots.sort_by_int(it => position(it).x.units)
   strip_size = (spots.size / tile_size).isqrt() * tile_size
   for start in 0..spots.size by strip_size {
+    invariant is_permutation(spots, old spots)
+
     spots[start..min(start + strip_size, spots.size)].sort_by_int(it => position(it).y.units)
   }
 }
 
+pub spec fn are_shades_of(shades: [Shade], points: [Point], scene: Scene) -> Bool {
+  shades.size == points.size and every at in 0..points.size { shades[at].is_for(points[at], scene) }
+}
+
 pub fn Tracer.trace_on_all_cores(self, points: [Point]) -> List<Shade> {
-  parallel.map(points.chunks(tile_size).list(), tile => @trace(tile)).flatten()
+  claim are_shades_of(result, points, @scene)
+
+  tiles = points.chunks(tile_size).list()
+  shades = parallel.map(tiles, tile => @trace(tile))
+  proof pieces_join(shades, tiles, @scene)
+  prove identical(tiles.flat_map(it => it), points)
+  shades.flatten()
 }
 
 // Returns each point's shade. They may be in any order.
 pub fn Tracer.trace(self, points: [Point]) -> List<Shade> {
-  tested claim result == points.map(point => shade.trace_spot(point, @scene))
+  // Each has the hours of just the suns that a building blocks, and a plain scan's cost.
+  claim are_shades_of(result, points, @scene)
 
-  var shades = List.filled(points.size, Shade { hours: 0, box_tests: 0 })
-  var gaps = List.filled(@walls.size, no_gaps), done: Size = 0
-  while done < points.size {
-    tile = first_tile(points[done..])
-    @trace_tile(tile, edit gaps, edit shades[done..done + tile.size])
-    done += tile.size
+  var shades = List<Shade>(), gaps = List.filled(@walls.size, no_gaps)
+  while shades.size < points.size {
+    invariant shades.size <= points.size and are_shades_of(shades, points[..shades.size], @scene)
+
+    shades.append(@trace_tile(first_tile(points[shades.size..]), edit gaps))
   }
 
   shades
 }
 
 fn first_tile(points: [Point]) -> [Point] {
+  claim result.size <= points.size and result == points[..result.size] and is_compact(result)
+
   var low = units(points[0]), high = units(points[0])
   for at, point in points.first_items(tile_size) {
+    invariant every axis in 0..3 { high[axis] - low[axis] <= max_offset }
+    invariant every done in 0..at {
+      every axis in 0..3 { low[axis] <= units(points[done])[axis] <= high[axis] }
+    }
+
     for axis, it in units(point) {
       (low[axis], high[axis]) = (min(low[axis], it), max(high[axis], it))
       if high[axis] - low[axis] > max_offset { return points[..at] }
@@ -132,6 +176,9 @@ fn first_tile(points: [Point]) -> [Point] {
 }
 
 fn Tile.of(points: [Point], heading: Heading) -> Tile {
+  proved require is_compact(points)
+  claim result.points == points and result.heading() == heading and result.is_sound()
+
   Tile {
     points,
     x: Side.of(points, 0, heading.x),
@@ -141,45 +188,128 @@ fn Tile.of(points: [Point], heading: Heading) -> Tile {
 }
 
 inline fn Side.of(points: [Point], axis: Axis, sign: Int) -> Side {
+  proved require is_compact(points)
+  claim result.sign == sign and 1 <= points.size <= tile_size
+  claim every at in 0..points.size { result.holds(at, units(points[at])[axis]) }
+
   var low = units(points[0])[axis], high = low
-  for point in points {
+  for done, point in points {
+    invariant any it in points { units(it)[axis] == low }
+    invariant any it in points { units(it)[axis] == high }
+    invariant every at in 0..done { low <= units(points[at])[axis] <= high }
+
     (low, high) = (min(low, units(point)[axis]), max(high, units(point)[axis]))
   }
 
+  prove high - low <= max_offset
   corner = if sign < 0 { high } else { low }
   var offsets = no_column
   for at, point in points { offsets[at] = F32(F64((units(point)[axis] - corner).abs())) }
   Side { sign, corner, width: F32(F64(high - low)), offsets }
 }
 
-simd fn Tracer.trace_tile(self, points: [Point], edit gaps: [Gaps], edit shades: [Shade]) {
-  require points.size <= tile_size, shades.size == points.size, gaps.size == @walls.size
+simd fn Tracer.trace_tile(self, points: [Point], edit gaps: [Gaps]) -> List<Shade> {
+  require points.size <= tile_size, gaps.size == @walls.size
+  proved require is_compact(points)
+  claim are_shades_of(result, points, @scene)
 
+  var shades = List.filled(points.size, Shade { hours: 0, box_tests: 0 })
+  proof add_nothing(shades, points, @scene.buildings)
+  spec at_first = shades
+  for done, sector in @sectors {
+    spec traced = @sectors[..done].flat_map(it => fans.suns_of(it.fans))
+
+    invariant have_added(shades, at_first, traced, points, @scene.buildings)
+
+    spec before = shades
+    @trace_sector(points, sector, edit gaps, edit shades)
+    proof add_more(
+      shades,
+      before,
+      at_first,
+      fans.suns_of(sector.fans),
+      traced,
+      points,
+      @scene.buildings,
+    )
+  }
+
+  proof add_all(shades, at_first, @sectors.flat_map(it => fans.suns_of(it.fans)), points, @scene)
+  shades
+}
+
+inline fn Tracer.trace_sector(
+  self,
+  points: [Point],
+  sector: Sector,
+  edit gaps: [Gaps],
+  edit shades: [Shade],
+) {
+  proved require is_compact(points), gaps.size == @walls.size, shades.size == points.size
+  proved require every fan in sector.fans { fan.is_sound(sector.heading) }
+  claim have_added(shades, old shades, fans.suns_of(sector.fans), points, @scene.buildings)
+
+  tile = Tile.of(points, sector.heading)
+  measure_all(@walls, @scene.buildings, tile, edit gaps)
+
+  proof add_nothing(shades, points, @scene.buildings)
+  var done: Size = 0
+  while done < sector.fans.size {
+    invariant done <= sector.fans.size
+    invariant have_added(
+      shades,
+      old shades,
+      fans.suns_of(sector.fans[..done]),
+      points,
+      @scene.buildings,
+    )
+
+    run = sector.fans[done..].first_items(@fans_per_total())
+    spec before = shades
+    trace_run(gaps, @scene.buildings, tile, run, edit shades)
+    proof add_more(
+      shades,
+      before,
+      old shades,
+      fans.suns_of(run),
+      fans.suns_of(sector.fans[..done]),
+      points,
+      @scene.buildings,
+    )
+    prove identical(sector.fans[..done + run.size], sector.fans[..done] + run)
+    done += run.size
+  }
+}
+
+inline fn trace_run(
+  gaps: [Gaps],
+  buildings: [Building],
+  tile: Tile,
+  run: [Fan],
+  edit shades: [Shade],
+) {
+  proved require tile.is_sound(),
+    tile.has_measured(gaps, buildings),
+    shades.size == tile.points.size
+  proved require every fan in run { fan.is_sound(tile.heading()) }
+  claim have_added(shades, old shades, fans.suns_of(run), tile.points, buildings)
+
+  proof unfold tile.is_sound()
   var blockers = [[u32(0); lanes]; tile_size], totals = [no_totals; tile_size]
-  for sector in @sectors {
-    tile = Tile.of(points, sector.heading)
-    for at, walls in @walls { measure(walls, tile, edit gaps[at]) }
-
-    for run in sector.fans.chunks(@fans_per_total()) {
-      for fan in run {
-        find_blockers(gaps, @scene.buildings.size, tile, fan, edit blockers)
-        (hours, suns, buildings) = (fan.hours, u32(fan.suns.size), u32(@scene.buildings.size))
-        for at in 0..points.size {
-          if masks.bitmask_x16(lane => (blockers[at][lane] & 1) == 1) != 0 {
-            @settle(points[at], fan, edit blockers[at])
-          }
-
-          add_up(blockers[at], hours, suns, buildings, edit totals[at])
-          blockers[at] = [0; lanes]
-        }
-      }
-
-      for at, edit it in shades {
-        it.hours += Hours.units(sum(totals[at].hours))
-        it.box_tests += sum(totals[at].box_tests)
-        totals[at] = no_totals
-      }
+  for done, fan in run {
+    invariant are_clear(blockers, tile.points.size)
+    invariant every at in 0..tile.points.size {
+      totals[at].has_added(no_totals, fans.suns_of(run[..done]), tile.points[at], buildings)
     }
+
+    find_blockers(gaps, buildings, tile, fan, edit blockers)
+    add_up_all(fan, buildings, tile.points, edit blockers, edit totals)
+    prove identical(fans.suns_of(run[..done + 1]), fans.suns_of(run[..done]) + fan.suns)
+  }
+
+  for at, edit it in shades {
+    it.hours += Hours.units(sum(totals[at].hours))
+    it.box_tests += sum(totals[at].box_tests)
   }
 }
 
@@ -189,16 +319,46 @@ fn Tracer.fans_per_total(self) -> Size {
 }
 
 inline fn sum(row: [u32; lanes]) -> Int {
+  claim result == row.sum()
+
   var total = 0
   for it in row { total += it }
   total
 }
 
+inline fn measure_all(walls: [Walls], _buildings: [Building], tile: Tile, edit gaps: [Gaps]) {
+  proved require are_walls_of(walls, _buildings), gaps.size == walls.size, tile.is_sound()
+  claim tile.has_measured(gaps, _buildings)
+
+  for group, it in walls {
+    invariant every at in 0..min(group * lanes, _buildings.size) {
+      tile.measures(gaps[at / lanes].of_box(at % lanes), _buildings[at])
+    }
+
+    measure(it, tile, edit gaps[group])
+  }
+}
+
 // The gaps from the tile's corner to 16 buildings.
 inline fn measure(walls: Walls, tile: Tile, edit gaps: Gaps) {
+  proved require tile.is_sound()
+  claim every lane in 0..lanes {
+    every it: Building {
+      if walls.has(lane, it) { tile.measures(gaps.of_box(lane), it) }
+    }
+  }
+
+  proof unfold tile.is_sound()
   measure_axis(walls.low[0], walls.high[0], tile.x, edit gaps.near_x, edit gaps.far_x)
   measure_axis(walls.low[1], walls.high[1], tile.y, edit gaps.near_y, edit gaps.far_y)
   measure_axis(walls.low[2], walls.high[2], tile.z, edit gaps.near_z, edit gaps.far_z)
+  prove every lane in 0..lanes {
+    every it: Building {
+      if walls.has(lane, it) { tile.measures(gaps.of_box(lane), it) }
+    }
+  } by {
+    lane_is_measured(tile, walls, lane, gaps.of_box(lane), it)
+  }
 }
 
 inline fn measure_axis(
@@ -208,6 +368,11 @@ inline fn measure_axis(
   edit near: Row,
   edit far: Row,
 ) {
+  proved require is_coordinate(side.corner)
+  claim every lane in 0..lanes {
+    side.has_subtracted(near[lane], far[lane], low[lane], high[lane])
+  }
+
   from = F64(side.corner)
   if side.sign < 0 {
     for lane in 0..lanes { near[lane] = F32(from - high[lane]) }
@@ -268,45 +433,120 @@ inline fn Tile.widest_gap(self, box: Gap) -> Gap {
 // stays.
 simd fn find_blockers(
   all_gaps: [Gaps],
-  buildings: Size,
+  buildings: [Building],
   tile: Tile,
   fan: Fan,
   edit blockers: [Blockers; tile_size],
 ) {
+  proved require tile.is_sound(),
+    tile.has_measured(all_gaps, buildings),
+    fan.is_sound(tile.heading())
+  proved require are_clear(blockers, tile.points.size)
+  claim are_marked(blockers, fan.suns, tile.points, buildings, 0)
+
   (limits, rise_x, rise_y) = (fan.limits, fan.rise_x, fan.rise_y)
   var spot_gaps = SpotGaps {}
+  proof start_marks(blockers, all_gaps, buildings, tile, fan)
   for group, gaps in reverse all_gaps {
-    var candidates =
-      masks.bitmask_x16(box => tile.widest_gap(gaps.of_box(box)).may_block_any(limits))
-    while candidates != 0 {
-      box = candidates.bit_width() - 1
-      candidates ^= u16(1) << box
-      number = group * lanes + box + 1
-      if number > buildings { continue }
+    invariant are_marked(blockers, fan.suns, tile.points, buildings, group * lanes)
 
-      spots = spots_behind(gaps.of_box(box), tile, limits, edit spot_gaps)
-      mark_spots(spots, spot_gaps, rise_x, rise_y, number, edit blockers)
+    var candidates = candidates_among(gaps, tile, limits)
+    spec var left = lanes
+    while candidates != 0 {
+      invariant 0 <= left <= lanes
+      invariant are_marked(blockers, fan.suns, tile.points, buildings, group * lanes + left)
+      invariant every box in 0..lanes {
+        has_bit(candidates, box) == (box < left and tile.may_be_behind(gaps.of_box(box), limits))
+      }
+
+      box = take_highest(edit candidates)
+      proof skip_boxes(blockers, all_gaps, buildings, tile, fan, group, box + 1, left)
+      spec left = box
+      spec before = blockers
+      number = group * lanes + box + 1
+      if number <= buildings.size {
+        spots = spots_behind(gaps.of_box(box), tile, limits, edit spot_gaps)
+        mark_spots(spots, spot_gaps, rise_x, rise_y, number, edit blockers)
+        proof try_box(blockers, before, all_gaps, buildings, tile, fan, group, box)
+      } else {
+        proof skip_boxes(blockers, all_gaps, buildings, tile, fan, group, box, box + 1)
+      }
     }
+
+    proof zero_has_no_bits()
+    proof skip_boxes(blockers, all_gaps, buildings, tile, fan, group, 0, left)
   }
+}
+
+inline fn candidates_among(gaps: Gaps, tile: Tile, limits: Limits) -> u16 {
+  claim every box in 0..lanes {
+    has_bit(result, box) == tile.may_be_behind(gaps.of_box(box), limits)
+  }
+
+  masks.bitmask_x16(box => tile.widest_gap(gaps.of_box(box)).may_block_any(limits))
+}
+
+// Clears the highest bit, and returns its place.
+inline fn take_highest(edit mask: u16) -> Size {
+  require mask != 0
+  claim result < lanes and has_bit(old mask, result)
+  claim every bit in 0..lanes {
+    if has_bit(old mask, bit) { bit <= result }
+  }
+
+  claim every bit in 0..lanes {
+    has_bit(mask, bit) == (bit < result and has_bit(old mask, bit))
+  }
+
+  highest = mask.bit_width() - 1
+  mask ^= u16(1) << highest
+  highest
 }
 
 // Has a bit for each spot that the box may shade from a ray within the limits.
 inline fn spots_behind(box: Gap, tile: Tile, limits: Limits, edit gaps: SpotGaps) -> u64 {
+  proved require tile.is_sound()
+  claim every at in 0..tile_size {
+    has_bit(result, at) == (at < tile.points.size and is_behind(tile.gap_from(at, box), limits))
+  }
+
+  claim every at in 0..tile.points.size { identical(gaps.of_spot(at), tile.gap_from(at, box)) }
+
+  prove 1 <= tile.points.size <= tile_size by { unfold tile.is_sound() }
+  proof zero_has_no_bits()
   var spots: u64 = 0
   for row in 0..min(tile.points.size.ceil_div(lanes), tile_rows) {
+    invariant every at in 0..row * lanes { identical(gaps.of_spot(at), tile.gap_from(at, box)) }
+    invariant every at in 0..tile_size {
+      has_bit(spots, at) == (at < row * lanes and is_behind(tile.gap_from(at, box), limits))
+    }
+
     start = row * lanes
     for lane in 0..lanes {
+      invariant every at in 0..start + lane { identical(gaps.of_spot(at), tile.gap_from(at, box)) }
+
       at = start + lane
       gap = tile.gap_from(at, box)
       (gaps.near_x[at], gaps.near_y[at], gaps.near_z[at]) = (gap.near_x, gap.near_y, gap.near_z)
       (gaps.far_x[at], gaps.far_y[at], gaps.far_z[at]) = (gap.far_x, gap.far_y, gap.far_z)
     }
 
-    found = masks.bitmask_x16(lane => gaps.of_spot(start + lane).may_block_any(limits))
+    found = spots_in_row(gaps, start, limits)
+    proof adds_row(spots, found, start)
     spots |= u64(found) << start
   }
 
+  proof keeps_first_bits(spots, tile.points.size)
   spots & (u64.max_value() >> (tile_size - tile.points.size))
+}
+
+inline fn spots_in_row(gaps: SpotGaps, start: Size, limits: Limits) -> u16 {
+  proved require start + lanes <= tile_size
+  claim every at in start..start + lanes {
+    has_bit(result, at - start) == is_behind(gaps.of_spot(at), limits)
+  }
+
+  masks.bitmask_x16(lane => gaps.of_spot(start + lane).may_block_any(limits))
 }
 
 // Tests a fan's rays against the building with this number, from each of these spots.
@@ -318,32 +558,120 @@ inline fn mark_spots(
   number: Size,
   edit blockers: [Blockers; tile_size],
 ) {
+  claim every at in 0..tile_size {
+    if has_bit(spots, at) {
+      is_tested(blockers[at], (old blockers)[at], gaps.of_spot(at), rise_x, rise_y, number)
+    } else {
+      blockers[at] == (old blockers)[at]
+    }
+  }
+
   (sure, unsure) = (u32(2 * number), u32(2 * number + 1))
   var left = spots
   while left != 0 {
-    at = masks.first_set_bit(left)
-    left = masks.clear_first_set_bit(left)
-    gap = gaps.of_spot(at)
-    var found = blockers[at]
-    for lane in 0..lanes {
-      found[lane] = if gap.may_block(rise_x[lane], rise_y[lane]) { unsure } else { found[lane] }
-      found[lane] = if gap.surely_blocks(rise_x[lane], rise_y[lane]) { sure } else { found[lane] }
+    invariant every at in 0..tile_size {
+      if has_bit(left, at) { has_bit(spots, at) }
     }
 
-    blockers[at] = found
+    invariant every at in 0..tile_size {
+      if has_bit(spots, at) and not has_bit(left, at) {
+        is_tested(blockers[at], (old blockers)[at], gaps.of_spot(at), rise_x, rise_y, number)
+      } else {
+        blockers[at] == (old blockers)[at]
+      }
+    }
+
+    at = masks.first_set_bit(left)
+    left = masks.clear_first_set_bit(left)
+    blockers[at] = tested(blockers[at], gaps.of_spot(at), rise_x, rise_y, sure, unsure)
   }
 }
 
-// Gives the rays that were too close to call to the exact test.
-fn Tracer.settle(self, from: Point, fan: Fan, edit blockers: Blockers) {
-  for lane, sun in fan.suns {
-    if (blockers[lane] & 1) == 0 { continue }
-    first = Int(blockers[lane] / 2) - 1
-    found = @scene.buildings[first..].find_where(
-      it => geometry.ray_meets(from, sun.direction(), it.block())
-    )
-    blockers[lane] = if found is some(at) { u32(2 * (first + at + 1)) } else { 0 }
+inline fn tested(
+  before: Blockers,
+  gap: Gap,
+  rise_x: Row,
+  rise_y: Row,
+  sure: u32,
+  unsure: u32,
+) -> Blockers {
+  proved require sure % 2 == 0 and unsure == sure + 1
+  claim is_tested(result, before, gap, rise_x, rise_y, sure / 2)
+
+  var found = before
+  for lane in 0..lanes {
+    found[lane] = if gap.may_block(rise_x[lane], rise_y[lane]) { unsure } else { found[lane] }
+    found[lane] = if gap.surely_blocks(rise_x[lane], rise_y[lane]) { sure } else { found[lane] }
   }
+
+  found
+}
+
+// Adds a fan's rays to each spot's totals, and clears its blockers for the next.
+inline fn add_up_all(
+  fan: Fan,
+  buildings: [Building],
+  points: [Point],
+  edit blockers: [Blockers; tile_size],
+  edit totals: [Totals; tile_size],
+) {
+  proved require any heading: Heading { fan.is_sound(heading) }
+  proved require are_marked(blockers, fan.suns, points, buildings, 0)
+  claim are_clear(blockers, points.size)
+  claim every at in 0..points.size {
+    totals[at].has_added((old totals)[at], fan.suns, points[at], buildings)
+  }
+
+  proof unfold are_marked(blockers, fan.suns, points, buildings, 0)
+  prove fan.has_hours()
+  (hours, suns, count) = (fan.hours, u32(fan.suns.size), u32(buildings.size))
+  for at in 0..points.size {
+    invariant are_clear(blockers, at)
+    invariant every done in 0..at {
+      totals[done].has_added((old totals)[done], fan.suns, points[done], buildings)
+    }
+
+    invariant every later in at..points.size {
+      blockers[later] == (old blockers)[later] and totals[later] == (old totals)[later]
+    }
+
+    if has_close_call(blockers[at]) { settle(points[at], fan.suns, buildings, edit blockers[at]) }
+    add_up(blockers[at], hours, suns, count, edit totals[at])
+    proof adds_fan(totals[at], (old totals)[at], blockers[at], fan, points[at], buildings)
+    blockers[at] = [0; lanes]
+  }
+}
+
+inline fn has_close_call(blockers: Blockers) -> Bool {
+  claim result or every lane in 0..lanes { blockers[lane] % 2 == 0 }
+
+  masks.bitmask_x16(lane => (blockers[lane] & 1) == 1) != 0
+}
+
+// Gives the rays that were too close to call to the exact test.
+fn settle(from: Point, suns: [Sun], buildings: [Building], edit blockers: Blockers) {
+  proved require is_spot_marked(blockers, suns, from, buildings, 0)
+  claim is_spot_marked(blockers, suns, from, buildings, 0)
+  claim every lane in 0..suns.size { blockers[lane] % 2 == 0 }
+
+  for lane, sun in suns {
+    invariant is_spot_marked(blockers, suns, from, buildings, 0)
+    invariant every done in 0..lane { blockers[done] % 2 == 0 }
+
+    if (blockers[lane] & 1) == 1 {
+      blockers[lane] = settled(blockers[lane], sun, from, buildings)
+    }
+  }
+}
+
+inline fn settled(mark: u32, sun: Sun, from: Point, buildings: [Building]) -> u32 {
+  proved require is_marked(mark, sun, from, buildings, 0), mark != 0
+  claim is_marked(result, sun, from, buildings, 0) and result % 2 == 0
+
+  first = Int(mark / 2) - 1
+  found = buildings[first..].find_where(it => geometry.ray_meets(from, sun.direction(), it.block()))
+  prove found == buildings[first..].find_where(it => blocks(it, sun, from))
+  if found is some(at) { u32(2 * (first + at + 1)) } else { 0 }
 }
 
 inline fn add_up(
@@ -353,6 +681,8 @@ inline fn add_up(
   buildings: u32,
   edit totals: Totals,
 ) {
+  claim totals.has_counted(old totals, blockers, hours, suns, buildings)
+
   var box_tests = [u32(0); lanes]
   for lane in 0..lanes {
     tests = if blockers[lane] == 0 { buildings } else { blockers[lane] >> 1 }
