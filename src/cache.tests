@@ -44,6 +44,14 @@ test "it follows its spot when others are added before it" {
   expect second_cache(covered(), spots).known == [none, Shade { hours: 3, box_tests: 1 }]
 }
 
+test "it's found among the others, even if the file's table has its spot" {
+  (spots, shade) = (table_of(under), Shade { hours: 3, box_tests: 1 })
+  gone = Result { spot: under.spot("gone"), shade }
+  others = [gone, Result { spot: under.spot("a"), shade }].list()
+  cache = Cache.restore(Saved { scene: covered(), spots, shades: [none], others }, covered(), spots)
+  expect cache.known == [shade] and cache.others == [gone]
+}
+
 test "it's dropped after any edit to its spot" {
   spots = table_of(each(SmallSpot { ..under, x: 3 }, SmallSpot { ..under, slope: 1 }))
   expect second_cache(covered(), spots).known == [none]

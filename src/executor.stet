@@ -1,5 +1,5 @@
 // Runs a search's steps in the order that it's given. Each sees the spots that the last one passed.
-import ./cache { Batch, Cache }
+import ./cache { Batch, Cache, points_traced }
 import ./join { PlantIndex }
 import ./query { Filter, Query }
 import ./shade { Scene, true_shade }
@@ -40,8 +40,34 @@ pub spec fn qualifies(spot: Spot, query: Query, plants: [Plant], scene: Scene) -
     and plants.any(plant => suits(plant, spot, scene))
 }
 
-pub spec fn is_right(found: Match, spots: SpotTable, scene: Scene) -> Bool {
-  found.hours.units == true_shade(spots.position(found.spot), scene)
+// They're the spots that qualify, once each and in the table's order, with their true shade.
+pub spec fn are_right(
+  matches: [Match],
+  spots: SpotTable,
+  query: Query,
+  plants: [Plant],
+  scene: Scene,
+) -> Bool {
+  ids = matches.map(it => it.spot)
+  is_rising(ids)
+    and (every at: SpotId {
+      ids.has(at) == (at < spots.size and qualifies(spots.entry(at), query, plants, scene))
+    })
+    and every it in matches {
+      it.hours.units == true_shade(spots.entry(it.spot).position(), scene)
+    }
+}
+
+pub spec fn is_rising(ids: [SpotId]) -> Bool {
+  every later in 0..ids.size {
+    every earlier in 0..later { ids[earlier] < ids[later] }
+  }
+}
+
+// They're those of `before` that pass, still in order.
+pub spec fn are_kept(ids: [SpotId], before: [SpotId], passes: fn(SpotId) -> Bool) -> Bool {
+  (if is_rising(before) { is_rising(ids) })
+    and every at: SpotId { ids.has(at) == (before.has(at) and passes(at)) }
 }
 
 pub spec fn Order.covers(self, query: Query) -> Bool {
@@ -61,56 +87,149 @@ pub fn execute<E>(
   require index.soils == cache.spots.soils
   proved require order.covers(query)
 
+  proved require cache.is_ready()
+
   // The order isn't mentioned, so reordering the tests never changes the answer.
-  tested claim if succeeds and (old cache).is_true() {
-    result.matches.map(it => cache.spots.spot(it.spot))
-        == cache.spots.all().filter(spot => qualifies(spot, query, index.plants, old cache.scene))
-      and every it in result.matches { is_right(it, cache.spots, old cache.scene) }
+  claim if succeeds and (old cache).is_true() {
+    are_right(result.matches, cache.spots, query, index.plants, cache.scene)
   }
 
-  claim if succeeds { cache.unsaved.is_empty() }
-  tested claim if (old cache).is_true() { cache.is_true() }
+  claim cache.follows(old cache)
+  claim if succeeds { cache.unsaved.is_empty() and cache.is_ready() }
+  claim if succeeds { cache.traced == old cache.traced + points_traced() }
 
   var left = cache.spots.ids(), passed = Passed {}
-  for filter in order.before_join {
-    keep_passing(filter, query, edit left, edit cache, save)
-    passed.filters[filter] = left.size
-  }
-
+  prove is_rising(left) and every at: SpotId { left.has(at) == (at < cache.spots.size) }
+  keep_passing_all(order.before_join, query, edit left, edit cache, edit passed, save)
   keep_joining(index, edit left, cache.spots)
   passed.join = left.size
 
   // These depend only on the spot, so they run once for all of its plants.
-  for filter in order.after_join {
-    keep_passing(filter, query, edit left, edit cache, save)
-    passed.filters[filter] = left.size
-  }
+  keep_passing_all(order.after_join, query, edit left, edit cache, edit passed, save)
 
   cache.learn(left, save)
   if not cache.unsaved.is_empty() { save(cache.take_unsaved()) }
 
+  proof steps_add_up(order, query, index.plants, cache.scene)
   Outcome { matches: suited(left, index, cache), passed }
 }
 
+spec fn meets_all(filters: [Filter], query: Query, spot: Spot, scene: Scene) -> Bool {
+  filters.all(it => meets(it, query, spot, scene))
+}
+
+pub spec fn joins(spot: Spot, plants: [Plant]) -> Bool {
+  plants.any(it => it.soils.names.has(spot.soil) and spot.slope <= it.max_slope)
+}
+
+// Any order that has every filter keeps just the spots that qualify.
+proof fn steps_add_up(order: Order, query: Query, plants: [Plant], scene: Scene) {
+  require order.covers(query)
+  claim every spot: Spot {
+    qualifies(spot, query, plants, scene)
+      == (meets_all(order.before_join, query, spot, scene)
+        and joins(spot, plants)
+        and meets_all(order.after_join, query, spot, scene)
+        and plants.any(it => suits(it, spot, scene)))
+  }
+}
+
 simd fn suited(ids: [SpotId], index: PlantIndex, cache: Cache) -> List<Match> {
+  proved require index.soils == cache.spots.soils
+  claim if cache.is_true() {
+    are_suited(result, ids, index.plants, cache.spots, cache.scene)
+  }
+
   var matches = List<Match>()
   matches.reserve_exact(ids.size)
-  for spot in ids {
-    hours = cache.shade_of(spot).hours
-    if index.by_soil[cache.spots.soil_number(spot)].any_suits(cache.spots.slope(spot), hours) {
-      matches.push(Match { spot, hours })
+  for done, spot in ids {
+    invariant if cache.is_true() {
+      are_suited(matches, ids[..done], index.plants, cache.spots, cache.scene)
     }
+
+    hours = cache.shade_of(spot).hours
+    if any_suits(index, cache.spots, spot, hours) { matches.push(Match { spot, hours }) }
   }
 
   matches
 }
 
-// Drops the spots whose soil and slope no plant takes.
-pub fn keep_joining(index: PlantIndex, edit ids: List<SpotId>, spots: SpotTable) {
-  keep(edit ids, at => index.by_soil[spots.soil_number(at)].any_takes(spots.slope(at)))
+spec fn are_suited(
+  matches: [Match],
+  ids: [SpotId],
+  plants: [Plant],
+  spots: SpotTable,
+  scene: Scene,
+) -> Bool {
+  are_kept(
+    matches.map(it => it.spot),
+    ids,
+    at => plants.any(it => suits(it, spots.entry(at), scene)),
+  )
+    and every it in matches {
+      it.hours.units == true_shade(spots.entry(it.spot).position(), scene)
+    }
 }
 
-// Drops the spots that the filter rejects. Only a filter on shade traces them.
+inline fn any_suits(index: PlantIndex, spots: SpotTable, at: SpotId, hours: Hours) -> Bool {
+  proved require index.soils == spots.soils
+  spec spot = spots.entry(at)
+  claim result == index.plants.any(
+    it => it.soils.names.has(spot.soil) and join.allows(it, spot.slope, hours.units)
+  )
+
+  index.by_soil[spots.soil_number(at)].any_suits(spots.slope(at), hours)
+}
+
+// Drops the spots whose soil and slope no plant takes.
+pub fn keep_joining(index: PlantIndex, edit ids: List<SpotId>, spots: SpotTable) {
+  proved require index.soils == spots.soils
+  claim are_kept(ids, old ids, at => joins(spots.entry(at), index.plants))
+
+  keep(edit ids, at => any_takes(index, spots, at))
+}
+
+inline fn any_takes(index: PlantIndex, spots: SpotTable, at: SpotId) -> Bool {
+  claim if index.soils == spots.soils { result == joins(spots.entry(at), index.plants) }
+
+  index.by_soil[spots.soil_number(at)].any_takes(spots.slope(at))
+}
+
+fn keep_passing_all<E>(
+  filters: [Filter],
+  query: Query,
+  edit ids: List<SpotId>,
+  edit cache: Cache,
+  edit passed: Passed,
+  save: nonblocking fn(Batch) fails E,
+) {
+  proved require cache.is_ready()
+  claim cache.follows(old cache)
+  claim if succeeds {
+    cache.is_ready() and cache.traced == old cache.traced + points_traced()
+  }
+
+  claim if succeeds and cache.is_true() {
+    are_kept(ids, old ids, at => meets_all(filters, query, cache.spots.entry(at), cache.scene))
+  }
+
+  for done, filter in filters {
+    invariant cache.follows(old cache) and cache.is_ready()
+    invariant cache.traced == old cache.traced + points_traced()
+    invariant if cache.is_true() {
+      are_kept(
+        ids,
+        old ids,
+        at => meets_all(filters[..done], query, cache.spots.entry(at), cache.scene),
+      )
+    }
+
+    keep_passing(filter, query, edit ids, edit cache, save)
+    passed.filters[filter] = ids.size
+  }
+}
+
+// Drops the spots that the filter rejects.
 pub fn keep_passing<E>(
   filter: Filter,
   query: Query,
@@ -118,13 +237,18 @@ pub fn keep_passing<E>(
   edit cache: Cache,
   save: nonblocking fn(Batch) fails E,
 ) {
-  claim cache.scene == old cache.scene and cache.spots == old cache.spots
-  tested claim if (old cache).is_true() {
-    cache.is_true()
-      and if succeeds {
-        ids == (old ids).filter(at => meets(filter, query, cache.spots.spot(at), cache.scene))
-      }
+  proved require cache.is_ready()
+  claim cache.follows(old cache)
+  claim if succeeds {
+    cache.is_ready() and cache.traced == old cache.traced + points_traced()
   }
+
+  claim if succeeds and cache.is_true() {
+    are_kept(ids, old ids, at => meets(filter, query, cache.spots.entry(at), cache.scene))
+  }
+
+  // Only a filter on shade needs their shade.
+  claim if filter is not :shade { identical(cache, old cache) }
 
   match filter {
     :soil => {
@@ -141,8 +265,17 @@ pub fn keep_passing<E>(
 
 // Like `retain`, but with no branch to mispredict.
 inline fn keep(edit ids: List<SpotId>, passes: fn(SpotId) -> Bool) {
+  claim if is_rising(old ids) { is_rising(ids) }
+  claim every at in ids { (old ids).has(at) }
+  claim every at in old ids { ids.has(at) == passes(at) }
+
   var kept: Size = 0
   for place in 0..ids.size {
+    invariant kept <= place and ids.size == old ids.size and ids[place..] == (old ids)[place..]
+    invariant if is_rising(old ids) { is_rising(ids[..kept]) }
+    invariant every it in ids[..kept] { (old ids)[..place].has(it) and passes(it) }
+    invariant every it in (old ids)[..place] { ids[..kept].has(it) == passes(it) }
+
     at = ids[place]
     ids[kept] = at
     kept += Int(passes(at))

@@ -3,7 +3,7 @@
 // The join is ranked like a filter: it has a cost, and it rejects the spots that no plant takes. If
 // the steps are independent, sorting them by cost per spot rejected gives the least expected cost.
 import random
-import ./cache { Batch, Cache }
+import ./cache { Batch, Cache, points_traced }
 import ./executor { Order }
 import ./join { PlantIndex }
 import ./query { Filter, Query }
@@ -58,15 +58,21 @@ pub fn plan<E>(
   edit cache: Cache,
   save: nonblocking fn(Batch) fails E,
 ) -> Plan {
+  proved require cache.is_ready(), index.soils == cache.spots.soils
   claim if succeeds { result.order().covers(query) }
-  claim cache.scene == old cache.scene and cache.spots == old cache.spots
-  tested claim if (old cache).is_true() { cache.is_true() }
+  claim cache.follows(old cache)
+  claim if succeeds {
+    cache.is_ready() and cache.traced == old cache.traced + points_traced()
+  }
 
   var rng = random.new(sample_seed)
   sample = rng.sample(cache.spots.ids(), sample_size(cache.spots.size))
 
   var filters = List<Ranked>()
   for filter in Filter.all {
+    invariant cache.follows(old cache) and cache.is_ready()
+    invariant cache.traced == old cache.traced + points_traced()
+
     if not query.has(filter) { continue }
     var passed = copy sample
     executor.keep_passing(filter, query, edit passed, edit cache, save)

@@ -1,5 +1,5 @@
 // One whole search: checks what's asked, plans it and runs it.
-import ./cache { Batch, Cache }
+import ./cache { Batch, Cache, points_traced }
 import ./executor { Outcome }
 import ./join { PlantIndex }
 import ./planner { Plan }
@@ -47,14 +47,22 @@ pub fn run<E>(
   edit cache: Cache,
   save: nonblocking fn(Batch) fails E,
 ) -> Answer {
-  proved require cache.scene == Scene.of(site) and cache.spots == site.spots
+  proved require cache.scene == Scene { suns: site.suns, buildings: site.buildings }
+  proved require cache.spots == site.spots, cache.is_ready()
 
   // Whatever the plan, and whatever was saved, the matches are exactly the right ones.
-  tested claim if succeeds and (old cache).is_true() {
-    result.outcome.matches.map(it => site.spots.spot(it.spot)) == site.spots.all().filter(
-      spot => executor.qualifies(spot, query, wanted_plants(site, query), old cache.scene)
-    ) and every it in result.outcome.matches { executor.is_right(it, site.spots, old cache.scene) }
+  claim if succeeds and (old cache).is_true() {
+    executor.are_right(
+      result.outcome.matches,
+      site.spots,
+      query,
+      wanted_plants(site, query),
+      cache.scene,
+    )
   }
+
+  claim cache.follows(old cache)
+  claim if succeeds { result.traced == old cache.traced + points_traced() }
 
   index =
     PlantIndex.of(site.plants.filter(plant => query.allows_plant(plant.name)), site.spots.soils)
