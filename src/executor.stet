@@ -94,6 +94,17 @@ pub fn execute<E>(
     are_right(result.matches, cache.spots, query, index.plants, cache.scene)
   }
 
+  // The steps run in just this order, with the join in its place.
+  claim before keep_passing(filter, _, _, _, _) {
+    (order.before_join + order.after_join).get(keep_passing.calls.size) == filter
+  }
+
+  claim before keep_joining(_, _, _) { keep_passing.calls.size == order.before_join.size }
+  claim if succeeds {
+    keep_passing.calls.size == order.before_join.size + order.after_join.size
+      and keep_joining.calls.size == 1
+  }
+
   claim cache.follows(old cache)
   claim if succeeds { cache.unsaved.is_empty() and cache.is_ready() }
   claim if succeeds { cache.traced == old cache.traced + points_traced() }
@@ -204,6 +215,7 @@ fn keep_passing_all<E>(
   save: nonblocking fn(Batch) fails E,
 ) {
   proved require cache.is_ready()
+  claim if succeeds { keep_passing.calls.size == filters.size }
   claim cache.follows(old cache)
   claim if succeeds {
     cache.is_ready() and cache.traced == old cache.traced + points_traced()
@@ -214,6 +226,7 @@ fn keep_passing_all<E>(
   }
 
   for done, filter in filters {
+    invariant keep_passing.calls.size == done
     invariant cache.follows(old cache) and cache.is_ready()
     invariant cache.traced == old cache.traced + points_traced()
     invariant if cache.is_true() {

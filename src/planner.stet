@@ -69,7 +69,11 @@ pub fn plan<E>(
   sample = rng.sample(cache.spots.ids(), sample_size(cache.spots.size))
 
   var filters = List<Ranked>()
-  for filter in Filter.all {
+  for done, filter in Filter.all {
+    invariant every it in Filter.all[..done] {
+      if query.has(it) { filters.any(step => step.filter == it) }
+    }
+
     invariant cache.follows(old cache) and cache.is_ready()
     invariant cache.traced == old cache.traced + points_traced()
 
@@ -146,7 +150,17 @@ fn insert_in_order(edit steps: List<Ranked>, step: Ranked) {
   steps.insert(at, step)
 }
 
+pub spec fn Plan.has_order(self, order: Order) -> Bool {
+  has_filters(@before_join, order.before_join) and has_filters(@after_join, order.after_join)
+}
+
+pub spec fn has_filters(steps: [Ranked], filters: [Filter]) -> Bool {
+  filters.size == steps.size and every at, it in steps { filters[at] == it.filter }
+}
+
 pub fn Plan.order(self) -> Order {
+  claim @has_order(result)
+
   Order {
     before_join: @before_join.map(it => it.filter),
     after_join: @after_join.map(it => it.filter),

@@ -61,6 +61,15 @@ pub fn run<E>(
     )
   }
 
+  // The plan that's reported is the one that runs.
+  claim if succeeds {
+    last planner.plan returned chosen and identical(chosen, result.plan)
+  }
+
+  claim before executor.execute(order, _, _, _, _) {
+    last planner.plan returned chosen and chosen.has_order(order)
+  }
+
   claim cache.follows(old cache)
   claim if succeeds { result.traced == old cache.traced + points_traced() }
 
