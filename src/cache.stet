@@ -309,6 +309,7 @@ pub fn trace_while_saving<E>(
   (_, shades) = parallel.both_complete(
     () => if earlier is some(batch) { save(batch) },
     () => {
+      // A proof can't follow a call out of this closure, so `points_traced` counts results instead.
       claim Tracer.trace_on_all_cores.calls.size == 1
 
       prepared.trace_on_all_cores(points)
@@ -429,6 +430,23 @@ pub inline fn Cache.shade_of(self, at: SpotId) -> Shade {
   claim if @is_true() { is_shade_of(result, @spots.entry(at), @scene) }
 
   @known[at] else panic("`learn` comes first")
+}
+
+pub fn Cache.not_needed(self) -> Size {
+  proved require @is_ready()
+  claim result == @uses.count(it => it is :not_needed)
+  claim result + @reused + @traced == @spots.size
+
+  proof uses_add_up(@uses)
+  @spots.size - @reused - @traced
+}
+
+proof fn uses_add_up(uses: [Use]) {
+  require every it in uses { it is not :queued }
+  claim uses.count(it => it is :not_needed)
+      + uses.count(it => it is :reused)
+      + uses.count(it => it is :traced)
+    == uses.size
 }
 
 fn Cache.take_full_batch(edit self) -> Batch? {

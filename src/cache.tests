@@ -32,6 +32,14 @@ test "a spot is traced once, however often it's needed" {
   expect (cache.traced, cache.reused, cache.unsaved.size) == (1, 0, 1)
 }
 
+test "a spot that's wanted twice at once is traced once, and one that isn't wanted is left alone" {
+  spots = SpotTable.of([under.spot("a"), under.spot("b")])
+  var cache = Cache.restore(none, covered(), spots)
+  cache.learn([1, 1], _ => {})
+  expect cache.uses == [:not_needed, :traced]
+  expect (cache.traced, cache.reused, cache.not_needed(), cache.unsaved.size) == (1, 0, 1, 1)
+}
+
 test "a saved result is reused while nothing has changed" {
   spots = table_of(under)
   var cache = second_cache(covered(), spots)

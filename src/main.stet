@@ -14,7 +14,9 @@ import ./tables { Table }
 import ./tracer
 
 // Every trace goes through the cache, which counts it.
-claim never uses tracer.Tracer.trace except [cache.Cache.learn]
+claim never uses tracer.Tracer.trace except [tracer.Tracer.trace_on_all_cores]
+claim never uses tracer.Tracer.trace_on_all_cores except [cache.trace_while_saving]
+claim never uses cache.trace_while_saving except [search.run]
 claim never uses shade.trace_spot
 
 // Finds planting spots by soil, slope and hours of shade.

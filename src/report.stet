@@ -8,13 +8,13 @@ type Tenths = Decimal(1)
 // `pairs` is the number of rows that were printed.
 pub fn account(answer: Answer, pairs: Size) -> Text {
   found = answer.outcome.matches
-  avoided = answer.spots - answer.traced
+  avoided = answer.reused + answer.not_needed
   """
     Plan, from a sample of {answer.plan.sample_size.with_noun("spot", "spots")}:
     {steps_table(answer)}
     Matches: {pairs.with_commas()}, at {found.size.with_commas()} of {answer.spots.with_commas()} spots
     Shade traced: {answer.traced.with_commas()} ({answer.traced_for_sample.with_commas()} for the sample), in {answer.box_tests.with_commas()} box tests
-    Shade avoided: {avoided.with_commas()} ({answer.reused.with_commas()} reused, {(avoided - answer.reused).with_commas()} not needed)
+    Shade avoided: {avoided.with_commas()} ({answer.reused.with_commas()} reused, {answer.not_needed.with_commas()} not needed)
     """
 }
 

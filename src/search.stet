@@ -34,6 +34,7 @@ pub data Answer {
   traced: Size,
   traced_for_sample: Size,
   reused: Size,
+  not_needed: Size,
   box_tests: Size,
 }
 
@@ -48,7 +49,7 @@ pub fn run<E>(
   save: nonblocking fn(Batch) fails E,
 ) -> Answer {
   proved require cache.scene == Scene { suns: site.suns, buildings: site.buildings }
-  proved require cache.spots == site.spots, cache.is_ready()
+  proved require cache.spots == site.spots, every it in cache.uses { it is :not_needed }
 
   // Whatever the plan, and whatever was saved, the matches are exactly the right ones.
   claim if succeeds and (old cache).is_true() {
@@ -71,7 +72,16 @@ pub fn run<E>(
   }
 
   claim cache.follows(old cache)
-  claim if succeeds { result.traced == old cache.traced + points_traced() }
+
+  // What's reported as avoided never went to the tracer, and each spot is counted once.
+  claim if succeeds {
+    result.spots == site.spots.size
+      and result.traced == points_traced()
+      and result.reused + result.not_needed == site.spots.size - points_traced()
+      and result.traced == cache.uses.count(it => it is :traced)
+      and result.reused == cache.uses.count(it => it is :reused)
+      and result.not_needed == cache.uses.count(it => it is :not_needed)
+  }
 
   index =
     PlantIndex.of(site.plants.filter(plant => query.allows_plant(plant.name)), site.spots.soils)
@@ -87,6 +97,7 @@ pub fn run<E>(
     traced: cache.traced,
     traced_for_sample,
     reused: cache.reused,
+    not_needed: cache.not_needed(),
     box_tests: cache.box_tests,
   }
 }
