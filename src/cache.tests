@@ -74,3 +74,17 @@ test "it's dropped after any change to the suns or the buildings" {
   )
   expect second_cache(scene, table_of(under)).known == [none]
 }
+
+data DiskFull {}
+
+test "after a save fails, no more is saved, and the failure is passed on" {
+  spots = SpotTable.of(List.filled_by(3 * batch_size, at => under.spot("s{at}")))
+  failing = each(1..=3)
+  var cache = Cache.restore(none, covered(), spots), saves = 0
+  expect cache.learn(spots.ids(), _ => {
+    saves += 1
+    if saves == failing { fail DiskFull {} }
+  }) fails DiskFull {}
+
+  expect saves == failing
+}

@@ -4,6 +4,14 @@ set -eu
 
 fail() { echo "$1"; exit 1; }
 
+# An earlier search of this store has to have saved some of its results, and not all.
+expect_resumed() {
+  "$PROGRAM" "$1" search --min-shade 4 > resumed 2> report
+  grep -q '([1-9][0-9,]* reused' report || fail "nothing was saved: $(cat report)"
+  grep -q '^Shade traced: [1-9]' report || fail "the search had finished: $(cat report)"
+  cmp expected resumed
+}
+
 # 50,000 spots on a grid, 400 towers, 24 sun directions and 40 plants.
 awk 'BEGIN {
   split("clay loam sand chalk", soils)
@@ -31,7 +39,7 @@ awk 'BEGIN {
     printf "p%d,%s,%d,%d,%d\n", i, i % 2 ? "clay;loam" : "sand", i % 31, i % 10, i % 10 + 3
 }' > plants.csv
 
-for store in whole killed shared; do
+for store in whole killed full shared; do
   for table in spots buildings suns plants; do "$PROGRAM" $store put $table $table.csv; done
 done
 
@@ -44,19 +52,40 @@ grep -q '(0 reused, 13,242 not needed)' first || fail "$(cat first)"
 grep -q '^Shade avoided: 50,000 ' second || fail "$(cat second)"
 cmp expected again
 
-# A search that's killed keeps the batches that it has saved. They follow a copy of the spots.
+# A search that's killed keeps the batches that it has saved. They follow a copy of the spots. Each
+# sun is split in 500, which gives the same shade, and makes the search last long enough to kill.
+awk -F, 'NR == 1 { print; next } {
+  for (i = 0; i < 500; i++) printf "%s-%d,%s,%s,%s,0.001\n", $1, i, $2, $3, $4
+}' suns.csv | "$PROGRAM" killed put suns - --replace
 enough=$(($(wc -c < killed/site.db) + 20000))
-"$PROGRAM" killed search --min-shade 4 > /dev/null 2>&1 &
-search=$!
-for _ in $(seq 30000); do
-  [ -f killed/results.db ] && [ "$(wc -c < killed/results.db)" -gt $enough ] && break
-  sleep 0.001
+
+# On a busy machine, it may still get to its end first. That shows nothing, so it's run again.
+for _ in 1 2 3 4 5; do
+  rm -f killed/results.db
+  STET_CORES=1 "$PROGRAM" killed search --min-shade 4 > partial 2> /dev/null &
+  search=$!
+  for _ in $(seq 30000); do
+    [ -f killed/results.db ] && [ "$(wc -c < killed/results.db)" -gt $enough ] && break
+    sleep 0.001
+  done
+  kill -9 $search 2> /dev/null || true
+  status=0
+  wait $search 2> /dev/null || status=$?
+  [ -s partial ] || break
 done
-kill -9 $search 2> /dev/null || true
-wait $search 2> /dev/null || true
-"$PROGRAM" killed search --min-shade 4 > resumed 2> report
-grep -q '([1-9][0-9,]* reused' report || fail "$(cat report)"
-cmp expected resumed
+[ $status = 137 ] || fail "the search ended with $status before it could be killed"
+expect_resumed killed
+
+# So does one whose file can't grow, as on a full disk. It cuts off the batch that didn't fit.
+status=0
+(
+  trap '' XFSZ
+  ulimit -f $(($(wc -c < full/site.db) / 512 + 40))
+  exec "$PROGRAM" full search --min-shade 4 > partial 2> report
+) || status=$?
+[ $status = 3 ] && [ ! -s partial ] || fail "a search that couldn't save ended with $status"
+expect_resumed full
+! grep damaged report || fail "half of a batch was left in the file"
 
 # Of two searches at once, one does the tracing and the other reuses it.
 "$PROGRAM" shared search --min-shade 4 > one 2> one_report &
