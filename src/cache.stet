@@ -283,13 +283,13 @@ pub fn Cache.learn<E>(edit self, wanted: [SpotId], save: nonblocking fn(Batch) f
 
     spec later = batches[number + 1..].flat_map(it => it)
     prove batches[number..].flat_map(it => it) == ids + later
-    full = @take_full_batch()
+    full = if @unsaved.size >= batch_size { @take_unsaved() } else { none }
     shades = trace_while_saving(prepared, @spots, ids, full, save)
     @record(ids, shades, proof_only(later))
   }
 
   proof unfold is_queue([], @uses)
-  if @take_full_batch() is some(full) { save(full) }
+  if @unsaved.size >= batch_size { @save_unsaved(save) }
 }
 
 // The other cores trace while this one waits for the disk.
@@ -449,12 +449,15 @@ proof fn uses_add_up(uses: [Use]) {
     == uses.size
 }
 
-fn Cache.take_full_batch(edit self) -> Batch? {
-  if @unsaved.size >= batch_size { @take_unsaved() } else { none }
+// This and `trace_while_saving` are the only callers of `save`.
+pub fn Cache.save_unsaved<E>(edit self, save: nonblocking fn(Batch) fails E) {
+  claim identical(self, Cache { ..old self, unsaved: [] })
+
+  if not @unsaved.is_empty() { save(@take_unsaved()) }
 }
 
 // Returns the results that have been traced since the last call.
-pub fn Cache.take_unsaved(edit self) -> Batch {
+fn Cache.take_unsaved(edit self) -> Batch {
   claim result == old @unsaved and identical(self, Cache { ..old self, unsaved: [] })
   claim is_true_batch(result, @spots, @scene)
 

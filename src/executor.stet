@@ -119,7 +119,7 @@ pub fn execute<E>(
   keep_passing_all(order.after_join, query, edit left, edit cache, edit passed, save)
 
   cache.learn(left, save)
-  if not cache.unsaved.is_empty() { save(cache.take_unsaved()) }
+  cache.save_unsaved(save)
 
   proof steps_add_up(order, query, index.plants, cache.scene)
   Outcome { matches: suited(left, index, cache), passed }

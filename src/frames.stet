@@ -39,11 +39,19 @@ fn Writer.write<E>(edit self, payload: [u8], add: fn([u8]) fails E) {
 }
 
 pub fn read(label: Str, file: [u8]) -> Contents {
+  claim if result.payloads.first() is some(first) { is_first_payload(first, label, file) }
+
   var payloads = List<[u8]>(), checksum = crc.crc64(0, label)
   var rest = file.strip_prefix(label)
     else return Contents { payloads, is_whole: false, writer: Writer { checksum } }
 
   while rest.le64(0) is some(size) and size <= rest.size - 2 * word_size {
+    invariant if payloads.first() is some(first) {
+      is_first_payload(first, label, file)
+    } else {
+      label.size <= file.size and rest == file[label.size..]
+    }
+
     end = word_size + Int(size)
     next = crc.crc64(checksum, rest[..end])
     if rest.le64(end) != next { break }
@@ -56,8 +64,17 @@ pub fn read(label: Str, file: [u8]) -> Contents {
   Contents { payloads, is_whole: rest.is_empty(), writer: Writer { checksum } }
 }
 
+pub spec fn is_first_payload(payload: [u8], label: Str, file: [u8]) -> Bool {
+  start = label.size + word_size
+  start + payload.size <= file.size and file[start..start + payload.size] == payload
+}
+
 // Cuts a file down to its first payload, which `read` found to have this size, with no second copy.
 pub fn into_first_payload(label: Str, take file: List<u8>, size: Size) -> List<u8> {
+  claim if label.size + word_size + size <= old file.size {
+    result.size == size and is_first_payload(result, label, old file)
+  }
+
   var payload = file
   payload.remove_range(0, label.size + word_size)
   payload.truncate(size)

@@ -19,6 +19,9 @@ claim never uses tracer.Tracer.trace_on_all_cores except [cache.trace_while_savi
 claim never uses cache.trace_while_saving except [search.run]
 claim never uses shade.trace_spot
 
+// Files are only written by the two functions that hold the store's lock.
+claim never uses files except [files.read, store.change_site, store.search_site]
+
 // Finds planting spots by soil, slope and hours of shade.
 // STORE is a folder, and TABLE is spots, buildings, suns or plants.
 data Options { store: cli.File, command: Command }

@@ -4,7 +4,7 @@ import ./executor { Outcome }
 import ./join { PlantIndex }
 import ./planner { Plan }
 import ./query { Query }
-import ./shade { Scene }
+import ./shade { scene_of }
 import ./site { Plant, Site }
 
 pub type Refusal = no_suns | unknown_plant(name: Text)
@@ -42,25 +42,24 @@ spec fn wanted_plants(site: Site, query: Query) -> [Plant] {
   site.plants.filter(plant => query.plants.is_empty() or query.plants.has(plant.name))
 }
 
+// It has just the spots that qualify, and its index has just the plants that were asked for.
+pub spec fn Answer.is_right(self, site: Site, query: Query) -> Bool {
+  @index.plants == wanted_plants(site, query)
+    and @index.soils == site.spots.soils
+    and executor.are_right(@outcome.matches, site.spots, query, @index.plants, scene_of(site))
+}
+
 pub fn run<E>(
   site: Site,
   query: Query,
   edit cache: Cache,
   save: nonblocking fn(Batch) fails E,
 ) -> Answer {
-  proved require cache.scene == Scene { suns: site.suns, buildings: site.buildings }
+  proved require cache.scene == scene_of(site)
   proved require cache.spots == site.spots, every it in cache.uses { it is :not_needed }
 
   // Whatever the plan, and whatever was saved, the matches are exactly the right ones.
-  claim if succeeds and (old cache).is_true() {
-    executor.are_right(
-      result.outcome.matches,
-      site.spots,
-      query,
-      wanted_plants(site, query),
-      cache.scene,
-    )
-  }
+  claim if succeeds and (old cache).is_true() { result.is_right(site, query) }
 
   // The plan that's reported is the one that runs.
   claim if succeeds {

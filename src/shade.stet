@@ -8,9 +8,11 @@ pub data Scene { suns: List<Sun>, buildings: List<Building> }
 
 pub Scene is Bytes { is_saved = true }
 
+pub spec fn scene_of(site: Site) -> Scene { Scene { suns: site.suns, buildings: site.buildings } }
+
 pub fn Scene.of(site: Site) -> Scene {
   // No sun or building is left out.
-  claim result.suns == site.suns and result.buildings == site.buildings
+  claim result == scene_of(site)
 
   Scene { suns: site.suns, buildings: site.buildings }
 }

@@ -31,6 +31,11 @@ pub type SpotTable {
   // Every row is a valid spot, however the table was made.
   claim is_well_formed(@bytes, @size, @soils.size, @columns, @names_start)
 
+  // The bytes decide the other fields.
+  claim if read_header(@bytes) is some((header, header_size)) {
+    header.describes(header_size, @size, @soils, @columns, @names_start)
+  }
+
 // The spot at this place, which is how other modules' claims see the table.
 pub spec fn SpotTable.entry(self, at: Int) -> Spot {
   opaque
@@ -99,6 +104,7 @@ pub fn SpotTable.of_rows(rows: [SpotRow]) -> SpotTable {
   }
 
   var packed = bytes.encode(header)
+  spec heading = packed
   (columns, names_start) = header.lay_out(packed.size)
   packed.reserve_exact(names_start - packed.size + names_size + word_size)
   packed.grow_to(names_start + word_size, 0)
@@ -117,6 +123,7 @@ pub fn SpotTable.of_rows(rows: [SpotRow]) -> SpotTable {
   add_names(edit packed, rows)
   packed.grow_by(word_size, 0)
   proof rows_are_packed(rows, ends, soil_of, header.soils, columns, names_start, filled, packed)
+  prove heading.size <= names_start and packed[..heading.size] == heading
   table = SpotTable { bytes: packed, size: rows.size, soils: header.soils, columns, names_start }
   prove every at, row in rows { row.is_of(table.entry(at)) } by { unfold table.entry(at) }
   table
@@ -186,8 +193,7 @@ fn Range.of(rows: [SpotRow], number: fn(SpotRow) -> Int) -> Range {
 
 // Returns the columns that follow a header of this size, and where they end.
 fn Header.lay_out(self, header_size: Size) -> ([Column; column_count], Size) {
-  claim are_laid_out(result.0, @size, result.1)
-  claim every at in 0..column_count { result.0[at].range == @ranges[at] }
+  claim @describes(header_size, @size, @soils, result.0, result.1)
 
   var columns = [Column { start: 0, range: @ranges[0], mask: 0 }; column_count], start = header_size
   for at, range in @ranges {
@@ -205,6 +211,7 @@ inline fn Column.fill<T>(self, edit packed: [u8], items: [T], number: fn(T) -> I
   proved require every it in items { @range.has_room_for(number(it)) }
   proved require @end(items.size) + word_size <= packed.size
   claim packed.size == old packed.size and @holds(packed, numbers)
+  claim packed[..@start] == (old packed)[..@start]
   claim every earlier: Column, others: List<Int> {
     if earlier.holds(old packed, others) and earlier.end(others.size) <= @start {
       earlier.holds(packed, others)
@@ -238,15 +245,32 @@ inline fn Column.excess(self, packed: [u8], at: Size) -> u64 {
 
 // Returns how many spots a table's bytes say that it has. Each takes at least a byte, for its name.
 pub fn size_of(packed: [u8]) -> Size? {
-  var header_size = 0
-  header = try bytes.try_decode_at<Header>(packed, edit header_size)
+  (header, _) = try read_header(packed)
   if header.size <= packed.size { header.size } else { none }
+}
+
+// Returns the header, and how many bytes it takes.
+fn read_header(packed: [u8]) -> (Header, Size)? {
+  claim every header: Header {
+    size = bytes.written(header).size
+    if result is some(found) and size <= packed.size and bytes.spells(packed[..size], header) {
+      found.0 == header and found.1 == size
+    }
+  }
+
+  var size = 0
+  header = try bytes.try_decode_at<Header>(packed, edit size)
+  (header, size)
 }
 
 // Returns none unless every row of the table is a valid spot.
 pub fn SpotTable.from_bytes(take packed: List<u8>) -> SpotTable? {
-  var header_size = 0
-  header = try bytes.try_decode_at<Header>(packed, edit header_size)
+  // A table's bytes are never read as another table.
+  claim every table: SpotTable {
+    if result is some(found) and table.bytes == old packed { found == table }
+  }
+
+  (header, header_size) = try read_header(packed)
   if header.size > packed.size { return none }
 
   (columns, names_start) = header.lay_out(header_size)

@@ -1,11 +1,11 @@
 // A store is a folder. Its file site.db has all four tables, and is replaced whole by each change.
 // Its file results.db has the saved shade. Whoever writes either holds a lock on the folder.
 import io
-import ./cache { Cache }
+import ./cache { Cache, is_true_batch }
 import ./query { Query }
 import ./results_log
 import ./search { Answer }
-import ./shade { Scene }
+import ./shade { Scene, scene_of }
 import ./site { Site }
 import ./site_file
 import ./spots { SpotTable }
@@ -41,6 +41,36 @@ pub data Searched { answer: Answer, spots: SpotTable, found_damage: Bool }
 
 // Everything that was traced is durable once this returns.
 pub fn search_site(folder: Path, query: Query) -> Searched {
+  // Results are only added to a file that's for this site's spots and scene: one that was found to
+  // be, or one that has just been written for them.
+  claim before results_log.open(_, writer) {
+    last load_site returned site
+      and ((last results_log.read returned found and found.is_for(site) and found.writer == writer)
+        or (last results_log.rewrite(_, kept, _) returned made
+          and made == writer
+          and kept.spots == site.spots
+          and kept.scene == scene_of(site)))
+  }
+
+  // And each of them is true of those. A proof can't follow `log.add` into a parallel call, so this
+  // is claimed of the two functions that pass it a batch.
+  claim before cache.trace_while_saving(_, _, _, earlier, _) {
+    last load_site returned site
+      and if earlier is some(batch) { is_true_batch(batch, site.spots, scene_of(site)) }
+  }
+
+  claim before Cache.save_unsaved(kept, _) {
+    last load_site returned site and is_true_batch(kept.unsaved, site.spots, scene_of(site))
+  }
+
+  // If the saved results were true, the answer is right for the tables that were read.
+  claim if succeeds {
+    last load_site returned site
+      and last results_log.read returned found
+      and result.spots == site.spots
+      and if found.is_true() { result.answer.is_right(site, query) }
+  }
+
   _lock = lock(folder)
   site = load_site(folder)
   search.check(site, query)

@@ -43,6 +43,21 @@ spec fn are_laid_out(columns: [Column; column_count], size: Int, end: Int) -> Bo
     and every it in columns { it.mask == mask_of(it.range.width) and it.end(size) <= end }
 }
 
+spec fn Header.describes(
+  self,
+  header_size: Int,
+  size: Int,
+  soils: [Soil],
+  columns: [Column; column_count],
+  names_start: Int,
+) -> Bool {
+  size == @size
+    and soils == @soils
+    and columns[0].start == header_size
+    and are_laid_out(columns, size, names_start)
+    and every at in 0..column_count { columns[at].range == @ranges[at] }
+}
+
 spec fn Column.stays_within(self, packed: [u8], size: Int, low: Int, high: Int) -> Bool {
   every at in 0..size { low <= @range.least and @number(packed, at) <= high }
 }
