@@ -91,6 +91,14 @@ fn change(folder: Path, table: Table, change: tables.Change) {
 }
 
 fn find(folder: Path, query: Query) {
+  // What's printed is what the search found.
+  claim before rows.print(matches, table, index, _) {
+    last store.search_site(_, query) returned found
+      and matches == found.answer.outcome.matches
+      and table == found.spots
+      and identical(index, found.answer.index)
+  }
+
   Searched { answer, spots, found_damage } = store.search_site(folder, query)
   var pairs: Size = 0
   print(add => {

@@ -86,3 +86,12 @@ test "a long answer comes in pieces" {
 
   expect expect_plain_rows(covered_site(spots, plants, 2)) == 3
 }
+
+test "every entry of the tables of digits is right" {
+  for n in 0..2000 {
+    var out = List.filled(move_size, u8(0))
+    units = n * 1000 + n * 7 % 1000
+    end = put_number(edit out, 0, units)
+    expect out[..end].utf8() == ",{Slope.units(units).text().without_trailing_zeros()}"
+  }
+}

@@ -45,7 +45,6 @@ spec fn wanted_plants(site: Site, query: Query) -> [Plant] {
 // It has just the spots that qualify, and its index has just the plants that were asked for.
 pub spec fn Answer.is_right(self, site: Site, query: Query) -> Bool {
   @index.plants == wanted_plants(site, query)
-    and @index.soils == site.spots.soils
     and executor.are_right(@outcome.matches, site.spots, query, @index.plants, scene_of(site))
 }
 
@@ -60,6 +59,8 @@ pub fn run<E>(
 
   // Whatever the plan, and whatever was saved, the matches are exactly the right ones.
   claim if succeeds and (old cache).is_true() { result.is_right(site, query) }
+
+  claim if succeeds { result.index.soils == site.spots.soils }
 
   // The plan that's reported is the one that runs.
   claim if succeeds {

@@ -334,7 +334,16 @@ fn Column.has_names(self, packed: [u8], size: Size, names_start: Size) -> Bool {
 }
 
 // All the names, end to end.
-pub fn SpotTable.names(self) -> [u8] { @bytes[@names_start..@bytes.size - word_size] }
+pub fn SpotTable.names(self) -> [u8] {
+  claim every at in 0..@size {
+    every byte in @entry(at).name.bytes { result.has(byte) }
+  } by {
+    row_is_valid(self, at)
+    unfold @entry(at)
+  }
+
+  @bytes[@names_start..@bytes.size - word_size]
+}
 
 inline fn SpotTable.number(self, field: Field, at: Size) -> Int {
   require at < @size

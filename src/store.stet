@@ -68,6 +68,7 @@ pub fn search_site(folder: Path, query: Query) -> Searched {
     last load_site returned site
       and last results_log.read returned found
       and result.spots == site.spots
+      and result.answer.index.soils == site.spots.soils
       and if found.is_true() { result.answer.is_right(site, query) }
   }
 
