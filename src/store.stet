@@ -26,6 +26,12 @@ pub fn load_site(folder: Path) -> Site {
 
 // Makes the whole change durable, or none of it. Other changes wait their turn.
 pub fn change_site<E>(folder: Path, may_create: Bool, change: fn(edit Site) fails E) {
+  // The tables are read under the lock, and saved at most once. Damaged ones are never written
+  // over.
+  claim before load_site(_) { lock returned _ }
+  claim io.save_with.calls.size <= 1
+  claim before io.save_with(_, _, _) { load_site returned _ or load_site failed Unusable(:missing) }
+
   if may_create { io.make_folders(folder) }
   _lock = lock(folder)
   var site = load_site(folder) catch Unusable(reason) {

@@ -40,8 +40,14 @@ Plant is Row {
   fn key(self) -> Text { @name }
 }
 
-// If this fails, the site is as it was.
 pub fn apply(edit site: Site, table: Table, change: Change) {
+  // A change that's refused changes nothing, and no change touches another table.
+  claim if fails { site == old site }
+  claim table is :spots or site.spots == old site.spots
+  claim table is :buildings or site.buildings == old site.buildings
+  claim table is :suns or site.suns == old site.suns
+  claim table is :plants or site.plants == old site.plants
+
   match table {
     :spots => site.spots = changed_spots(site.spots, change)
     :buildings => site.buildings = changed(site.buildings, change)
