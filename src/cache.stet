@@ -305,14 +305,15 @@ pub fn trace_while_saving<E>(
     every place, at in ids { is_shade_of(result[place], spots.entry(at), prepared.scene) }
   }
 
-  points = ids.map(at => spots.position(at))
+  // A proof can't follow calls out of these closures, so `points_traced` counts this function's
+  // results instead. Trace nowhere else in it.
   (_, shades) = parallel.both_complete(
     () => if earlier is some(batch) { save(batch) },
     () => {
-      // A proof can't follow a call out of this closure, so `points_traced` counts results instead.
       claim Tracer.trace_on_all_cores.calls.size == 1
+      claim before Tracer.trace_on_all_cores(_, points) { points.size == ids.size }
 
-      prepared.trace_on_all_cores(points)
+      prepared.trace_on_all_cores(ids.map(at => spots.position(at)))
     },
   )
 
