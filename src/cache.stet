@@ -58,13 +58,6 @@ fn Saved.results(self) -> List<Result> {
 
   var results = copy @others
   for at, it in @shades {
-    invariant every one: Result {
-      results.has(one)
-        == (@others.has(one) or any done in 0..at {
-          @spots.entry(done) == one.spot and @shades[done] == one.shade
-        })
-    }
-
     if it is some(shade) { results.push(Result { spot: @spots.spot(at), shade }) }
   }
 
@@ -220,8 +213,6 @@ fn match_up(results: [Result], spots: SpotTable, edit known: [Shade?]) -> List<R
       is_matched(known[done], (old known)[done], spots.entry(done), results)
     }
 
-    invariant every later in at..spots.size { known[later] == (old known)[later] }
-
     if known[at] is none and places.get(spots.row(at)) is some(place) {
       known[at] = results[place].shade
       is_taken[place] = true
@@ -338,12 +329,6 @@ spec fn is_queue(ids: [SpotId], uses: [Use]) -> Bool {
 proof fn queue_is_reordered(ids: [SpotId], before: [SpotId], uses: [Use]) {
   require is_queue(before, uses), is_permutation(ids, before)
   claim is_queue(ids, uses)
-
-  unfold is_queue(before, uses)
-  permutation_distinct(ids, before, it => it)
-  permutation_has_same_items(ids, before)
-  permutation_has_same_items(before, ids)
-  unfold is_queue(ids, uses)
 }
 
 // Marks these spots as needed, and returns those that have to be traced.
@@ -390,28 +375,13 @@ fn Cache.record(edit self, ids: [SpotId], shades: [Shade], later: ProofOnly<List
     invariant @follows(old self)
       and is_queue(ids[place..] + later, @uses)
       and @traced == old @traced + place
-    invariant every it in 0..@uses.size {
-      (@uses[it] is :not_needed) == ((old @uses)[it] is :not_needed)
-    }
 
-    proof front_leaves_queue(at, ids[place + 1..] + later, @uses)
     @known[at] = shades[place]
     @uses[at] = :traced
     @unsaved.push((at, shades[place]))
     @traced += 1
     @box_tests += shades[place].box_tests
   }
-}
-
-proof fn front_leaves_queue(first: SpotId, rest: [SpotId], uses: [Use]) {
-  require is_queue([first] + rest, uses)
-  claim first < uses.size
-    and uses[first] is :queued
-    and is_queue(rest, uses.with_item_at(first, :traced))
-
-  unfold is_queue([first] + rest, uses)
-  prove ([first] + rest)[0] == first
-  prove every at, it in rest { ([first] + rest)[at + 1] == it }
 }
 
 // The first batch makes up for the results that are already waiting to be saved.
@@ -438,16 +408,7 @@ pub fn Cache.not_needed(self) -> Size {
   claim result == @uses.count(it => it is :not_needed)
   claim result + @reused + @traced == @spots.size
 
-  proof uses_add_up(@uses)
   @spots.size - @reused - @traced
-}
-
-proof fn uses_add_up(uses: [Use]) {
-  require every it in uses { it is not :queued }
-  claim uses.count(it => it is :not_needed)
-      + uses.count(it => it is :reused)
-      + uses.count(it => it is :traced)
-    == uses.size
 }
 
 // This and `trace_while_saving` are the only callers of `save`.

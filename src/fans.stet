@@ -150,13 +150,10 @@ fn sector(heading: Heading, suns: [Sun]) -> Sector {
   prove identical(before.map(it => it.sun), suns)
   arrange(edit rays)
   arranged = rays.map(it => it.sun)
-  proof permutation_map(rays, before, it => it.sun)
-  proof permutation_all(arranged, suns, sun => Heading.of(sun) == heading)
 
   var fans = List<Fan>(), done: Size = 0
   while done < arranged.size {
     invariant done <= arranged.size and identical(suns_of(fans), arranged[..done])
-    invariant every fan in fans { fan.is_sound(heading) }
 
     part = arranged[done..].first_items(lanes)
     fans.push(fan(part))

@@ -131,7 +131,6 @@ fn Candidates.of(places: [Size], plants: [Plant]) -> Candidates {
   unused = Limits { max_slope: [no_slope; lanes], min_shade: [0; lanes], max_shade: [0; lanes] }
   var limits = List.filled(places.size.ceil_div(lanes), unused), steepest = no_slope
   for at, place in places {
-    invariant is_steepest(steepest, members[..at])
     invariant every it in 0..limits.size * lanes {
       limits[it / lanes].has(it % lanes, members[..at].get(it))
     }
@@ -158,14 +157,10 @@ pub inline fn Candidates.any_takes(self, slope: Slope) -> Bool {
 pub inline fn Candidates.any_suits(self, slope: Slope, hours: Hours) -> Bool {
   claim result == @members.any(it => allows(it, slope, hours.units))
 
-  prove @members.size <= @limits.size * lanes by { unfold are_limits_of(@limits, @members) }
   for row in 0..@limits.size {
-    invariant every at in 0..row * lanes { not @is_suited(at, slope, hours) }
-
     if @suited_in_row(row, slope, hours) != 0 { return true }
   }
 
-  prove every at in 0..@members.size { not @is_suited(at, slope, hours) }
   false
 }
 
@@ -180,7 +175,6 @@ pub inline fn Candidates.suited(self, run: Size, slope: Slope, hours: Hours) -> 
     has_bit(result, bit) == @is_suited(run * run_size + bit, slope, hours)
   }
 
-  prove @members.size <= @limits.size * lanes by { unfold are_limits_of(@limits, @members) }
   first = run * (run_size / lanes)
   var found: u64 = 0
   for row in reverse first..min(first + run_size / lanes, @limits.size) {
@@ -191,18 +185,10 @@ pub inline fn Candidates.suited(self, run: Size, slope: Slope, hours: Hours) -> 
     }
 
     bits = @suited_in_row(row, slope, hours)
-    proof shifts_in_row(found, bits)
     found = (found << lanes) | u64(bits)
   }
 
   found
-}
-
-proof fn shifts_in_row(found: u64, row: u16) {
-  claim every bit in 0..run_size {
-    has_bit((found <<% lanes) | u64(row), bit)
-      == if bit < lanes { has_bit(row, bit) } else { has_bit(found, bit - lanes) }
-  }
 }
 
 inline fn Candidates.suited_in_row(self, row: Size, slope: Slope, hours: Hours) -> u16 {
@@ -214,10 +200,6 @@ inline fn Candidates.suited_in_row(self, row: Size, slope: Slope, hours: Hours) 
   claim (result != 0) == any at in row * lanes..(row + 1) * lanes { @is_suited(at, slope, hours) }
 
   limits = @limits[row]
-  prove every lane in 0..lanes { limits.has(lane, @members.get(row * lanes + lane)) } by {
-    unfold are_limits_of(@limits, @members)
-    prove (row * lanes + lane) / lanes == row and (row * lanes + lane) % lanes == lane
-  }
 
   masks.bitmask_x16(
     lane => (slope.units <= limits.max_slope[lane])

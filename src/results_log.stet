@@ -106,15 +106,7 @@ fn decode_batches(payloads: [[u8]], size: Size) -> List<Shade?>? {
   }
 
   var shades = List<Shade?>.filled(size, none)
-  for payload in payloads {
-    invariant every table: SpotTable, scene: Scene {
-      if payloads.all(it => is_true_payload(it, table, scene)) {
-        are_true_shades(shades, table, scene)
-      }
-    }
-
-    try decode_batch(payload, edit shades)
-  }
+  for payload in payloads { try decode_batch(payload, edit shades) }
 
   shades
 }
@@ -128,12 +120,6 @@ fn decode_batch(payload: [u8], edit shades: [Shade?]) -> ()? {
 
   batch = try bytes.try_decode<Columns>(payload)
   for at, spot in batch.spots {
-    invariant every table: SpotTable, scene: Scene {
-      if batch.are_true(table, scene) and are_true_shades(old shades, table, scene) {
-        are_true_shades(shades, table, scene)
-      }
-    }
-
     if spot >= shades.size { return none }
     shades[spot] = Shade { hours: batch.hours[at], box_tests: batch.box_tests[at] }
   }

@@ -121,9 +121,7 @@ pub proof fn is_never_wrong(gap: Gap, building: Building, sun: Sun, spot: Point)
   x = axis(sun.x.units, spot.x.units, building.min_x.units, building.max_x.units)
   y = axis(sun.y.units, spot.y.units, building.min_y.units, building.max_y.units)
   z = axis(sun.z.units, spot.z.units, building.min_z.units, building.max_z.units)
-  prove blocks(building, sun, spot) == all_overlap(x, y, z) by {
-    unfold blocks(building, sun, spot)
-  }
+  prove blocks(building, sun, spot) == all_overlap(x, y, z)
 
   agrees_with_overlap(gap, x, y, z)
 }

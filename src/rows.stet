@@ -119,9 +119,6 @@ fn Printer.of(spots: SpotTable, index: PlantIndex) -> Printer {
 
   names = cells(index.plants.map(it => it.name))
   plants = index.by_soil.map(it => it.plants.map(at => names.spans[at]))
-  prove every at, it in index.by_soil {
-    are_cells_of(names.bytes, plants[at], it.members.map(plant => plant.name))
-  }
 
   Printer {
     spots,
@@ -215,8 +212,6 @@ inline fn Printer.add_rows(
     row_start(spot),
     row_end(spot, it.hours),
   )
-  prove between[..size] == row_end(spot, it.hours) + row_start(spot)
-  prove out[..at] == (old out)[..start] + spot_rows(spot, it.hours, @index.plants) + row_start(spot)
   (at - (size - end_size), rows)
 }
 
@@ -254,7 +249,6 @@ inline fn Printer.write_between(self, it: Match, edit out: List<u8>) -> (Size, S
   slope_end = put_number(edit out, 1 + soil.size, @spots.slope(it.spot).units)
   line_end = put_number(edit out, slope_end, it.hours.units) + 1
   out[line_end - 1] = '\n'
-  prove out[..line_end] == row_end(spot, it.hours)
 
   name_end = if @are_names_plain {
     put_all(edit out, line_end, name)

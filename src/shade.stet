@@ -32,12 +32,6 @@ pub spec fn blocks(building: Building, sun: Sun, spot: Point) -> Bool {
 pub proof fn blocks_by_the_columns(building: Building, sun: Sun, spot: Spot) {
   claim blocks(building, sun, spot.position())
     == any n: Int, d: Int { is_in_building_at(building, sun, spot, n, d) }
-
-  unfold blocks(building, sun, spot.position())
-  prove every n: Int, d: Int {
-    is_in_building_at(building, sun, spot, n, d)
-      == geometry.is_in_block_at(spot.position(), sun.direction(), building.block(), n, d)
-  }
 }
 
 pub spec fn is_in_building_at(it: Building, sun: Sun, spot: Spot, n: Int, d: Int) -> Bool {

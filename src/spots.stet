@@ -135,9 +135,8 @@ fn number_soils(rows: [SpotRow]) -> (List<Soil>, List<u32>) {
 
   var places = Map<Text, Int>(), soils = List<Soil>(), soil_of = List<u32>()
   soil_of.reserve_exact(rows.size)
-  for done, row in rows {
+  for row in rows {
     invariant every soil, place in places { 0 <= place < soils.size and soils[place] == soil }
-    invariant are_soils_of(soils, soil_of, rows[..done])
 
     place = places.get_or_insert(row.soil, soils.size)
     if place == soils.size { soils.push(row.soil) }
@@ -153,10 +152,7 @@ fn name_ends(rows: [SpotRow]) -> List<Size> {
 
   var ends = List<Size>(), end: Size = 0
   ends.reserve_exact(rows.size)
-  for done, row in rows {
-    invariant are_name_ends_of(ends, rows[..done]) and end == (ends.last() else 0)
-    invariant every it in ends { it <= end }
-
+  for row in rows {
     end += row.name.size
     ends.push(end)
   }
@@ -326,7 +322,6 @@ fn Column.has_names(self, packed: [u8], size: Size, names_start: Size) -> Bool {
   if start != names.size { return false }
 
   prove every at in 0..size { @ends_name(packed, names, at) } by {
-    prove @name_start(packed, at + 1) == @number(packed, at)
     utf8_part(names, @name_start(packed, at), @number(packed, at))
   }
 
@@ -337,9 +332,6 @@ fn Column.has_names(self, packed: [u8], size: Size, names_start: Size) -> Bool {
 pub fn SpotTable.names(self) -> [u8] {
   claim every at in 0..@size {
     every byte in @entry(at).name.bytes { result.has(byte) }
-  } by {
-    row_is_valid(self, at)
-    unfold @entry(at)
   }
 
   @bytes[@names_start..@bytes.size - word_size]
@@ -371,7 +363,6 @@ pub inline fn SpotTable.position(self, at: Size) -> Point {
   claim never panics
 
   proof row_is_valid(self, at)
-  proof unfold @entry(at)
   Point {
     x: Meters.units(@number(:x, at)),
     y: Meters.units(@number(:y, at)),
@@ -385,8 +376,6 @@ pub inline fn SpotTable.soil_number(self, at: Size) -> Size {
   claim result < @soils.size and @soils[result] == @entry(at).soil
   claim never panics
 
-  proof row_is_valid(self, at)
-  proof unfold @entry(at)
   @number(:soil, at)
 }
 
@@ -395,8 +384,6 @@ pub inline fn SpotTable.slope(self, at: Size) -> Slope {
   claim result == @entry(at).slope
   claim never panics
 
-  proof row_is_valid(self, at)
-  proof unfold @entry(at)
   Slope.units(@number(:slope, at))
 }
 

@@ -78,14 +78,7 @@ fn all_walls(buildings: [Building]) -> List<Walls> {
   claim are_walls_of(result, buildings)
 
   var all = List<Walls>()
-  for group in 0..buildings.size.ceil_div(lanes) {
-    invariant all.size == group
-    invariant every at in 0..min(group * lanes, buildings.size) {
-      all[at / lanes].has(at % lanes, buildings[at])
-    }
-
-    all.push(walls_of(buildings[group * lanes..]))
-  }
+  for group in 0..buildings.size.ceil_div(lanes) { all.push(walls_of(buildings[group * lanes..])) }
 
   all
 }
@@ -121,8 +114,6 @@ pub fn sort_into_tiles<T: Plain>(edit spots: [T], position: fn(T) -> Point) {
   spots.sort_by_int(it => position(it).x.units)
   strip_size = (spots.size / tile_size).isqrt() * tile_size
   for start in 0..spots.size by strip_size {
-    invariant is_permutation(spots, old spots)
-
     spots[start..min(start + strip_size, spots.size)].sort_by_int(it => position(it).y.units)
   }
 }
@@ -137,7 +128,6 @@ pub fn Tracer.trace_on_all_cores(self, points: [Point]) -> List<Shade> {
   tiles = points.chunks(tile_size).list()
   shades = parallel.map(tiles, tile => @trace(tile))
   proof pieces_join(shades, tiles, @scene)
-  prove identical(tiles.flat_map(it => it), points)
   shades.flatten()
 }
 
@@ -148,8 +138,6 @@ pub fn Tracer.trace(self, points: [Point]) -> List<Shade> {
 
   var shades = List<Shade>(), gaps = List.filled(@walls.size, no_gaps)
   while shades.size < points.size {
-    invariant shades.size <= points.size and are_shades_of(shades, points[..shades.size], @scene)
-
     shades.append(@trace_tile(first_tile(points[shades.size..]), edit gaps))
   }
 
@@ -214,24 +202,13 @@ simd fn Tracer.trace_tile(self, points: [Point], edit gaps: [Gaps]) -> List<Shad
   claim are_shades_of(result, points, @scene)
 
   var shades = List.filled(points.size, Shade { hours: 0, box_tests: 0 })
-  proof add_nothing(shades, points, @scene.buildings)
   spec at_first = shades
   for done, sector in @sectors {
     spec traced = @sectors[..done].flat_map(it => fans.suns_of(it.fans))
 
     invariant have_added(shades, at_first, traced, points, @scene.buildings)
 
-    spec before = shades
     @trace_sector(points, sector, edit gaps, edit shades)
-    proof add_more(
-      shades,
-      before,
-      at_first,
-      fans.suns_of(sector.fans),
-      traced,
-      points,
-      @scene.buildings,
-    )
   }
 
   proof add_all(shades, at_first, @sectors.flat_map(it => fans.suns_of(it.fans)), points, @scene)
@@ -252,10 +229,8 @@ inline fn Tracer.trace_sector(
   tile = Tile.of(points, sector.heading)
   measure_all(@walls, @scene.buildings, tile, edit gaps)
 
-  proof add_nothing(shades, points, @scene.buildings)
   var done: Size = 0
   while done < sector.fans.size {
-    invariant done <= sector.fans.size
     invariant have_added(
       shades,
       old shades,
@@ -265,18 +240,7 @@ inline fn Tracer.trace_sector(
     )
 
     run = sector.fans[done..].first_items(@fans_per_total())
-    spec before = shades
     trace_run(gaps, @scene.buildings, tile, run, edit shades)
-    proof add_more(
-      shades,
-      before,
-      old shades,
-      fans.suns_of(run),
-      fans.suns_of(sector.fans[..done]),
-      points,
-      @scene.buildings,
-    )
-    prove identical(sector.fans[..done + run.size], sector.fans[..done] + run)
     done += run.size
   }
 }
@@ -294,17 +258,14 @@ inline fn trace_run(
   proved require every fan in run { fan.is_sound(tile.heading()) }
   claim have_added(shades, old shades, fans.suns_of(run), tile.points, buildings)
 
-  proof unfold tile.is_sound()
   var blockers = [[u32(0); lanes]; tile_size], totals = [no_totals; tile_size]
   for done, fan in run {
-    invariant are_clear(blockers, tile.points.size)
     invariant every at in 0..tile.points.size {
       totals[at].has_added(no_totals, fans.suns_of(run[..done]), tile.points[at], buildings)
     }
 
     find_blockers(gaps, buildings, tile, fan, edit blockers)
     add_up_all(fan, buildings, tile.points, edit blockers, edit totals)
-    prove identical(fans.suns_of(run[..done + 1]), fans.suns_of(run[..done]) + fan.suns)
   }
 
   for at, edit it in shades {
@@ -330,13 +291,7 @@ inline fn measure_all(walls: [Walls], _buildings: [Building], tile: Tile, edit g
   proved require are_walls_of(walls, _buildings), gaps.size == walls.size, tile.is_sound()
   claim tile.has_measured(gaps, _buildings)
 
-  for group, it in walls {
-    invariant every at in 0..min(group * lanes, _buildings.size) {
-      tile.measures(gaps[at / lanes].of_box(at % lanes), _buildings[at])
-    }
-
-    measure(it, tile, edit gaps[group])
-  }
+  for group, it in walls { measure(it, tile, edit gaps[group]) }
 }
 
 // The gaps from the tile's corner to 16 buildings.
@@ -348,7 +303,6 @@ inline fn measure(walls: Walls, tile: Tile, edit gaps: Gaps) {
     }
   }
 
-  proof unfold tile.is_sound()
   measure_axis(walls.low[0], walls.high[0], tile.x, edit gaps.near_x, edit gaps.far_x)
   measure_axis(walls.low[1], walls.high[1], tile.y, edit gaps.near_y, edit gaps.far_y)
   measure_axis(walls.low[2], walls.high[2], tile.z, edit gaps.near_z, edit gaps.far_z)
@@ -446,14 +400,14 @@ simd fn find_blockers(
 
   (limits, rise_x, rise_y) = (fan.limits, fan.rise_x, fan.rise_y)
   var spot_gaps = SpotGaps {}
-  proof start_marks(blockers, all_gaps, buildings, tile, fan)
   for group, gaps in reverse all_gaps {
+    // The marks are right for all the buildings after this group,
     invariant are_marked(blockers, fan.suns, tile.points, buildings, group * lanes)
 
     var candidates = candidates_among(gaps, tile, limits)
     spec var left = lanes
     while candidates != 0 {
-      invariant 0 <= left <= lanes
+      // and for those of this one that have been tried or passed over.
       invariant are_marked(blockers, fan.suns, tile.points, buildings, group * lanes + left)
       invariant every box in 0..lanes {
         has_bit(candidates, box) == (box < left and tile.may_be_behind(gaps.of_box(box), limits))
@@ -473,7 +427,6 @@ simd fn find_blockers(
       }
     }
 
-    proof zero_has_no_bits()
     proof skip_boxes(blockers, all_gaps, buildings, tile, fan, group, 0, left)
   }
 }
@@ -512,19 +465,14 @@ inline fn spots_behind(box: Gap, tile: Tile, limits: Limits, edit gaps: SpotGaps
 
   claim every at in 0..tile.points.size { identical(gaps.of_spot(at), tile.gap_from(at, box)) }
 
-  prove 1 <= tile.points.size <= tile_size by { unfold tile.is_sound() }
-  proof zero_has_no_bits()
   var spots: u64 = 0
   for row in 0..min(tile.points.size.ceil_div(lanes), tile_rows) {
-    invariant every at in 0..row * lanes { identical(gaps.of_spot(at), tile.gap_from(at, box)) }
     invariant every at in 0..tile_size {
       has_bit(spots, at) == (at < row * lanes and is_behind(tile.gap_from(at, box), limits))
     }
 
     start = row * lanes
     for lane in 0..lanes {
-      invariant every at in 0..start + lane { identical(gaps.of_spot(at), tile.gap_from(at, box)) }
-
       at = start + lane
       gap = tile.gap_from(at, box)
       (gaps.near_x[at], gaps.near_y[at], gaps.near_z[at]) = (gap.near_x, gap.near_y, gap.near_z)
@@ -532,11 +480,9 @@ inline fn spots_behind(box: Gap, tile: Tile, limits: Limits, edit gaps: SpotGaps
     }
 
     found = spots_in_row(gaps, start, limits)
-    proof adds_row(spots, found, start)
     spots |= u64(found) << start
   }
 
-  proof keeps_first_bits(spots, tile.points.size)
   spots & (u64.max_value() >> (tile_size - tile.points.size))
 }
 
@@ -622,19 +568,8 @@ inline fn add_up_all(
     totals[at].has_added((old totals)[at], fan.suns, points[at], buildings)
   }
 
-  proof unfold are_marked(blockers, fan.suns, points, buildings, 0)
-  prove fan.has_hours()
   (hours, suns, count) = (fan.hours, u32(fan.suns.size), u32(buildings.size))
   for at in 0..points.size {
-    invariant are_clear(blockers, at)
-    invariant every done in 0..at {
-      totals[done].has_added((old totals)[done], fan.suns, points[done], buildings)
-    }
-
-    invariant every later in at..points.size {
-      blockers[later] == (old blockers)[later] and totals[later] == (old totals)[later]
-    }
-
     if has_close_call(blockers[at]) { settle(points[at], fan.suns, buildings, edit blockers[at]) }
     add_up(blockers[at], hours, suns, count, edit totals[at])
     proof adds_fan(totals[at], (old totals)[at], blockers[at], fan, points[at], buildings)
@@ -655,9 +590,6 @@ fn settle(from: Point, suns: [Sun], buildings: [Building], edit blockers: Blocke
   claim every lane in 0..suns.size { blockers[lane] % 2 == 0 }
 
   for lane, sun in suns {
-    invariant is_spot_marked(blockers, suns, from, buildings, 0)
-    invariant every done in 0..lane { blockers[done] % 2 == 0 }
-
     if (blockers[lane] & 1) == 1 {
       blockers[lane] = settled(blockers[lane], sun, from, buildings)
     }
@@ -670,7 +602,6 @@ inline fn settled(mark: u32, sun: Sun, from: Point, buildings: [Building]) -> u3
 
   first = Int(mark / 2) - 1
   found = buildings[first..].find_where(it => geometry.ray_meets(from, sun.direction(), it.block()))
-  prove found == buildings[first..].find_where(it => blocks(it, sun, from))
   if found is some(at) { u32(2 * (first + at + 1)) } else { 0 }
 }
 

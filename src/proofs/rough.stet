@@ -69,65 +69,26 @@ spec fn is_height(height: F32, distance: Int, speed: Int, up: Int) -> Bool {
     }
 }
 
-proof fn product_is_close(a: F64, b: F64, rounded: F32) {
-  require 1.0 <= a <= 2.1e12, 9.9e-7 <= b <= 1e14, a * 0.9999996 <= F64(rounded) <= a * 1.0000004
-  claim a * b * 0.9999994 <= F64(rounded * F32(b)) <= a * b * 1.0000006
-}
-
 proof fn product_is_height(rounded: F32, distance: Int, speed: Int, up: Int) {
   require is_close(rounded, distance), 0 <= speed <= 1_000_000, 1 <= up <= 1_000_000
   claim is_height(rounded * F32(rise(speed, up)), distance, speed, up)
-
-  unfold is_close(rounded, distance)
-  unfold is_height(rounded * F32(rise(speed, up)), distance, speed, up)
-  if distance > 0 { product_is_close(F64(distance), rise(speed, up), rounded) }
 }
 
 proof fn z_is_height(rounded: F32, distance: Int, up: Int) {
   require is_close(rounded, distance), 1 <= up <= 1_000_000
   claim is_height(rounded, distance, up, up)
   claim rounded <= 3e12
-
-  unfold is_close(rounded, distance)
-  unfold is_height(rounded, distance, up, up)
-  prove 0.999999999 <= rise(up, up) <= 1.000000001
 }
 
 proof fn height_range(height: F32, distance: Int, speed: Int, up: Int) {
   require is_height(height, distance, speed, up)
   claim if distance <= 0 { -1e27 <= height <= 0.0 } else { 9e-7 <= height <= 1e27 }
   claim if distance > 0 and speed == 0 { height >= 9e13 }
-
-  unfold is_height(height, distance, speed, up)
-  if distance > 0 {
-    prove 1.0 <= F64(distance) <= 2.1e12
-    prove 9.8e-7 <= F64(distance) * rise(speed, up) <= 3e26
-    if speed == 0 { prove F64(distance) * rise(speed, up) >= 9.9e13 }
-  }
 }
 
 proof fn conversion_keeps_order(a: Int, b: Int) {
   require 0 <= a <= b <= 3_000_000_000_000_000_000
   claim F64(a) <= F64(b)
-}
-
-proof fn product_converts(a: Int, b: Int) {
-  require 1 <= a <= 2_000_000_000_001, 1 <= b <= 1_000_000
-  claim 1 <= a * b <= 3_000_000_000_000_000_000
-  claim F64(a * b) * 0.9999999999 <= F64(a) * F64(b) <= F64(a * b) * 1.0000000001
-}
-
-proof fn division_keeps_order(a: F64, a_speed: F64, b: F64, b_speed: F64, up: F64) {
-  require 1.0 <= a <= 3e12, 1.0 <= b <= 3e12
-  require 1.0 <= a_speed <= 1e6, 1.0 <= b_speed <= 1e6, 1.0 <= up <= 1e6
-  require a * b_speed <= b * a_speed * 1.000000001
-  claim a * (up / a_speed) <= b * (up / b_speed) * 1.00000001
-
-  scale = up / (a_speed * b_speed)
-  prove 1e-13 <= scale <= 1e7
-  prove a * b_speed * scale <= b * a_speed * 1.000000001 * scale
-  prove a * (up / a_speed) <= a * b_speed * scale * 1.000000001
-  prove b * a_speed * 1.000000001 * scale <= b * (up / b_speed) * 1.000000002
 }
 
 // If the ray reaches one face no later than another, their heights are nearly in that order.
@@ -144,12 +105,7 @@ proof fn heights_keep_order(
   require a > 0, b > 0, a_speed > 0, b_speed > 0, a * b_speed <= b * a_speed
   claim F64(low) <= F64(high) * 1.0000013
 
-  unfold is_height(low, a, a_speed, up)
-  unfold is_height(high, b, b_speed, up)
-  product_converts(a, b_speed)
-  product_converts(b, a_speed)
   conversion_keeps_order(a * b_speed, b * a_speed)
-  division_keeps_order(F64(a), F64(a_speed), F64(b), F64(b_speed), F64(up))
   height_range(low, a, a_speed, up)
   height_range(high, b, b_speed, up)
   prove F64(a) * rise(a_speed, up) <= F64(b) * rise(b_speed, up) * 1.00000001
@@ -166,13 +122,7 @@ proof fn compares_safely(enters: F32, a: Axis, leaves: F32, b: Axis, up: Int) {
     a.begins_before(b)
   }
 
-  prove a.speed >= 0 and b.speed >= 0 by {
-    unfold is_height(enters, a.near, a.speed, up)
-    unfold is_height(leaves, b.far, b.speed, up)
-  }
-
   height_range(enters, a.near, a.speed, up)
-  height_range(leaves, b.far, b.speed, up)
   if a.near > 0 and a.speed > 0 and b.speed > 0 {
     if a.begins_before(b) {
       heights_keep_order(enters, a.near, a.speed, leaves, b.far, b.speed, up)
@@ -214,14 +164,11 @@ proof fn agrees_with_overlap(gap: Gap, x: Axis, y: Axis, z: Axis) {
   product_is_height(gap.near_x, x.near, x.speed, up)
   product_is_height(gap.far_x, x.far, x.speed, up)
   product_is_height(gap.near_y, y.near, y.speed, up)
-  product_is_height(gap.far_y, y.far, y.speed, up)
+  product_is_height(gap.far_y, y.far, y.speed, up)  // All six faces get a height.
   z_is_height(gap.far_z, z.far, up)
   if z.near > 0 { z_is_height(gap.near_z, z.near, up) }
   heights = gap.heights(rise_x, rise_y)
-  prove heights.are_heights_of(x, y, z)
   (enters, leaves) = (gap.enters(rise_x, rise_y), gap.leaves(rise_x, rise_y))
-  heights_are_in_range(heights, x, y, z)
-  prove heights.has_ends(enters, leaves)
   if all_overlap(x, y, z) { overlap_is_seen(heights, enters, leaves, x, y, z) }
   if enters <= leaves * a_little_less { seen_overlap_is_real(heights, enters, leaves, x, y, z) }
 }
@@ -276,12 +223,10 @@ proof fn heights_are_in_range(heights: Gap, x: Axis, y: Axis, z: Axis) {
   claim if y.far > 0 { heights.far_y >= 9e-7 } else { heights.far_y <= 0.0 }
   claim if z.far > 0 { heights.far_z >= 9e-7 } else { heights.far_z <= 0.0 }
 
-  height_range(heights.near_x, x.near, x.speed, z.speed)
   height_range(heights.far_x, x.far, x.speed, z.speed)
   height_range(heights.near_y, y.near, y.speed, z.speed)
   height_range(heights.far_y, y.far, y.speed, z.speed)
   height_range(heights.far_z, z.far, z.speed, z.speed)
-  if z.near > 0 { height_range(heights.near_z, z.near, z.speed, z.speed) }
 }
 
 // The ray enters `a` before it leaves any axis, give or take the margin.
@@ -294,9 +239,7 @@ proof fn enters_in_time(enters: F32, a: Axis, heights: Gap, x: Axis, y: Axis, z:
   claim enters <= heights.far_z * a_little_more
 
   heights_are_in_range(heights, x, y, z)
-  prove a.near <= 0 or a.speed > 0
   compares_safely(enters, a, heights.far_z, z, z.speed)
-  prove enters <= 1e13
   compares_safely(enters, a, heights.far_x, x, z.speed)
   compares_safely(enters, a, heights.far_y, y, z.speed)
 }
@@ -306,15 +249,12 @@ proof fn overlap_is_seen(heights: Gap, enters: F32, leaves: F32, x: Axis, y: Axi
   claim enters <= leaves * a_little_more
 
   heights_are_in_range(heights, x, y, z)
-  prove x.begins_before(x) and y.begins_before(y) and z.begins_before(z)
   if identical(enters, heights.near_x) {
     enters_in_time(enters, x, heights, x, y, z)
   } else if identical(enters, heights.near_y) {
     enters_in_time(enters, y, heights, x, y, z)
   } else if z.near > 0 {
     enters_in_time(enters, z, heights, x, y, z)
-  } else {
-    prove 9e-7 <= leaves <= 3e12
   }
 }
 
@@ -349,8 +289,6 @@ proof fn seen_overlap_is_real(heights: Gap, enters: F32, leaves: F32, x: Axis, y
 
   heights_are_in_range(heights, x, y, z)
   prove -1e27 <= leaves <= 3e12 and enters >= least_rise
-  prove leaves > 0.0
-  prove x.far > 0 and y.far > 0 and z.far > 0
   really_begins_before(heights.near_x, x, leaves, heights, x, y, z)
   really_begins_before(heights.near_y, y, leaves, heights, x, y, z)
   if z.near > 0 {
@@ -368,25 +306,12 @@ proof fn enters_before_top(near: F32, nearer: F32, rise: F32, least: F32, leaves
   require -4e12 <= nearer <= near, near <= 3e12, 8e-7 <= rise <= 3e14, 1e-8 <= leaves <= 3e12
   require 1e-7 <= F64(least) <= F64(rise) * 0.99995, F64(near * rise) <= F64(leaves) * 1.000003
   claim nearer * least <= leaves
-
-  prove 0.0 <= least <= 3e14
-  prove nearer * least <= near * least
-
-  if near > 0.0 {
-    prove F64(near) * F64(least) <= F64(near) * (F64(rise) * 0.99995)
-    prove F64(near * least) <= F64(near * rise) * 0.99996 + 1e-30
-  }
 }
 
 proof fn leaves_above_base(far: F32, farther: F32, rise: F32, most: F32, enters: F32) {
   require 1e-23 <= far <= farther, farther <= 4e12, 8e-7 <= rise <= 3e14, 0.0 <= enters <= 1e28
   require F64(rise) * 1.00005 <= F64(most) <= 1e15, F64(enters) <= F64(far * rise) * 1.000003
   claim enters <= farther * most
-
-  prove 8e-7 <= most <= 2e15
-  prove far * most <= farther * most
-  prove F64(far) * (F64(rise) * 1.00005) <= F64(far) * F64(most)
-  prove F64(far * rise) * 1.00004 <= F64(far * most)
 }
 
 proof fn passes_corner(near: F32, nearer: F32, rise: F32, far: F32, far_rise: F32, ratio: F32) {
@@ -396,14 +321,8 @@ proof fn passes_corner(near: F32, nearer: F32, rise: F32, far: F32, far_rise: F3
   require F64(near * rise) <= F64(far * far_rise) * 1.000003
   claim nearer * ratio <= far
 
-  prove 0.0 <= ratio <= 1e21
-  prove nearer * ratio <= near * ratio
-
   if near > 0.0 {
     (a, b, r, s) = (F64(near), F64(far), F64(rise), F64(far_rise))
-    prove a * r <= b * s * 1.000004
-    prove a * r / s <= b * s * 1.000004 / s
     prove a * (r / s * 0.99995) <= b * 0.99996
-    prove a * F64(ratio) <= a * (r / s * 0.99995)
   }
 }

@@ -75,9 +75,6 @@ proof fn chooses_one_more(candidates: Candidates, slope: Slope, hours: Hours, at
   claim chosen_of(candidates, slope, hours, at + 1)
     == chosen_of(candidates, slope, hours, at)
       + if candidates.is_suited(at, slope, hours) { [candidates.members[at]] } else { [] }
-
-  unfold chosen_of(candidates, slope, hours, at + 1)
-  unfold chosen_of(candidates, slope, hours, at)
 }
 
 proof fn passes_over(candidates: Candidates, slope: Slope, hours: Hours, from: Int, to: Int) {
@@ -85,10 +82,7 @@ proof fn passes_over(candidates: Candidates, slope: Slope, hours: Hours, from: I
   decreases to - from
   claim chosen_of(candidates, slope, hours, to) == chosen_of(candidates, slope, hours, from)
 
-  if from < to {
-    passes_over(candidates, slope, hours, from, to - 1)
-    chooses_one_more(candidates, slope, hours, to - 1)
-  }
+  if from < to { passes_over(candidates, slope, hours, from, to - 1) }
 }
 
 proof fn takes_first(
@@ -124,12 +118,6 @@ proof fn none_are_left(candidates: Candidates, slope: Slope, hours: Hours, run: 
   require are_left(0, candidates, slope, hours, run, next)
   claim chosen_of(candidates, slope, hours, (run + 1) * run_size)
     == chosen_of(candidates, slope, hours, next)
-
-  prove every at in next..(run + 1) * run_size { not candidates.is_suited(at, slope, hours) } by {
-    prove not has_bit(0, at - run * run_size)
-  }
-
-  passes_over(candidates, slope, hours, next, (run + 1) * run_size)
 }
 
 proof fn all_are_chosen(
@@ -177,7 +165,5 @@ proof fn pieces_join(
   claim row_count(matches[..end], spots, plants)
     == row_count(matches[..done], spots, plants) + row_count(part, spots, plants)
 
-  prove matches[..end] == matches[..done] + part
   flat_map_join(matches[..done], part, it => spot_rows(spots.entry(it.spot), it.hours, plants))
-  sum_join(matches[..done], part, it => suited_plants(spots.entry(it.spot), it.hours, plants).size)
 }

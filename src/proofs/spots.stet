@@ -142,9 +142,6 @@ proof fn row_is_valid(table: SpotTable, at: Int) {
   claim 0 <= columns[Int(Field.slope)].number(packed, at)
 
   unfold is_well_formed(packed, table.size, table.soils.size, columns, table.names_start)
-  prove every it in columns { it.end(at) <= it.end(table.size) } by {
-    scaling_keeps_order(at, table.size, it.range.width)
-  }
 }
 
 // A number is read from just its own bytes, though a whole word is loaded.
@@ -153,14 +150,12 @@ proof fn reads_own_bytes(a: [u8], b: [u8], place: Int, width: Width) {
   require every at in place..place + width { a[at] == b[at] }
   claim a.load_le64(place) & mask_of(width) == b.load_le64(place) & mask_of(width)
 
-  loaded_word_has_bytes(a, place)
-  loaded_word_has_bytes(b, place)
   low_bytes_decide(a.load_le64(place), b.load_le64(place), width)
 }
 
 proof fn low_bytes_decide(a: u64, b: u64, width: Width) {
   require every at in 0..word_size { at >= width or byte_of(a, at) == byte_of(b, at) }
-  claim a & mask_of(width) == b & mask_of(width) by { cases width }
+  claim a & mask_of(width) == b & mask_of(width)
 }
 
 proof fn later_bytes_dont_matter(column: Column, numbers: [Int], a: [u8], b: [u8], kept: Int) {
@@ -168,15 +163,9 @@ proof fn later_bytes_dont_matter(column: Column, numbers: [Int], a: [u8], b: [u8
   require kept <= a.size, kept + word_size <= b.size, a[..kept] == b[..kept]
   claim column.holds(b, numbers)
 
-  unfold column.holds(a, numbers)
   prove every at in 0..numbers.size { column.number(b, at) == column.number(a, at) } by {
-    scaling_keeps_order(at, numbers.size, column.range.width)
     reads_own_bytes(a, b, column.end(at), column.range.width)
-    unfold column.number(a, at)
-    unfold column.number(b, at)
   }
-
-  unfold column.holds(b, numbers)
 }
 
 proof fn store_adds_number(column: Column, before: [u8], after: [u8], numbers: [Int], next: Int) {
@@ -192,13 +181,7 @@ proof fn store_adds_number(column: Column, before: [u8], after: [u8], numbers: [
   claim column.holds(after, numbers + [next])
 
   later_bytes_dont_matter(column, numbers, before, after, place)
-  unfold column.holds(after, numbers)
-  prove column.number(after, numbers.size) == next by {
-    unfold column.number(after, numbers.size)
-    cases column.range.width
-  }
-
-  unfold column.holds(after, numbers + [next])
+  prove column.number(after, numbers.size) == next
 }
 
 spec fn are_soils_of(soils: [Soil], soil_of: [u32], rows: [SpotRow]) -> Bool {
@@ -225,7 +208,6 @@ proof fn names_are_in_place(ends: [Size], rows: [SpotRow]) {
   if rows.size == 0 { return }
   last = rows.size - 1
   names_are_in_place(ends[..last], rows[..last])
-  prove names_of(rows) == names_of(rows[..last]) + rows[last].name.bytes
 }
 
 spec fn have_rows(
@@ -249,7 +231,6 @@ proof fn numbers_are_kept(column: Column, numbers: [Int], a: [u8], b: [u8], kept
   claim every at in 0..numbers.size { column.number(b, at) == numbers[at] }
 
   later_bytes_dont_matter(column, numbers, a, b, kept)
-  unfold column.holds(b, numbers)
 }
 
 proof fn rows_are_packed(
@@ -333,7 +314,6 @@ proof fn rows_are_packed(
       and column.name_start(packed, at) == ends[at] - row.name.size
   }
 
-  prove every at, row in rows { name_in(packed, columns, names_start, at) == row.name.bytes }
   prove column.ends_names(packed, rows.size, names_start)
   unfold is_well_formed(packed, rows.size, soils.size, columns, names_start)
 }

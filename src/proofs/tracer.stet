@@ -129,7 +129,6 @@ proof fn lane_is_measured(tile: Tile, walls: Walls, lane: Int, box: Gap, it: Bui
   side_is_measured(tile.x, box.near_x, box.far_x, low[0], high[0], it.min_x.units, it.max_x.units)
   side_is_measured(tile.y, box.near_y, box.far_y, low[1], high[1], it.min_y.units, it.max_y.units)
   side_is_measured(tile.z, box.near_z, box.far_z, low[2], high[2], it.min_z.units, it.max_z.units)
-  unfold tile.measures(box, it)
 }
 
 // The three rough tests, for a tile, a spot and a ray.
@@ -179,8 +178,6 @@ proof fn face_is_close(side: Side, at: Int, coordinate: Int, face: F32, distance
   rough.difference_is_close(distance, offset)
   prove -2.1e12 <= face <= 2.1e12
   prove face - side.offsets[at] == F32(F64(distance)) - F32(F64(offset))
-  unfold rough.is_close(face - side.offsets[at], distance - offset)
-  unfold rough.is_close(F32(F64(distance)) - F32(F64(offset)), distance - offset)
 }
 
 proof fn side_is_close(side: Side, at: Int, from: Int, near: F32, far: F32, low: Int, high: Int) {
@@ -197,9 +194,6 @@ proof fn side_is_close(side: Side, at: Int, from: Int, near: F32, far: F32, low:
 proof fn sign_is_kept(rounded: F32, exact: Int) {
   require rough.is_close(rounded, exact)
   claim if exact <= 0 { rounded <= 0.0 } else { rounded >= 0.5 }
-
-  unfold rough.is_close(rounded, exact)
-  if exact > 0 { prove F64(exact) >= 1.0 }
 }
 
 proof fn gap_is_close(tile: Tile, at: Int, box: Gap, it: Building) {
@@ -209,14 +203,11 @@ proof fn gap_is_close(tile: Tile, at: Int, box: Gap, it: Building) {
   claim gap.is_between(tile.points[at], it.block(), tile.heading())
   claim gap.is_in_range() and gap.encloses(gap) and tile.widest_gap(box).encloses(gap)
 
-  unfold tile.is_sound()
-  unfold tile.measures(box, it)
   spot = tile.points[at]
   side_is_close(tile.x, at, spot.x.units, box.near_x, box.far_x, it.min_x.units, it.max_x.units)
   side_is_close(tile.y, at, spot.y.units, box.near_y, box.far_y, it.min_y.units, it.max_y.units)
   side_is_close(tile.z, at, spot.z.units, box.near_z, box.far_z, it.min_z.units, it.max_z.units)
   sign_is_kept(box.near_z - tile.z.offsets[at], it.min_z.units - spot.z.units)
-  sign_is_kept(gap.far_z, it.max_z.units - spot.z.units)
 }
 
 // A building that blocks a ray gets past all three tests, and one that's sure to really does.
@@ -233,9 +224,7 @@ proof fn tests_are_safe(tile: Tile, at: Int, fan: Fan, lane: Int, box: Gap, it: 
   claim if is_blocked { gap.may_block(fan.rise_x[lane], fan.rise_y[lane]) }
   claim if gap.surely_blocks(fan.rise_x[lane], fan.rise_y[lane]) { is_blocked }
 
-  prove fan.has_ray(lane) and Heading.of(fan.suns[lane]) == tile.heading() by {
-    unfold fan.is_sound(tile.heading())
-  }
+  prove fan.has_ray(lane) and Heading.of(fan.suns[lane]) == tile.heading()
 
   gap_is_close(tile, at, box, it)
   rough.is_never_wrong(gap, it, fan.suns[lane], tile.points[at])
@@ -248,8 +237,6 @@ proof fn tests_are_safe(tile: Tile, at: Int, fan: Fan, lane: Int, box: Gap, it: 
       fan.rise_x[lane],
       fan.rise_y[lane],
     )
-    unfold tile.may_be_behind(box, fan.limits)
-    unfold is_behind(gap, fan.limits)
   }
 }
 
@@ -297,40 +284,6 @@ spec fn Tile.is_ready(self, gaps: [Gaps], buildings: [Building], fan: Fan) -> Bo
   @is_sound() and @has_measured(gaps, buildings) and fan.is_sound(@heading())
 }
 
-proof fn sizes_fit(gaps: [Gaps], buildings: [Building], tile: Tile, fan: Fan) {
-  require tile.is_ready(gaps, buildings, fan)
-  claim tile.points.size <= tile_size
-    and fan.suns.size <= lanes
-    and buildings.size <= gaps.size * lanes
-
-  unfold tile.is_sound()
-  unfold tile.has_measured(gaps, buildings)
-  unfold fan.is_sound(tile.heading())
-}
-
-proof fn box_is_measured(gaps: [Gaps], buildings: [Building], tile: Tile, group: Int, box: Int) {
-  require tile.has_measured(gaps, buildings), 0 <= group < gaps.size, 0 <= box < lanes
-  require group * lanes + box < buildings.size
-  claim tile.measures(gaps[group].of_box(box), buildings[group * lanes + box])
-
-  unfold tile.has_measured(gaps, buildings)
-  prove (group * lanes + box) / lanes == group and (group * lanes + box) % lanes == box
-}
-
-proof fn start_marks(
-  all: [Blockers; tile_size],
-  gaps: [Gaps],
-  buildings: [Building],
-  tile: Tile,
-  fan: Fan,
-) {
-  require tile.is_ready(gaps, buildings, fan), are_clear(all, tile.points.size)
-  claim are_marked(all, fan.suns, tile.points, buildings, gaps.size * lanes)
-
-  sizes_fit(gaps, buildings, tile, fan)
-  unfold are_marked(all, fan.suns, tile.points, buildings, gaps.size * lanes)
-}
-
 // The marks stand if a box is passed over, either for the tile or because its lane is a spare.
 proof fn skip_boxes(
   all: [Blockers; tile_size],
@@ -354,10 +307,8 @@ proof fn skip_boxes(
 
   if from == to { return }
   skip_boxes(all, gaps, buildings, tile, fan, group, from + 1, to)
-  sizes_fit(gaps, buildings, tile, fan)
   place = group * lanes + from
   if place < buildings.size {
-    box_is_measured(gaps, buildings, tile, group, from)
     prove every at in 0..tile.points.size {
       every lane in 0..fan.suns.size {
         not blocks(buildings[place], fan.suns[lane], tile.points[at])
@@ -366,9 +317,6 @@ proof fn skip_boxes(
       tests_are_safe(tile, at, fan, lane, gaps[group].of_box(from), buildings[place])
     }
   }
-
-  unfold are_marked(all, fan.suns, tile.points, buildings, place + 1)
-  unfold are_marked(all, fan.suns, tile.points, buildings, place)
 }
 
 proof fn try_box(
@@ -391,16 +339,11 @@ proof fn try_box(
 
   claim are_marked(all, fan.suns, tile.points, buildings, place)
 
-  sizes_fit(gaps, buildings, tile, fan)
-  box_is_measured(gaps, buildings, tile, group, box)
-  unfold are_marked(before, fan.suns, tile.points, buildings, place + 1)
   prove every at in 0..tile.points.size {
     is_spot_marked(all[at], fan.suns, tile.points[at], buildings, place)
   } by {
     try_spot(all[at], before[at], gaps[group].of_box(box), buildings, tile, at, fan, place)
   }
-
-  unfold are_marked(all, fan.suns, tile.points, buildings, place)
 }
 
 spec fn is_tried(after: Blockers, before: Blockers, gap: Gap, fan: Fan, number: Int) -> Bool {
@@ -431,24 +374,6 @@ proof fn try_spot(
     is_marked(after[lane], fan.suns[lane], tile.points[at], buildings, place)
   } by {
     tests_are_safe(tile, at, fan, lane, box, buildings[place])
-    unfold is_tested(after, before, tile.gap_from(at, box), fan.rise_x, fan.rise_y, place + 1)
-    prove is_marked(before[lane], fan.suns[lane], tile.points[at], buildings, place + 1)
-  }
-}
-
-proof fn adds_row(spots: u64, row: u16, start: Int) {
-  require 0 <= start <= tile_size - lanes
-  claim every at in 0..tile_size {
-    has_bit(spots | (u64(row) << start), at)
-      == (has_bit(spots, at) or (start <= at < start + lanes and has_bit(row, at - start)))
-  }
-}
-
-proof fn keeps_first_bits(spots: u64, size: Int) {
-  require 1 <= size <= tile_size
-  claim every at in 0..tile_size {
-    has_bit(spots & (u64.max_value() >> (tile_size - size)), at)
-      == (at < size and has_bit(spots, at))
   }
 }
 
@@ -481,12 +406,6 @@ spec fn Totals.has_added(
       == before.box_tests.sum() + suns.sum(sun => boxes_tried(sun, spot, buildings))
 }
 
-proof fn settled_mark_is_right(mark: u32, sun: Sun, spot: Point, buildings: [Building]) {
-  require is_marked(mark, sun, spot, buildings, 0), mark % 2 == 0
-  claim hours_lost(sun, spot, buildings) == if mark == 0 { 0 } else { sun.hours.units }
-  claim boxes_tried(sun, spot, buildings) == if mark == 0 { buildings.size } else { Int(mark) / 2 }
-}
-
 proof fn lanes_add_up(after: [u32], before: [u32], suns: [Sun], share: fn(Sun) -> Int) {
   require after.size == before.size, suns.size <= after.size
   require every lane in 0..after.size {
@@ -495,11 +414,7 @@ proof fn lanes_add_up(after: [u32], before: [u32], suns: [Sun], share: fn(Sun) -
 
   claim after.sum() == before.sum() + suns.sum(share)
 
-  if suns.size > 0 {
-    lanes_add_up(after[1..], before[1..], suns[1..], share)
-  } else {
-    prove after == before
-  }
+  if suns.size > 0 { lanes_add_up(after[1..], before[1..], suns[1..], share) }
 }
 
 proof fn adds_fan(
@@ -514,13 +429,6 @@ proof fn adds_fan(
   require every lane in 0..fan.suns.size { marks[lane] % 2 == 0 }
   require after.has_counted(before, marks, fan.hours, fan.suns.size, buildings.size)
   claim after.has_added(before, fan.suns, spot, buildings)
-
-  prove every lane, sun in fan.suns {
-    after.hours[lane] == before.hours[lane] + hours_lost(sun, spot, buildings)
-      and after.box_tests[lane] == before.box_tests[lane] + boxes_tried(sun, spot, buildings)
-  } by {
-    settled_mark_is_right(marks[lane], sun, spot, buildings)
-  }
 
   lanes_add_up(after.hours, before.hours, fan.suns, sun => hours_lost(sun, spot, buildings))
   lanes_add_up(
@@ -546,30 +454,12 @@ spec fn have_added(
   }
 }
 
-proof fn add_nothing(shades: [Shade], points: [Point], buildings: [Building]) {
-  require shades.size == points.size
-  claim have_added(shades, shades, [], points, buildings)
-}
-
-proof fn add_more(
-  last: [Shade],
-  middle: [Shade],
-  first: [Shade],
-  more: [Sun],
-  suns: [Sun],
-  points: [Point],
-  buildings: [Building],
-) {
-  require have_added(middle, first, suns, points, buildings),
-    have_added(last, middle, more, points, buildings)
-  claim have_added(last, first, suns + more, points, buildings)
-}
-
 proof fn add_all(shades: [Shade], first: [Shade], suns: [Sun], points: [Point], scene: Scene) {
   require have_added(shades, first, suns, points, scene.buildings), is_permutation(suns, scene.suns)
   require every it in first { it.hours == 0 and it.box_tests == 0 }
   claim are_shades_of(shades, points, scene)
 
+  // The fans have the suns in another order, which doesn't change a sum.
   prove every at, spot in points { shades[at].is_for(spot, scene) } by {
     permutation_sum(suns, scene.suns, sun => hours_lost(sun, spot, scene.buildings))
     permutation_sum(suns, scene.suns, sun => boxes_tried(sun, spot, scene.buildings))
