@@ -73,30 +73,57 @@ A search that traces every spot takes about 30 ms, and spends most of it syncing
 
 ## What's proved
 
-- The exact ray test says that a ray is blocked just when some point of it, past the spot, is in a
-  building. The plain way to trace a spot adds up the hours of just the blocked sun directions.
-  Searches use a faster way, which is only tested against that one.
-- A plan has every condition that was asked for, and its filters and join are in order of estimated
-  cost per spot rejected.
-- If the suns or the buildings differ from those that were read with the saved results, a search keeps
-  none of those results. Dropping the result of a spot that has changed is only tested.
+The rules' numbers are those in NOTES.md. The proofs are about commands that get to their end. That a
+fair search does, with no panic, is only tested.
+
+- **Shade (4).** A ray is blocked just when some point of it, past the spot, is in a building. That's
+  stated in the tables' own columns. The tracer that searches use gives each spot the hours of just the
+  blocked sun directions, and the box tests that a plain scan would make. That includes the rounding in
+  its floating point, for all the numbers that the tables accept. The build checks one fact for this
+  proof by trying each case: that a 32-bit float holds every whole number below 5,300,000.
+- **Matches (1).** A search finds exactly the spots that meet its conditions and suit some plant that
+  was asked for, each once and with its true shade, whatever the order of the tests. Each is printed
+  with exactly the plants that suit it. This assumes that the saved results that it read were true. It
+  starts from the tables as they were loaded and the options as they were read, and ends at the bytes
+  that are handed to the output. How a cell is quoted, and a number's digits, are only tested.
+- **Order (2).** A plan has every condition that was asked for, and its filters and join are in order
+  of estimated cost per spot rejected. The steps run in that order, and it's the plan that the report is
+  given. The estimates themselves are only tested.
+- **Reuse (3).** Of the results that were read, a search keeps just those whose spot, suns and buildings
+  are the same as now. What it traces is true, and it only adds that to a file that's for the same spots
+  and scene. If it writes the file again, it keeps true results true. Frames that hold true results are
+  read back as true, under the same spots and scene. The proof stops at the frames: that the disk gives
+  back those that were written is only tested. So is the last step of a save, from the cache to the log,
+  which a proof can't follow into a parallel call.
+- **Counts (7).** Each spot counts as just one of traced, reused and not needed. A traced spot had no
+  saved result, and a reused one had. "Traced" is also the size of all the batches that went to the
+  tracer, so no spot went twice and no avoided one went at all. That a batch is traced only once rests on
+  reading `trace_while_saving` in src/cache.stet, which has that parallel call. Printing the counts is
+  only tested.
+- **Spots.** A packed table gives back the spots that it was made of. Every row of a table is a valid
+  spot, even if its bytes came from a damaged file, and one table's bytes are never read as another.
+  That they're accepted at all is only tested.
+- **Changes (parts of 5 and 6).** A change to one table leaves the others alone, and one that's refused
+  changes nothing. It takes the lock before it reads the tables, and saves them at most once, and never
+  if they couldn't be read. Only a change and a search write files.
+
+## What's checked as it runs
+
+- Each frame's checksum, and each row's limits, whenever a file is read.
+- That a search never uses the shade of a spot that it reports as not needed.
+- Indexes and sums that aren't proved to be in range. A slip there stops the command, and can't give a
+  wrong answer.
 
 ## What's only tested
 
-- That the fast tracer gives the plain one's hours and costs. It works in floating point, and leaves a
-  ray that's too close to call to the exact test. The two are compared at scales from millimeters to a
-  million kilometers, on rays that graze edges.
-- That a search finds exactly the spots that meet its conditions and suit some plant, each with its
-  true shade and exactly the plants that suit it, whatever the order of the tests.
-- That a saved result is kept for just the spots that are unchanged, that a spot is traced only if its
-  shade isn't known yet, and that every trace is counted.
-- The files: that what's saved reads back, that results are filed under the spots and the scene they
-  were traced for, that version 1's still open, and that kills, power cuts, failing disks and
-  simultaneous commands do no harm. Checksums are checked on every read.
-- That the estimates are reasonable, that the steps run in the plan's order, and that no other order of
-  independent steps has a lower expected cost.
-- Reading CSV and options, packing spots, turning rows into points and boxes, and printing the matches
-  and the report's counts. Whole runs with random edits are compared with a slow model that saves
-  nothing.
-- Size and threads. test/run.sh searches 50,000 spots. test/campus.sh checks that the campus's day
-  prints just what version 1 printed, on one core and on four.
+- The files (5 and 6): that what's saved reads back, that damage is noticed, that version 1's still open
+  with true results, and that kills, power cuts, failing disks and simultaneous commands do no harm. A
+  search of four batches has each of its writes and syncs fail, and has the power cut at each.
+- That every result that's traced is saved, and that a search stops if a save fails.
+- That the estimates are reasonable, and that no other order of independent steps has a lower expected
+  cost. That a spot which is rejected before its shade is needed isn't traced.
+- Reading CSV and options, what `put` and `remove` do to a table's rows, sorting by name, and the
+  report. Whole runs with random edits are compared with a slow model that saves nothing.
+- Size and threads. test/run.sh searches 50,000 spots, kills one search part of the way through, and
+  leaves another no room to save. test/campus.sh checks that the campus's day prints just what version 1
+  printed, on one core and on four.

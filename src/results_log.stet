@@ -226,7 +226,7 @@ pub fn Log.add(edit self, batch: Batch) {
   @size += frame.size
 }
 
-// `File.sync` waits, which a pipeline's stage isn't allowed to do. This blocks instead.
+// `File.sync` waits, which isn't allowed in a parallel call. This blocks instead.
 fn Log.write_durably(self, frame: [u8]) {
   @file.write_at(@size, frame)
   if Disk.sync(@file.handle, whole: false) is :failed(reason) { fail @file.error(reason) }
