@@ -134,6 +134,13 @@ test "each refusal has its message and exit code" with scenarios {
   })
 }
 
+test "a refused put doesn't make the store's folder" with scenarios {
+  with_store(() => {
+    expect run_command("new/garden put spots suns.csv").exit_code == 1
+    expect not io.exists("new")
+  })
+}
+
 test "damaged tables are refused, and never written over" (at: u16, new_byte: u8?) with scenarios {
   with_store(() => {
     whole = read_file_bytes("db/site.db") else panic("it was saved")
