@@ -141,6 +141,32 @@ test "a refused put doesn't make the store's folder" with scenarios {
   })
 }
 
+// Every file and folder on the machine, with each file's bytes.
+fn whole_disk() -> List<(Text, List<u8>?)> {
+  io.walk(".", _ => true).map(it => (it.name, read_file_bytes(it.name)))
+}
+
+test "a command that's refused leaves the whole disk as it was" with scenarios {
+  folder = each("db", "new", "new/garden")
+  command = each(
+    "put spots bad.csv",
+    "put buildings bad.csv",
+    "put suns bad.csv --replace",
+    "put plants bad.csv --replace",
+    "put spots twice.csv",
+    "put spots missing.csv",
+    "remove spots bank pond",
+    "search --plant oak",
+  )
+  with_store(() => {
+    write_file("bad.csv", "name\na\n")
+    write_file("twice.csv", "{spots}west,0,0,0,loam,0\n")
+    before = whole_disk()
+    expect run_command("{folder} {command}").exit_code != 0
+    expect whole_disk() == before
+  })
+}
+
 test "damaged tables are refused, and never written over" (at: u16, new_byte: u8?) with scenarios {
   with_store(() => {
     whole = read_file_bytes("db/site.db") else panic("it was saved")
