@@ -282,6 +282,13 @@ test "two commands at once act as if one ran after the other" with scenarios {
   with_store(() => check_concurrent(first.arguments, second.arguments, reads: listings))
 }
 
+test "so do two changes that would each make the store" with scenarios {
+  with_store(() => check_concurrent("new put spots spots.csv", "new put suns suns.csv", reads: [
+    "new list spots",
+    "new list suns",
+  ]))
+}
+
 test "whatever fails, a change is made whole or not at all" with scenarios {
   command = each("db put spots moved.csv --replace", "db remove spots bank lawn")
   with_store(() => check_all_or_nothing(command, reads: listings))

@@ -32,15 +32,28 @@ pub fn change_site<E>(folder: Path, may_create: Bool, change: fn(edit Site) fail
   claim io.save_with.calls.size <= 1
   claim before io.save_with(_, _, _) { load_site returned _ or load_site failed Unusable(:missing) }
 
+  // A new store's tables are made first, so that a refused change leaves no folder behind.
+  first = if may_create and not io.exists(folder) { changed(Site {}, change) } else { none }
   if may_create { io.make_folders(folder) }
+
+  // Another command may have made the store by now.
   _lock = lock(folder)
-  var site = load_site(folder) catch Unusable(reason) {
+  stored: Site? = load_site(folder) catch Unusable(reason) {
     if not (reason is :missing and may_create) { fail reason }
-    Site {}
+    none
   }
 
-  change(edit site)
+  site = match take stored {
+    some(tables) => changed(tables, change)
+    none => first else changed(Site {}, change)
+  }
+
   io.save_with("{folder}/site.db", add => site_file.write(site, add))
+}
+
+fn changed<E>(take site: Site, change: fn(edit Site) fails E) -> Site {
+  change(edit site)
+  site
 }
 
 pub data Searched { answer: Answer, spots: SpotTable, found_damage: Bool }
