@@ -2,7 +2,7 @@
 import ./samples { SmallBuilding, SmallPlant, SmallSite, SmallSpot, SmallSun, Small }
 import server/scenarios {
   CommandResult, check_all_or_nothing, check_concurrent, power_loss, read_file_bytes, run_command,
-  start_command, write_file,
+  set_disk_fault, start_command, write_file,
 }
 
 // A house 10 m tall. From it, the morning sun casts a shadow to the west, and the noon sun one to
@@ -287,6 +287,16 @@ test "so do two changes that would each make the store" with scenarios {
     "new list spots",
     "new list suns",
   ]))
+}
+
+// `check_concurrent` doesn't compare the reports, and only they show who traced.
+test "of two searches at once, one traces and the other reuses" with scenarios {
+  with_store(() => {
+    set_disk_fault(:slow(1s))
+    searches = [start_command("db search"), start_command("db search")]
+    for search in searches { expect search.wait_for_exit(10m) == 0 }
+    expect searches.map(it => last_line(it.stderr())).sorted() == [reused(0), reused(3)]
+  })
 }
 
 test "whatever fails, a change is made whole or not at all" with scenarios {

@@ -60,6 +60,8 @@ pub data Searched { answer: Answer, spots: SpotTable, found_damage: Bool }
 
 // Everything that was traced is durable once this returns.
 pub fn search_site(folder: Path, query: Query) -> Searched {
+  claim before load_site(_) { lock returned _ }
+
   // Results are only added to a file that's for this site's spots and scene: one that was found to
   // be, or one that has just been written for them.
   claim before results_log.open(_, writer) {
