@@ -3,7 +3,7 @@ import parallel
 import ./shade { Scene, Shade, true_shade }
 import ./site { Spot }
 import ./spots { SpotId, SpotRow, SpotTable }
-import ./tracer { Tracer }
+import ./tracer { Meter, Tracer }
 
 // Results are saved once there are this many.
 const batch_size = 256
@@ -263,6 +263,7 @@ pub fn Cache.learn<E>(edit self, wanted: [SpotId], save: nonblocking fn(Batch) f
   proof queue_is_reordered(unknown, unsorted, @uses)
   (batches, scene) = (batches_of(unknown, @unsaved.size), copy @scene)
   prepared = Tracer.of(scene)
+  var meter = Meter.new()
   spec queued = self
 
   for number, ids in batches {
@@ -275,7 +276,7 @@ pub fn Cache.learn<E>(edit self, wanted: [SpotId], save: nonblocking fn(Batch) f
     spec later = batches[number + 1..].flat_map(it => it)
     prove batches[number..].flat_map(it => it) == ids + later
     full = if @unsaved.size >= batch_size { @take_unsaved() } else { none }
-    shades = trace_while_saving(prepared, @spots, ids, full, save)
+    shades = trace_while_saving(prepared, @spots, ids, full, edit meter, save)
     @record(ids, shades, proof_only(later))
   }
 
@@ -289,6 +290,7 @@ pub fn trace_while_saving<E>(
   spots: SpotTable,
   ids: [SpotId],
   earlier: Batch?,
+  edit meter: Meter,
   save: nonblocking fn(Batch) fails E,
 ) -> List<Shade> {
   claim if succeeds { result.size == ids.size }
@@ -296,16 +298,14 @@ pub fn trace_while_saving<E>(
     every place, at in ids { is_shade_of(result[place], spots.entry(at), prepared.scene) }
   }
 
-  // A proof can't follow calls out of these closures, so `points_traced` counts this function's
-  // results instead. Trace nowhere else in it.
+  // A proof can't follow calls out of the closures below, so `points_traced` counts this function's
+  // results instead. The meter shows that just so many points went to the tracer.
+  claim if succeeds { meter.points == old meter.points + result.size }
+  claim never uses Meter.new
+
   (_, shades) = parallel.both_complete(
     () => if earlier is some(batch) { save(batch) },
-    () => {
-      claim Tracer.trace_on_all_cores.calls.size == 1
-      claim before Tracer.trace_on_all_cores(_, points) { points.size == ids.size }
-
-      prepared.trace_on_all_cores(ids.map(at => spots.position(at)))
-    },
+    () => prepared.trace_on_all_cores(ids.map(at => spots.position(at)), edit meter),
   )
 
   shades

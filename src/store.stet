@@ -75,7 +75,7 @@ pub fn search_site(folder: Path, query: Query) -> Searched {
 
   // And each of them is true of those. A proof can't follow `log.add` into a parallel call, so this
   // is claimed of the two functions that pass it a batch.
-  claim before cache.trace_while_saving(_, _, _, earlier, _) {
+  claim before cache.trace_while_saving(_, _, _, earlier, _, _) {
     last load_site returned site
       and if earlier is some(batch) { is_true_batch(batch, site.spots, scene_of(site)) }
   }

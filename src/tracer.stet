@@ -122,9 +122,16 @@ pub spec fn are_shades_of(shades: [Shade], points: [Point], scene: Scene) -> Boo
   shades.size == points.size and every at in 0..points.size { shades[at].is_for(points[at], scene) }
 }
 
-pub fn Tracer.trace_on_all_cores(self, points: [Point]) -> List<Shade> {
-  claim are_shades_of(result, points, @scene)
+// Counts the points that are traced, where a proof can't count calls. It can't be copied.
+pub unique type Meter { pub readonly points: Size }
 
+pub fn Meter.new() -> Meter { Meter { points: 0 } }
+
+pub fn Tracer.trace_on_all_cores(self, points: [Point], edit meter: Meter) -> List<Shade> {
+  claim are_shades_of(result, points, @scene)
+  claim meter.points == old meter.points + points.size
+
+  meter.points += points.size
   tiles = points.chunks(tile_size).list()
   shades = parallel.map(tiles, tile => @trace(tile))
   proof pieces_join(shades, tiles, @scene)
