@@ -91,12 +91,16 @@ fn change(folder: Path, table: Table, change: tables.Change) {
 }
 
 fn find(folder: Path, query: Query) {
-  // What's printed is what the search found.
+  // What's printed and reported is what the search found.
   claim before rows.print(matches, table, index, _) {
     last store.search_site(_, query) returned found
       and matches == found.answer.outcome.matches
       and table == found.spots
       and identical(index, found.answer.index)
+  }
+
+  claim before report.account(reported, _) {
+    last store.search_site returned found and identical(reported, found.answer)
   }
 
   Searched { answer, spots, found_damage } = store.search_site(folder, query)

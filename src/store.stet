@@ -32,6 +32,15 @@ pub fn change_site<E>(folder: Path, may_create: Bool, change: fn(edit Site) fail
   claim io.save_with.calls.size <= 1
   claim before io.save_with(_, _, _) { load_site returned _ or load_site failed Unusable(:missing) }
 
+  // What's saved is the change's result, and the change was made to any tables that were read.
+  claim before site_file.write(saved, _) {
+    last changed(from) returned made
+      and saved == made
+      and every load_site returned stored { from == stored }
+  }
+
+  claim if succeeds { io.save_with returned _ }
+
   // A new store's tables are made first, so that a refused change leaves no folder behind.
   first = if may_create and not io.exists(folder) { changed(Site {}, change) } else { none }
   if may_create { io.make_folders(folder) }
@@ -82,6 +91,15 @@ pub fn search_site(folder: Path, query: Query) -> Searched {
 
   claim before Cache.save_unsaved(kept, _) {
     last load_site returned site and is_true_batch(kept.unsaved, site.spots, scene_of(site))
+  }
+
+  // The results that were read are all offered for reuse, and the plan and counts aren't altered.
+  claim before Cache.restore(saved, _, _) {
+    last results_log.read returned found and saved == found.saved
+  }
+
+  claim if succeeds {
+    last search.run returned answer and identical(answer, result.answer)
   }
 
   // If the saved results were true, the answer is right for the tables that were read.
