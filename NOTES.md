@@ -11,6 +11,19 @@
   a plain scan would make, in name order up to each ray's first blocker, and the report gives that
   number too. The tracer rules most boxes out in bulk, so this overstates shade beside the other steps.
   Should it count the tracer's own work? That would change plans and reports, but no match.
+- **Should the join still cost a comparison for each plant?** It's costed so, but it makes just one,
+  with the steepest slope that the soil's plants take. Where there are many plants and few buildings
+  and suns, that puts shade first, and traces spots that no plant takes. With example/'s buildings and
+  suns, 30 plants, and 10,000 spots of which 2,000 suit none, `--min-shade 6` traces all 10,000. At its
+  true cost the join would go first there. That too would change plans and reports, but no match.
+- **May running a search again trace more spots?** It can. Shade's cost is averaged over all spots, so
+  it falls once most are saved, and shade may move ahead of a step that rejects just the unsaved ones.
+  With 10 plants on that site, the search traces 8,027 spots, and the same search then traces the other
+  1,973. The matches are the same. Avoiding that means giving up one cost for each step, which is what
+  the spec's order is built on.
+- **Should a search be refused if there are no plants or no buildings?** It isn't, so a forgotten `put`
+  gives no matches, or no shade anywhere, with no warning. An open field does have no buildings.
+- **Should a store that can't be written be searchable?** It isn't, even if every result is saved.
 
 ## Rules that must always hold
 1. A search lists exactly the spots that meet my conditions, each with exactly the plants that suit
@@ -29,6 +42,8 @@
 - Only buildings cast shade. The ground doesn't.
 - A spot that no plant suits isn't a match.
 - Names and soils are compared exactly, case included. Rows and matches are sorted by name, bytewise.
+- A file's columns may be in any order. Other columns, blank rows, and the spaces and tabs around a cell
+  are ignored. A limit that's given twice takes its last value.
 - A file with a bad or repeated row changes nothing, and nor does a `remove` with an unknown name.
 - A search is refused if there are no sun directions, or if `--plant` names no stored plant. An unknown
   `--soil` just matches nothing.

@@ -42,7 +42,7 @@ Run it again, and the last line is `Shade avoided: 47 (17 reused, 30 not needed)
 
 | After `tmp/main STORE` | |
 |-|-|
-| `put TABLE FILE [--replace]` | Adds rows from a CSV file, or `-`, replacing those with the same names. `--replace` removes all other rows. It makes the folder STORE if it's missing. |
+| `put TABLE FILE [--replace]` | Adds rows from a CSV file, or `-`, replacing those with the same names. `--replace` removes all other rows. It makes the folder STORE if it's missing and the rows are good. |
 | `remove TABLE NAME...` | Removes rows. |
 | `list TABLE` | Prints a table as CSV. |
 | `search [OPTION]...` | Takes `--min-slope`, `--max-slope`, `--min-shade` and `--max-shade`, and any number of `--soil` and `--plant`. Limits are inclusive. |
@@ -60,8 +60,9 @@ an unreadable input, and 3 if the store or the output can't be used.
 Numbers have up to 3 decimal places, or 6 in a sun's vector.
 
 A store has two checksummed files. site.db has the tables, and is replaced whole by each change.
-results.db is a log of traced shade, which is safe to delete. Files from version 1 are still read,
-and each is converted when it's next written. Version 1 can't read the new ones.
+results.db is a log of traced shade, which is safe to delete, though a search that's saving to it just
+then stops with 3. Files from version 1 are still read, and each is converted when it's next written.
+Version 1 can't read the new ones.
 
 ## Speed
 
@@ -84,8 +85,9 @@ fair search does, with no panic, is only tested.
 - **Matches (1).** A search finds exactly the spots that meet its conditions and suit some plant that
   was asked for, each once and with its true shade, whatever the order of the tests. Each is printed
   with exactly the plants that suit it. This assumes that the saved results that it read were true. It
-  starts from the tables as they were loaded and the options as they were read, and ends at the bytes
-  that are handed to the output. How a cell is quoted, and a number's digits, are only tested.
+  starts from the tables as they were loaded and the conditions that were made from the options, and
+  ends at the bytes that are handed to the output. How a cell is quoted, and a number's digits, are only
+  tested.
 - **Order (2).** A plan has every condition that was asked for, and its filters and join are in order
   of estimated cost per spot rejected. The steps run in that order, and it's the plan that the report is
   given. The estimates themselves are only tested.
@@ -97,15 +99,15 @@ fair search does, with no panic, is only tested.
   which a proof can't follow into a parallel call.
 - **Counts (7).** Each spot counts as just one of traced, reused and not needed. A traced spot had no
   saved result, and a reused one had. "Traced" is also the size of all the batches that went to the
-  tracer, so no spot went twice and no avoided one went at all. That a batch is traced only once rests on
-  reading `trace_while_saving` in src/cache.stet, which has that parallel call. Printing the counts is
-  only tested.
+  tracer, so no spot went twice and no avoided one went at all. The report is given those counts, and
+  printing them is only tested.
 - **Spots.** A packed table gives back the spots that it was made of. Every row of a table is a valid
   spot, even if its bytes came from a damaged file, and one table's bytes are never read as another.
   That they're accepted at all is only tested.
 - **Changes (parts of 5 and 6).** A change to one table leaves the others alone, and one that's refused
-  changes nothing. It takes the lock before it reads the tables, and saves them at most once, and never
-  if they couldn't be read. Only a change and a search write files.
+  leaves them all alone. A change that succeeds was made to the tables that it read, and saved once.
+  They're never saved if they couldn't be read. Only a change and a search write files, and each takes
+  the lock before it reads the tables. That they keep the lock until they're done is only tested.
 
 ## What's checked as it runs
 
@@ -119,6 +121,7 @@ fair search does, with no panic, is only tested.
 - The files (5 and 6): that what's saved reads back, that damage is noticed, that version 1's still open
   with true results, and that kills, power cuts, failing disks and simultaneous commands do no harm. A
   search of four batches has each of its writes and syncs fail, and has the power cut at each.
+- That a refused command leaves the disk as it was, and makes no folder.
 - That every result that's traced is saved, and that a search stops if a save fails.
 - That the estimates are reasonable, and that no other order of independent steps has a lower expected
   cost. That a spot which is rejected before its shade is needed isn't traced.
