@@ -145,9 +145,6 @@ fn Candidates.of(places: [Size], plants: [Plant]) -> Candidates {
   Candidates { plants: places, members: proof_only(members), steepest, limits }
 }
 
-// One lookup, and a comparison for each plant that it finds.
-pub fn Candidates.cost(self) -> Int { 1 + @plants.size }
-
 pub inline fn Candidates.any_takes(self, slope: Slope) -> Bool {
   claim result == @members.any(it => slope <= it.max_slope)
 

@@ -60,6 +60,7 @@ pub fn plan<E>(
 ) -> Plan {
   proved require cache.is_ready(), index.soils == cache.spots.soils
   claim if succeeds { result.order().covers(query) }
+  claim if succeeds { result.join.cost == 1 }
   claim cache.follows(old cache)
   claim if succeeds {
     cache.is_ready() and cache.traced == old cache.traced + points_traced()
@@ -95,11 +96,9 @@ pub fn plan<E>(
 
   var joined = copy sample
   executor.keep_joining(index, edit joined, cache.spots)
-  join = Estimate {
-    cost: mean(sample.sum(at => index.by_soil[cache.spots.soil_number(at)].cost()), sample.size),
-    rejects: rate(sample.size - joined.size, sample.size),
-  }
 
+  // The join makes one comparison, with the steepest slope that the soil's plants take.
+  join = Estimate { cost: 1, rejects: rate(sample.size - joined.size, sample.size) }
   arrange(filters, join, sample.size)
 }
 

@@ -36,9 +36,9 @@ test "no other order has a lower expected cost" (
   expect expected_cost(steps) == least_cost([], [soil, slope, shade, join])
 }
 
-// 900 spots. A third have each soil, a quarter have each slope, and half are under the last of 100
-// buildings, so that every trace takes 100 box tests. There are 30 plants, all on these soils.
-fn garden(plant_soils: [SoilKind]) -> Site {
+// 900 spots. A third have each soil, a quarter have each slope, and half are under the last of the
+// buildings, so that every trace takes a box test for each. The plants are all on these soils.
+fn garden(plant_soils: [SoilKind], buildings: Size = 100, plants: Size = 30) -> Site {
   aloft = SmallBuilding { x: 0, y: 3, z: 3, height: 0 }
   SmallSite {
     spots: List.filled_by(900, at => SmallSpot {
@@ -48,9 +48,9 @@ fn garden(plant_soils: [SoilKind]) -> Site {
       soil: SoilKind.all[at % 3],
       slope: at % 4,
     }),
-    buildings: List.filled(99, aloft) + [SmallBuilding { ..aloft, y: 0 }],
+    buildings: List.filled(buildings - 1, aloft) + [SmallBuilding { ..aloft, y: 0 }],
     suns: [SmallSun { x: 0, y: 0, is_high: true, hours: 3 }],
-    plants: List.filled(30, SmallPlant {
+    plants: List.filled(plants, SmallPlant {
       soils: plant_soils,
       max_slope: 3,
       min_shade: 0,
@@ -69,22 +69,30 @@ fn plan_for(site: Site, query: Query, known: Size = 0) -> Plan {
 test "the estimates are close to the true costs and rates" {
   chosen = plan_for(garden([:loam]), Query { soils: ["loam", "clay"], max_slope: 0, min_shade: 1 })
   expect chosen.sample_size == 30
-  expect chosen.order() == Order { before_join: [:slope, :soil], after_join: [:shade] }
+  expect chosen.order() == Order { before_join: [:slope], after_join: [:soil, :shade] }
 
   estimates = (chosen.before_join + chosen.after_join).map(it => it.estimate) + [chosen.join]
   expect estimates[..3].map(it => it.cost) == [1, 2, 98]  // 30 spots have been traced by now.
-  expect 6 <= chosen.join.cost <= 16
+  expect chosen.join.cost == 1
   for at, rejects in [750, 333, 500, 667] { expect (estimates[at].rejects - rejects).abs() < 170 }
 }
 
-test "shade goes before a join that rejects nothing" {
-  expect plan_for(garden(SoilKind.all), Query { min_shade: 1 }).order().before_join == [:shade]
+test "the join costs 1, however many plants there are" {
+  site = garden([:loam], buildings: 1, plants: each(1, 30, 200))
+  chosen = plan_for(site, Query { min_shade: 1 })
+  expect chosen.join.cost == 1 and chosen.order().after_join == [:shade]
+}
+
+test "shade goes before a join that rejects nothing, unless a trace is costly" {
+  query = Query { min_shade: 1 }
+  expect plan_for(garden(SoilKind.all, buildings: 4), query).order().before_join == [:shade]
+  expect plan_for(garden(SoilKind.all), query).order().after_join == [:shade]
 }
 
 test "shade goes after a selective join, until its results are saved" {
-  expect plan_for(garden([:loam]), Query { min_shade: 1 }).order().after_join == [:shade]
-  expect plan_for(garden([:loam]), Query { min_shade: 1 }, known: 900).order().before_join
-    == [:shade]
+  site = garden([:loam, :clay])  // The join rejects a third of the spots, and shade half.
+  expect plan_for(site, Query { min_shade: 1 }).order().after_join == [:shade]
+  expect plan_for(site, Query { min_shade: 1 }, known: 900).order().before_join == [:shade]
 }
 
 test "a sample that's already traced doesn't make shade seem cheap" {
@@ -103,7 +111,7 @@ test "a sample that's already traced doesn't make shade seem cheap" {
 
 test "a cheap filter that passes the whole sample still goes before shade" {
   order = plan_for(garden(SoilKind.all), Query { max_slope: 3, min_shade: 1 }).order()
-  expect order.before_join == [:slope, :shade]
+  expect order == Order { before_join: [:slope], after_join: [:shade] }
 }
 
 test "with no condition on shade, planning traces nothing" {

@@ -89,7 +89,7 @@ pub fn print<E>(
 
   printer = Printer.of(spots, index)
   _ = send(heading, add)
-  most_plants = index.by_soil.map(it => it.cost()).max() else 1
+  most_plants = index.by_soil.map(it => max(it.plants.size, 1)).max() else 1
   var piece = Piece {}, rows: Size = 0, done: Size = 0
   while done < matches.size {
     invariant done <= matches.size and rows == row_count(matches[..done], spots, index.plants)
