@@ -82,7 +82,7 @@ test "a search prints its matches, its plan and what it avoided" with scenarios 
       step            cost  passes  cost/rejection  spots in  spots out
       slope              1   50.0%             2.0         4          3
       join to plants     1   50.0%             2.0         3          3
-      shade              2   75.0%             8.0         3          2
+      shade              3   75.0%            12.0         3          2
       plants' shade                                        2          2
 
       Matches: 3, at 2 of 4 spots

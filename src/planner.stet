@@ -117,11 +117,11 @@ fn mean(total: Size, count: Size) -> Size {
   if count == 0 { 0 } else { total.ceil_div(count) }
 }
 
-// A lookup, and a trace for each spot that has no result yet. Those are counted among all spots,
-// since the sample is the same each time, and would soon make it seem that everything is saved.
+// A lookup, and a whole trace unless every spot has a result. If the cost fell as results were
+// saved, a repeated search could move shade ahead of a step, and trace the spots that it rejects.
 fn shade_cost(sample: [SpotId], cache: Cache) -> Size {
-  one_trace = mean(sample.sum(at => cache.shade_of(at).box_tests), sample.size)
-  1 + mean(one_trace * cache.known.count(it => it is none), cache.spots.size)
+  if cache.known.all(it => it is not none) { return 1 }
+  1 + mean(sample.sum(at => cache.shade_of(at).box_tests), sample.size)
 }
 
 // Filters that tie keep their order, and go before a join that they tie with.

@@ -1,6 +1,7 @@
 import ./samples { SmallBuilding, SmallPlant, SmallSite, SmallSpot, SmallSun, SoilKind }
 import ./shade { Scene }
 import ./site { Site }
+import ./spots { SpotTable }
 
 // In billionths. Each step only sees the spots that those before it have passed.
 fn expected_cost(steps: [Estimate]) -> i128 {
@@ -72,7 +73,7 @@ test "the estimates are close to the true costs and rates" {
   expect chosen.order() == Order { before_join: [:slope], after_join: [:soil, :shade] }
 
   estimates = (chosen.before_join + chosen.after_join).map(it => it.estimate) + [chosen.join]
-  expect estimates[..3].map(it => it.cost) == [1, 2, 98]  // 30 spots have been traced by now.
+  expect estimates[..3].map(it => it.cost) == [1, 2, 101]
   expect chosen.join.cost == 1
   for at, rejects in [750, 333, 500, 667] { expect (estimates[at].rejects - rejects).abs() < 170 }
 }
@@ -95,6 +96,29 @@ test "shade goes after a selective join, until its results are saved" {
   expect plan_for(site, Query { min_shade: 1 }, known: 900).order().before_join == [:shade]
 }
 
+fn cost_of_shade(site: Site, known: Size) -> List<Size> {
+  chosen = plan_for(site, Query { min_shade: 1 }, known)
+  (chosen.before_join + chosen.after_join).map(it => it.estimate.cost)
+}
+
+test "shade costs a whole trace until every spot has a result" {
+  (known, cost) = each((0, 101), (450, 101), (899, 101), (900, 1))
+  expect cost_of_shade(garden([:loam]), known) == [cost]
+}
+
+test "the sample's own results count toward that" {
+  site = garden([:loam])
+  (spots, cost) = each((0, 1), (1, 1), (2, 1), (3, 101))
+  few = Site { ..site, spots: SpotTable.of(site.spots.all()[..spots]) }
+  expect cost_of_shade(few, known: 0) == [cost]
+}
+
+test "steps that tie run in the order soil, slope, shade, join" {
+  query = Query { soils: ["loam"], max_slope: 1, min_shade: 1 }
+  expect plan_for(Site {}, query).order()
+    == Order { before_join: [:soil, :slope, :shade], after_join: [] }
+}
+
 test "a sample that's already traced doesn't make shade seem cheap" {
   site = garden([:loam])
   var cache = Cache.restore(none, Scene.of(site), site.spots)
@@ -105,7 +129,7 @@ test "a sample that's already traced doesn't make shade seem cheap" {
       edit cache,
       _ => {},
     )
-    expect chosen.after_join.map(it => it.estimate.cost) == [98]
+    expect chosen.after_join.map(it => it.estimate.cost) == [101]
   }
 }
 

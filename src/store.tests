@@ -1,6 +1,7 @@
-// Searches of several batches, on a disk that fails part of the way through.
+// Searches that are repeated, and searches of several batches on a disk that fails part of the way
+// through.
 import system { Disk, FakeDisk, Fs }
-import ./samples { SmallBuilding, SmallPlant, SmallSite, SmallSpot, SmallSun }
+import ./samples { SmallBuilding, SmallPlant, SmallQuery, SmallSite, SmallSpot, SmallSun, SoilKind }
 
 with Fs, Disk, FileInfo, FileControl = FakeDisk.new()
 
@@ -78,4 +79,51 @@ test "a power cut loses no batch that was synced, and half of none" {
   Disk.restart(each(0..4))
   expect batch_ends[change / 2..=(change + 1) / 2].has(search_rightly().answer.reused)
   expect_all_saved()
+}
+
+// Adds enough spots that the sample leaves most of them out. Each search finds the results of those
+// before it.
+fn expect_repeats_to_trace_nothing(small: SmallSite, searches: [SmallQuery]) {
+  filling = List.filled_by(48, at => SmallSpot {
+    x: at % 4,
+    y: at / 12,
+    z: 0,
+    soil: SoilKind.all[at % 3],
+    slope: at / 3 % 4,
+  })
+
+  stored = SmallSite { ..small, spots: small.spots + filling }.site()
+  change_site("db", may_create: true, (edit site) => site = stored)
+  for asked in searches {
+    first = search_site("db", asked.query()).answer
+    second = search_site("db", asked.query()).answer
+    expect second.traced == 0 and second.outcome.matches == first.outcome.matches
+  }
+}
+
+type Searches = List<SmallQuery> where it.size <= 4
+
+test "a search that's repeated traces nothing" (
+  small: SmallSite,
+  sun: SmallSun,
+  plant: SmallPlant,
+  searches: Searches,
+) {
+  expect_repeats_to_trace_nothing(
+    SmallSite { ..small, suns: small.suns + [sun], plants: small.plants + [plant] },
+    searches,
+  )
+}
+
+test "nor does one whose first run left just the rejected spots with no result" {
+  small = SmallSite {
+    spots: [],
+    buildings: [SmallBuilding { x: 0, y: 0, z: 0, height: 0 }],
+    suns: List.filled(3, SmallSun { x: 0, y: 0, is_high: false, hours: 0 }),
+    plants: [SmallPlant { soils: [:loam], max_slope: 3, min_shade: 0, range: 0 }],
+  }
+
+  expect_repeats_to_trace_nothing(small, [
+    SmallQuery { soils: [], min_slope: 1, max_slope: none, min_shade: 1, max_shade: none },
+  ])
 }

@@ -1,6 +1,6 @@
 #!/bin/sh
 # Searches 10,000 spots around the example's buildings. Every fifth is too steep for any plant, and
-# mustn't be traced unless it's in the sample.
+# mustn't be traced unless it's in the sample, even if the search is repeated.
 set -eu
 
 example=$(dirname "$0")/../example
@@ -22,7 +22,13 @@ make_store() {
   }' | "$PROGRAM" store put plants -
 }
 
-make_store 30
-"$PROGRAM" store search --min-shade 6 > matches 2> report
-expect_line '^join to plants  *1 .* 10,000  *8,000$'
-expect_line '^Shade traced: 8,027 (100 for the sample)'
+for plants in 10 30; do
+  make_store $plants
+  "$PROGRAM" store search --min-shade 6 > first 2> report
+  expect_line '^join to plants  *1 .* 10,000  *8,000$'
+  expect_line '^Shade traced: 8,027 (100 for the sample)'
+
+  "$PROGRAM" store search --min-shade 6 > second 2> report
+  expect_line '^Shade avoided: 10,000 (8,027 reused, 1,973 not needed)$'
+  cmp first second
+done
