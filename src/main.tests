@@ -146,6 +146,23 @@ fn whole_disk() -> List<(Text, List<u8>?)> {
   io.walk(".", _ => true).map(it => (it.name, read_file_bytes(it.name)))
 }
 
+test "a search with no plants is refused, and leaves the disk as it was" with scenarios {
+  command = each("db search", "db search --min-shade 1", "db search --plant fern")
+  with_store(() => {
+    // A search that went on would make the results file, or write it again for the moved spot.
+    if each(false, true) { _ = avoided() }
+    succeed("db put spots moved.csv")
+    succeed("db remove plants fern thyme")
+    before = whole_disk()
+    expect run_command(command) == refused(1, "there are no plants, so nothing can match")
+    expect whole_disk() == before
+
+    succeed("db remove suns morning noon")
+    expect run_command(command)
+      == refused(1, "there are no sun directions, so shade can't be worked out")
+  })
+}
+
 test "a command that's refused leaves the whole disk as it was" with scenarios {
   folder = each("db", "new", "new/garden")
   command = each(

@@ -7,12 +7,13 @@ import ./query { Query }
 import ./shade { scene_of }
 import ./site { Plant, Site }
 
-pub type Refusal = no_suns | unknown_plant(name: Text)
+pub type Refusal = no_suns | no_plants | unknown_plant(name: Text)
 
 pub Refusal is Shown {
   fn text(self) -> LogLine {
     match self {
       :no_suns => "there are no sun directions, so shade can't be worked out"
+      :no_plants => "there are no plants, so nothing can match"
       :unknown_plant(name) => "no plant is named {name}"
     }
   }
@@ -21,6 +22,7 @@ pub Refusal is Shown {
 // These searches would otherwise give an answer that looks real: no shade anywhere, or no match.
 pub fn check(site: Site, query: Query) {
   if site.suns.is_empty() { fail Refusal.no_suns }
+  if site.plants.is_empty() { fail Refusal.no_plants }
   for name in query.plants {
     if not site.plants.any(plant => plant.name == name) { fail Refusal.unknown_plant(name) }
   }
