@@ -103,7 +103,7 @@ fn find(folder: Path, query: Query) {
     last store.search_site returned found and identical(reported, found.answer)
   }
 
-  Searched { answer, spots, found_damage } = store.search_site(folder, query)
+  Searched { answer, spots, found_damage, has_buildings } = store.search_site(folder, query)
   var pairs: Size = 0
   print(add => {
     pairs = rows.print(answer.outcome.matches, spots, answer.index, add)
@@ -111,6 +111,10 @@ fn find(folder: Path, query: Query) {
 
   if found_damage {
     io.print_error("Some saved results were damaged or half written, and have been dropped.")
+  }
+
+  if not has_buildings {
+    io.print_error("There are no buildings, so no spot has any shade.")
   }
 
   io.print_error(report.account(answer, pairs))

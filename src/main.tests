@@ -106,6 +106,39 @@ test "each option narrows the search" with scenarios {
   })
 }
 
+const no_buildings = "There are no buildings, so no spot has any shade.\n"
+
+test "a search with no buildings runs, and says so before its plan" with scenarios {
+  with_store(() => {
+    succeed("db remove buildings house")
+
+    // The second search has its results saved.
+    for _ in 0..2 {
+      result = run_command("db search")
+      expect result.exit_code == 0
+      expect result.stdout == "{heading}lawn,thyme,loam,0,0\nwest,thyme,loam,10,0\n"
+      expect result.stderr.starts_with("{no_buildings}Plan, ")
+    }
+
+    write_file("db/results.db", "damaged")
+    report = run_command("db search").stderr
+    expect report.starts_with("Some saved results") and report.contains("\n{no_buildings}Plan, ")
+  })
+}
+
+test "having no spots brings no refusal or notice of its own" with scenarios {
+  with_store(() => {
+    succeed("db remove spots bank lawn north west")
+    is_open_field = each(false, true)
+    if is_open_field { succeed("db remove buildings house") }
+
+    result = run_command("db search --min-shade 1")
+    notice = if is_open_field { no_buildings } else { "" }
+    expect result.exit_code == 0 and result.stdout == heading
+    expect result.stderr.starts_with("{notice}Plan, from a sample of 0 spots:\n")
+  })
+}
+
 test "a search that makes no sense is refused" with scenarios {
   with_store(() => {
     expect run_command("db search --plant oak") == refused(1, "no plant is named oak")

@@ -65,7 +65,7 @@ fn changed<E>(take site: Site, change: fn(edit Site) fails E) -> Site {
   site
 }
 
-pub data Searched { answer: Answer, spots: SpotTable, found_damage: Bool }
+pub data Searched { answer: Answer, spots: SpotTable, found_damage: Bool, has_buildings: Bool }
 
 // Everything that was traced is durable once this returns.
 pub fn search_site(folder: Path, query: Query) -> Searched {
@@ -121,7 +121,7 @@ pub fn search_site(folder: Path, query: Query) -> Searched {
   var cache = Cache.restore(take found.saved, scene, site.spots)
   var log = results_log.open(folder, writer else results_log.rewrite(folder, cache, found_damage))
   answer = search.run(site, query, edit cache, batch => log.add(batch))
-  Searched { answer, spots: site.spots, found_damage }
+  Searched { answer, spots: site.spots, found_damage, has_buildings: not site.buildings.is_empty() }
 }
 
 fn lock(folder: Path) -> io.Lock {
