@@ -26,17 +26,18 @@ The matches go to standard output as CSV, and the report to standard error:
     step            cost  passes  cost/rejection  spots in  spots out
     soil               1   55.5%             2.2        47         19
     slope              1   55.5%             2.2        19         12
-    shade             32   22.2%            41.1        12          3
-    join to plants     5   88.8%            44.6         3          3
+    join to plants     1   88.8%             8.9        12         12
+    shade             37   22.2%            47.6        12          3
     plants' shade                                        3          3
 
     Matches: 6, at 3 of 47 spots
-    Shade traced: 17 (7 for the sample), in 541 box tests
+    Shade traced: 17 (7 for the sample), which a plain scan would do in 541 box tests
     Shade avoided: 30 (0 reused, 30 not needed)
 
-The costs and pass rates are estimates, and the spots are actual counts. Box tests are counted as if
-each ray tried the buildings in name order until one blocked it, though most are ruled out in bulk.
-Run it again, and the last line is `Shade avoided: 47 (17 reused, 30 not needed)`.
+The costs and pass rates are estimates, and the spots are actual counts. A plain scan has each ray try
+the buildings in name order until one blocks it. Shade is costed so, though the tracer rules most of
+them out in bulk. Run the search again, and it traces nothing: the last line is
+`Shade avoided: 47 (17 reused, 30 not needed)`.
 
 ## Commands
 

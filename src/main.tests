@@ -86,10 +86,57 @@ test "a search prints its matches, its plan and what it avoided" with scenarios 
       plants' shade                                        2          2
 
       Matches: 3, at 2 of 4 spots
-      Shade traced: 4 (2 for the sample), in 8 box tests
+      Shade traced: 4 (2 for the sample), which a plain scan would do in 8 box tests
       Shade avoided: 0 (0 reused, 0 not needed)
 
       """
+  })
+}
+
+const bank_spots = """
+  name,x,y,z,soil,slope
+  s1,0,10,0,loam,2
+  s2,0,0,0,loam,2
+  s3,3,4,0,loam,12
+  s4,0,4.001,0,loam,2
+  s5,5,12,0,loam,20
+  s6,0,14,0,loam,2
+  s7,0,16,0,loam,2
+  s8,0,18,0,loam,30
+  s9,1,1,0,loam,50
+
+  """
+
+fn put_rows(table: Table, rows: Str) {
+  expect run_command("garden put {table} -", input: rows) == CommandResult {}
+}
+
+// Returns the report.
+fn search_garden(rows: Str) -> Text {
+  result = run_command("garden search --min-shade 6")
+  expect result.exit_code == 0 and result.stdout == "{heading}{rows}"
+  result.stderr
+}
+
+test "a garden is searched as its tables are put, one at a time" with scenarios {
+  scenarios.run(main, autostart: false, () => {
+    put_rows(:spots, bank_spots)
+    put_rows(:suns, "name,x,y,z,hours\na,0.5,-1,1,2\nb,0.2,-1,1,2\nc,-0.2,-1,1,2\nd,-0.5,-1,1,2\n")
+    expect run_command("garden search --min-shade 6")
+      == refused(1, "there are no plants, so nothing can match")
+
+    put_rows(
+      :plants,
+      "name,soils,max_slope,min_shade,max_shade\nfern,loam,30,6,12\nhosta,loam,10,5,10\n",
+    )
+    expect search_garden("").starts_with(no_buildings)
+
+    put_rows(:buildings, "name,min_x,min_y,min_z,max_x,max_y,max_z\nwall,-20,-2,0,20,-1,5\n")
+    rows = "s2,fern,loam,2,8\ns2,hosta,loam,2,8\ns3,fern,loam,12,8\n"
+    expect search_garden(rows).contains(
+      "\nShade traced: 8 (3 for the sample), which a plain scan would do in 32 box tests\n"
+    )
+    expect last_line(search_garden(rows)) == "Shade avoided: 9 (8 reused, 1 not needed)"
   })
 }
 

@@ -13,7 +13,7 @@ pub fn account(answer: Answer, pairs: Size) -> Text {
     Plan, from a sample of {answer.plan.sample_size.with_noun("spot", "spots")}:
     {steps_table(answer)}
     Matches: {pairs.with_commas()}, at {found.size.with_commas()} of {answer.spots.with_commas()} spots
-    Shade traced: {answer.traced.with_commas()} ({answer.traced_for_sample.with_commas()} for the sample), in {answer.box_tests.with_commas()} box tests
+    Shade traced: {answer.traced.with_commas()} ({answer.traced_for_sample.with_commas()} for the sample), which a plain scan would do in {answer.box_tests.with_commas()} box tests
     Shade avoided: {avoided.with_commas()} ({answer.reused.with_commas()} reused, {answer.not_needed.with_commas()} not needed)
     """
 }

@@ -9,5 +9,5 @@ bench=$(dirname "$0")/../bench
 for cores in 1 4; do
   STET_CORES=$cores "$bench/day.sh" > matches 2> reports
   [ "$(cksum < matches)" = "2110279630 45137642" ] || { echo "the matches differ"; exit 1; }
-  [ "$(cksum < reports)" = "3606763302 2373" ] || { cat reports; exit 1; }
+  [ "$(cksum < reports)" = "2642853740 2513" ] || { cat reports; exit 1; }
 done
