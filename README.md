@@ -48,8 +48,11 @@ them out in bulk. Run the search again, and it traces nothing: the last line is
 | `list TABLE` | Prints a table as CSV. |
 | `search [OPTION]...` | Takes `--min-slope`, `--max-slope`, `--min-shade` and `--max-shade`, and any number of `--soil` and `--plant`. Limits are inclusive. |
 
-It exits with 1 for a bad row or a search that the tables can't answer, 2 for a wrong command line or
-an unreadable input, and 3 if the store or the output can't be used.
+A search needs sun directions and plants, and is refused without them. With no buildings it runs, and
+says before its plan that no spot has any shade.
+
+The tool exits with 1 for a bad row or a search that the tables can't answer, 2 for a wrong command line
+or an unreadable input, and 3 if the store or the output can't be used.
 
 | Table | Columns | |
 |-|-|-|
@@ -64,6 +67,9 @@ A store has two checksummed files. site.db has the tables, and is replaced whole
 results.db is a log of traced shade, which is safe to delete, though a search that's saving to it just
 then stops with 3. Files from version 1 are still read, and each is converted when it's next written.
 Version 1 can't read the new ones.
+
+A store that can't be written can't be searched, even if every result is saved. A copy of its folder
+can be, and keeps the results. If the copy is read-only too, `chmod -R u+w` it first.
 
 ## Speed
 

@@ -1,4 +1,5 @@
 // These tests run the real main on a simulated machine.
+import file_details
 import ./samples { SmallBuilding, SmallPlant, SmallSite, SmallSpot, SmallSun, Small }
 import server/scenarios {
   CommandResult, check_all_or_nothing, check_concurrent, power_loss, read_file_bytes, run_command,
@@ -323,6 +324,22 @@ test "a store from version 1 keeps its tables and its results" with scenarios {
     if each(true, false) { succeed("db put plants plants.csv") }
     for _ in 0..2 { expect avoided() == reused(3) }
     expect run_command("db search").stdout == run_command("new search").stdout
+  })
+}
+
+test "a store that can't be written can't be searched, but a copy of its folder can"
+    with scenarios {
+  with_store(() => {
+    expected = run_command("db search").stdout
+    for name in ["site.db", "results.db"] { file_details.chmod("db/{name}", 0o444) }
+    file_details.chmod("db", 0o555)
+    result = run_command("db search")
+    expect result.exit_code == 3 and result.stdout == ""
+
+    io.make_folders("spare")
+    for name in ["site.db", "results.db"] { io.save("spare/{name}", io.read("db/{name}")) }
+    copied = run_command("spare search")
+    expect copied.stdout == expected and last_line(copied.stderr) == reused(3)
   })
 }
 
