@@ -97,7 +97,13 @@ fair search does, with no panic, is only tested.
   tested.
 - **Order (2).** A plan has every condition that was asked for, and its filters and join are in order
   of estimated cost per spot rejected. The steps run in that order, and it's the plan that the report is
-  given. The estimates themselves are only tested.
+  given. The join costs 1. Shade costs 1 if every spot has a result once the sample has been taken, and
+  otherwise 1 plus the sample's mean box tests. The other estimates, and the drawing of the sample, are
+  only tested.
+- **Repeats (part of 8).** Saving more results doesn't change shade's cost while any spot has none. That
+  a repeated search therefore traces nothing is only tested.
+- **Refusals.** A search's tables are refused just when they have no suns, no plants, or no plant of a
+  name that was asked for, and in that order. The results file isn't read until they've been accepted.
 - **Reuse (3).** Of the results that were read, a search keeps just those whose spot, suns and buildings
   are the same as now. What it traces is true, and it only adds that to a file that's for the same spots
   and scene. If it writes the file again, it keeps true results true. Frames that hold true results are
@@ -128,12 +134,16 @@ fair search does, with no panic, is only tested.
 - The files (5 and 6): that what's saved reads back, that damage is noticed, that version 1's still open
   with true results, and that kills, power cuts, failing disks and simultaneous commands do no harm. A
   search of four batches has each of its writes and syncs fail, and has the power cut at each.
-- That a refused command leaves the disk as it was, and makes no folder.
+- That a refused command leaves the disk as it was, and makes no folder. The refusals' words, the notice
+  that there are no buildings, and that a read-only store can't be searched, though a copy can.
+- That a repeated search traces nothing (8), on generated sites and after other searches. That the
+  report's steps are in order of the cost per spot rejected that it prints (2).
 - That every result that's traced is saved, and that a search stops if a save fails.
 - That the estimates are reasonable, and that no other order of independent steps has a lower expected
   cost. That a spot which is rejected before its shade is needed isn't traced.
 - Reading CSV and options, what `put` and `remove` do to a table's rows, sorting by name, and the
   report. Whole runs with random edits are compared with a slow model that saves nothing.
 - Size and threads. test/run.sh searches 50,000 spots, kills one search part of the way through, and
-  leaves another no room to save. test/campus.sh checks that the campus's day prints just what version 1
-  printed, on one core and on four.
+  leaves another no room to save. test/steep.sh searches 10,000 spots twice, and counts the traces.
+  test/campus.sh checks that the campus's day prints just the matches that version 1 printed, on one
+  core and on four.

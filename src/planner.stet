@@ -7,7 +7,8 @@ import ./cache { Batch, Cache, points_traced }
 import ./executor { Order }
 import ./join { PlantIndex }
 import ./query { Filter, Query }
-import ./spots { SpotId }
+import ./shade { Shade }
+import ./spots { SpotId, SpotTable }
 
 // Fixed, so that a plan can be repeated.
 const sample_seed = 1
@@ -61,18 +62,32 @@ pub fn plan<E>(
   proved require cache.is_ready(), index.soils == cache.spots.soils
   claim if succeeds { result.order().covers(query) }
   claim if succeeds { result.join.cost == 1 }
+
+  // Shade is costed from what's known once the sample has been taken.
+  claim if succeeds {
+    every it in result.before_join + result.after_join {
+      if it.filter is :shade {
+        it.estimate.cost == due_cost(sample_of(cache.spots), cache.known)
+      }
+    }
+  }
+
   claim cache.follows(old cache)
   claim if succeeds {
     cache.is_ready() and cache.traced == old cache.traced + points_traced()
   }
 
-  var rng = random.new(sample_seed)
-  sample = rng.sample(cache.spots.ids(), sample_size(cache.spots.size))
-
+  sample = sample_of(cache.spots)
   var filters = List<Ranked>()
   for done, filter in Filter.all {
     invariant every it in Filter.all[..done] {
       if query.has(it) { filters.any(step => step.filter == it) }
+    }
+
+    invariant every it in filters {
+      if it.filter is :shade {
+        done == Filter.all.size and it.estimate.cost == due_cost(sample, cache.known)
+      }
     }
 
     invariant cache.follows(old cache) and cache.is_ready()
@@ -102,6 +117,11 @@ pub fn plan<E>(
   arrange(filters, join, sample.size)
 }
 
+fn sample_of(spots: SpotTable) -> List<SpotId> {
+  var rng = random.new(sample_seed)
+  rng.sample(spots.ids(), sample_size(spots.size))
+}
+
 // The square root, rounded up, so that sampling is a small share of a large search.
 fn sample_size(spots: Size) -> Size {
   if spots == 0 { 0 } else { (spots - 1).isqrt() + 1 }
@@ -120,13 +140,35 @@ fn mean(total: Size, count: Size) -> Size {
 // A lookup, and a whole trace unless every spot has a result. If the cost fell as results were
 // saved, a repeated search could move shade ahead of a step, and trace the spots that it rejects.
 fn shade_cost(sample: [SpotId], cache: Cache) -> Size {
+  claim result == due_cost(sample, cache.known)
+
   if cache.known.all(it => it is not none) { return 1 }
   1 + mean(sample.sum(at => cache.shade_of(at).box_tests), sample.size)
+}
+
+spec fn due_cost(sample: [SpotId], known: [Shade?]) -> Int {
+  if not known.has(none) or sample.is_empty() { return 1 }
+  1
+    + sample
+      .sum(at => if known.get(at) is some(some(shade)) { shade.box_tests } else { 0 })
+      .ceil_div(sample.size)
+}
+
+// What one search saves can't change shade's cost for the next, while any spot is left to trace.
+pub proof fn saving_keeps_the_cost(sample: [SpotId], earlier: [Shade?], later: [Shade?]) {
+  require later.size == earlier.size, later.has(none)
+  require every at in sample { at < earlier.size and earlier[at] is not none }
+  require every at, it in earlier {
+    if it is not none { later[at] == it }
+  }
+
+  claim due_cost(sample, later) == due_cost(sample, earlier)
 }
 
 // Filters that tie keep their order, and go before a join that they tie with.
 fn arrange(filters: [Ranked], join: Estimate, sample_size: Size) -> Plan {
   claim every it in filters { result.before_join.has(it) or result.after_join.has(it) }
+  claim every it in result.before_join + result.after_join { filters.has(it) }
 
   var before_join = List<Ranked>(), after_join = List<Ranked>()
   for it in filters {

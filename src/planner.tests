@@ -1,7 +1,6 @@
 import ./samples { SmallBuilding, SmallPlant, SmallSite, SmallSpot, SmallSun, SoilKind }
 import ./shade { Scene }
 import ./site { Site }
-import ./spots { SpotTable }
 
 // In billionths. Each step only sees the spots that those before it have passed.
 fn expected_cost(steps: [Estimate]) -> i128 {

@@ -21,6 +21,17 @@ pub Refusal is Shown {
 
 // These searches would otherwise give an answer that looks real: no shade anywhere, or no match.
 pub fn check(site: Site, query: Query) {
+  // Having no buildings or no spots is never a reason.
+  claim if site.suns.is_empty() {
+    fails Refusal(:no_suns)
+  } else if site.plants.is_empty() {
+    fails Refusal(:no_plants)
+  } else {
+    succeeds == every name in query.plants {
+      any it in site.plants { it.name == name }
+    }
+  }
+
   if site.suns.is_empty() { fail Refusal.no_suns }
   if site.plants.is_empty() { fail Refusal.no_plants }
   for name in query.plants {

@@ -71,6 +71,11 @@ pub data Searched { answer: Answer, spots: SpotTable, found_damage: Bool, has_bu
 pub fn search_site(folder: Path, query: Query) -> Searched {
   claim before load_site(_) { lock returned _ }
 
+  // A search that's refused never gets as far as the results file.
+  claim before results_log.read(_) {
+    last load_site returned site and search.check(site, query) returned _
+  }
+
   // Results are only added to a file that's for this site's spots and scene: one that was found to
   // be, or one that has just been written for them.
   claim before results_log.open(_, writer) {
@@ -107,6 +112,7 @@ pub fn search_site(folder: Path, query: Query) -> Searched {
     last load_site returned site
       and last results_log.read returned found
       and result.spots == site.spots
+      and result.has_buildings == (site.buildings.size > 0)
       and result.answer.index.soils == site.spots.soils
       and if found.is_true() { result.answer.is_right(site, query) }
   }
