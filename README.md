@@ -100,10 +100,10 @@ fair search does, with no panic, is only tested.
   given. The join costs 1. Shade costs 1 if every spot has a result once the sample has been taken, and
   otherwise 1 plus the sample's mean box tests. The other estimates, and the drawing of the sample, are
   only tested.
-- **Repeats (part of 8).** Saving more results doesn't change shade's cost while any spot has none. That
-  a repeated search therefore traces nothing is only tested.
-- **Refusals.** A search's tables are refused just when they have no suns, no plants, or no plant of a
-  name that was asked for, and in that order. The results file isn't read until they've been accepted.
+- **Repeats (part of 8).** Once the sample has its results, saving more doesn't change shade's cost while
+  any spot has none. That a repeated search therefore traces nothing is only tested.
+- **Refusals.** Once its tables are read, a search is refused just when they have no suns, no plants, or
+  no plant of a name that was asked for, in that order. It doesn't read the results file before that check.
 - **Reuse (3).** Of the results that were read, a search keeps just those whose spot, suns and buildings
   are the same as now. What it traces is true, and it only adds that to a file that's for the same spots
   and scene. If it writes the file again, it keeps true results true. Frames that hold true results are
