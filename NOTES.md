@@ -16,6 +16,10 @@ None.
    twice.
 8. If I run a search to its end and then run it again, with the store untouched in between, the second
    run traces no spot.
+9. A comparison lists exactly the difference between the two searches that I'd get by really making
+   each side's changes.
+10. Putting, searching, comparing or removing a design never changes the site's own matches, and never
+    costs the site or another design a saved result.
 
 ## Other rules
 - A ray that only touches a building is blocked, so no light slips between two that share a wall. A
@@ -54,3 +58,14 @@ None.
   while one is being saved, so a crash can lose two. Changes and other searches wait for it to finish.
 - Damaged results are dropped, with a notice, and traced again. A damaged site.db stops every command,
   and is never written over.
+- A design's row with just some of its six numbers is a bad row. All eight columns have to be there,
+  even if every row takes a building away.
+- A design is refused after a search's own refusals, and a comparison checks both of its designs before
+  it searches either side.
+- The site and each design keep their own results, and never use another's, even if their buildings are
+  the same. A design's are judged by its buildings as they'd stand, so they survive an edit to a building
+  that it replaces, and putting it again unchanged.
+- A comparison searches its first side and then its second, from one reading of the tables. So a design
+  that's compared with itself reuses on the second side what it traced on the first.
+- A removed design's results are deleted by the next search or comparison that isn't refused. A design
+  that's put back before then still has them.
