@@ -23,12 +23,12 @@ claim never uses shade.trace_spot
 claim never uses files except [files.read, store.change_site, store.search_site]
 
 // Finds planting spots by soil, slope and hours of shade.
-// STORE is a folder, and TABLE is spots, buildings, suns or plants.
+// STORE is a folder, and TABLE is spots, buildings, suns, plants or designs.
 data Options { store: cli.File, command: Command }
 
 type Command =
   | put(table: Table, file: cli.FileOrDash, Put)  // add or update rows from a CSV file
-  | remove(table: Table, names: Names)            // remove rows by name
+  | remove(table: Table, names: Names)            // remove rows, or whole designs, by name
   | list(table: Table)                            // print a table as CSV
   | search(Search)                                // print the spots that qualify, with their plants
 

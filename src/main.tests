@@ -26,11 +26,21 @@ const spots = """
 
   """
 
+// A bungalow's shadows don't reach north or west. The wing shades the lawn at noon.
+const design_rows = """
+  name,building,min_x,min_y,min_z,max_x,max_y,max_z
+  bungalow,house,0,0,0,10,10,3
+  gone,house,,,,,,
+  wing,wing,0,-30,0,10,-25,10
+
+  """
+
 const files: List<(Str, [u8])> = [
   ("buildings.csv", buildings),
   ("suns.csv", suns),
   ("plants.csv", plants),
   ("spots.csv", spots),
+  ("designs.csv", design_rows),
   ("moved.csv", "name,x,y,z,soil,slope\nwest,-50,5,0,loam,10\n"),
 ]
 
@@ -48,7 +58,7 @@ fn refused(exit_code: u8, message: Str) -> CommandResult {
   CommandResult { exit_code, stderr: "shadeplan: {message}\n" }
 }
 
-const listings: List<Text> = ["db list spots", "db list buildings", "db search"]
+const listings: List<Text> = ["db list spots", "db list buildings", "db list designs", "db search"]
 
 test "tables are kept from one run to the next" with scenarios {
   with_store(() => {
@@ -251,6 +261,8 @@ test "a command that's refused leaves the whole disk as it was" with scenarios {
     "put buildings bad.csv",
     "put suns bad.csv --replace",
     "put plants bad.csv --replace",
+    "put designs bad.csv --replace",
+    "remove designs wing pond",
     "put spots twice.csv",
     "put spots missing.csv",
     "remove spots bank pond",
@@ -296,6 +308,8 @@ test "results last until their spot, the suns or the buildings change" with scen
     ("db put buildings buildings.csv --replace", 3),
     ("db put suns suns.csv", 3),
     ("db remove plants thyme", 3),
+    ("db put designs designs.csv --replace", 3),
+    ("db remove designs wing", 3),
     ("db put spots moved.csv", 2),
     ("db remove suns morning", 0),
     ("db remove buildings house", 0),
@@ -317,13 +331,26 @@ const version_1: List<(Str, [u8])> = [("db/site.db", site_1), ("db/results.db", 
 test "a store from version 1 keeps its tables and its results" with scenarios {
   scenarios.run(main, autostart: false, files: files + version_1, () => {
     for table in Table.all {
-      succeed("new put {table} {table}.csv")
+      if table is not :designs { succeed("new put {table} {table}.csv") }
       expect run_command("db list {table}") == run_command("new list {table}")
     }
 
     if each(true, false) { succeed("db put plants plants.csv") }
     for _ in 0..2 { expect avoided() == reused(3) }
     expect run_command("db search").stdout == run_command("new search").stdout
+  })
+}
+
+// Version 2 had no designs. It wrote these for the same tables and search.
+const site_2: [u8] = embed "../test/version_2/site.db"
+const results_2: [u8] = embed "../test/version_2/results.db"
+const version_2: List<(Str, [u8])> = [("db/site.db", site_2), ("db/results.db", results_2)]
+
+test "a store from before designs opens with none, and keeps its results" with scenarios {
+  scenarios.run(main, autostart: false, files: files + each(version_1, version_2), () => {
+    expect run_command("db list designs").stdout == "{design_rows.lines()[0]}\n"
+    if each(true, false) { succeed("db put designs designs.csv") }
+    expect avoided() == reused(3)
   })
 }
 
@@ -414,7 +441,11 @@ test "of two searches at once, one traces and the other reuses" with scenarios {
 }
 
 test "whatever fails, a change is made whole or not at all" with scenarios {
-  command = each("db put spots moved.csv --replace", "db remove spots bank lawn")
+  command = each(
+    "db put spots moved.csv --replace",
+    "db remove spots bank lawn",
+    "db remove designs gone wing",
+  )
   with_store(() => check_all_or_nothing(command, reads: listings))
 }
 

@@ -1,6 +1,7 @@
-// The four tables that describe a site.
+// The five tables that describe a site.
 import bytes { Bytes }
 import csv { Csv }
+import ./designs { Design }
 import ./geometry { Block, Component, Coordinate, Direction, Point }
 import ./spots { SpotTable }
 
@@ -56,6 +57,7 @@ pub data Site {
   buildings: List<Building> = [],
   suns: List<Sun> = [],
   plants: List<Plant> = [],
+  designs: List<Design> = [],
 }
 
 pub fn Spot.position(self) -> Point { Point { x: @x, y: @y, z: @z } }

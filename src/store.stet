@@ -1,4 +1,4 @@
-// A store is a folder. Its file site.db has all four tables, and is replaced whole by each change.
+// A store is a folder. Its file site.db has all five tables, and is replaced whole by each change.
 // Its file results.db has the saved shade. Whoever writes either holds a lock on the folder.
 import io
 import ./cache { Cache, is_true_batch }

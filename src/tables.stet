@@ -1,27 +1,34 @@
 // Changing and listing a site's tables, whose rows come and go as CSV.
 import csv { Csv }
+import ./designs { Design, DesignRow }
 import ./site { Building, Plant, Site, Spot, Sun }
 import ./spot_csv
 import ./spots { SpotRow, SpotTable }
 
-pub type Table = spots | buildings | suns | plants
+pub type Table = spots | buildings | suns | plants | designs
 
 pub type Change =
   | put(csv: Text)      // Adds rows, and replaces those that have the same names.
   | replace(csv: Text)  // Makes these the table's only rows.
   | remove(names: List<Text>)
 
-pub type BadRow = repeated(name: Text) | missing(name: Text)
+pub type BadRow =
+  | repeated(name: Text)
+  | repeated_building(design: Text, building: Text)
+  | missing(name: Text)
 
 pub BadRow is Shown {
   fn text(self) -> LogLine {
     match self {
       :repeated(name) => "two rows are named {name}"
+      :repeated_building(design, building) =>
+        "two rows are named {design}, with building {building}"
       :missing(name) => "no row is named {name}"
     }
   }
 }
 
+// What a table adds, replaces or removes whole. For designs, that's all the rows with one name.
 trait Row { key(self) -> Text }
 
 Spot is Row {
@@ -40,6 +47,10 @@ Plant is Row {
   fn key(self) -> Text { @name }
 }
 
+Design is Row {
+  fn key(self) -> Text { @name }
+}
+
 pub fn apply(edit site: Site, table: Table, change: Change) {
   // A change that's refused changes nothing, and no change touches another table.
   claim if fails { site == old site }
@@ -47,12 +58,14 @@ pub fn apply(edit site: Site, table: Table, change: Change) {
   claim table is :buildings or site.buildings == old site.buildings
   claim table is :suns or site.suns == old site.suns
   claim table is :plants or site.plants == old site.plants
+  claim table is :designs or site.designs == old site.designs
 
   match table {
     :spots => site.spots = changed_spots(site.spots, change)
     :buildings => site.buildings = changed(site.buildings, change)
     :suns => site.suns = changed(site.suns, change)
     :plants => site.plants = changed(site.plants, change)
+    :designs => site.designs = changed_by(site.designs, change, text => parse_designs(text))
   }
 }
 
@@ -105,10 +118,18 @@ fn put_usual_spots(table: SpotTable, text: Str) -> SpotTable? {
 }
 
 fn changed<T: Row + Csv + Owned + Copy>(rows: [T], change: Change) -> List<T> {
+  changed_by(rows, change, text => parse<T>(text))
+}
+
+fn changed_by<T: Row + Owned + Copy, E>(
+  rows: [T],
+  change: Change,
+  read_rows: fn(Str) -> Map<Text, T> fails E,
+) -> List<T> {
   var by_name = Map.of(rows, row => (row.key(), row))
   match change {
-    :put(text) => for name, row in parse<T>(text) { by_name[name] = row }
-    :replace(text) => by_name = parse<T>(text)
+    :put(text) => for name, row in read_rows(text) { by_name[name] = row }
+    :replace(text) => by_name = read_rows(text)
     :remove(names) => for name in Set.of(names) {
       if by_name.swap_remove(name) is none { fail BadRow.missing(name) }
     }
@@ -119,7 +140,7 @@ fn changed<T: Row + Csv + Owned + Copy>(rows: [T], change: Change) -> List<T> {
 
 fn parse<T: Row + Csv + Owned>(text: Str) -> Map<Text, T> {
   var by_name = Map<Text, T>()
-  for row in take csv.decode<T>(text, ',', csv.RecordOptions { trim_cells: true }) {
+  for row in take decode<T>(text) {
     name = row.key()
     if by_name.has(name) { fail BadRow.repeated(name) }
     by_name[name] = row
@@ -128,12 +149,33 @@ fn parse<T: Row + Csv + Owned>(text: Str) -> Map<Text, T> {
   by_name
 }
 
+fn parse_designs(text: Str) -> Map<Text, Design> {
+  var rows = decode<DesignRow>(text), by_name = Map<Text, Design>()
+  rows.sort_by(row => (row.name[..], row.building[..]))
+  for same in rows.chunks_by(row => row.name[..]) {
+    name = same[0].name
+    for at in 1..same.size {
+      building = same[at].building
+      if building == same[at - 1].building { fail BadRow.repeated_building(name, building) }
+    }
+
+    by_name[name] = Design { name, alterations: same.map(row => row.alteration()) }
+  }
+
+  by_name
+}
+
+fn decode<T: Csv + Owned>(text: Str) -> List<T> {
+  csv.decode<T>(text, ',', csv.RecordOptions { trim_cells: true })
+}
+
 pub fn as_csv(site: Site, table: Table) -> Text {
   match table {
     :spots => write(site.spots.all())
     :buildings => write(site.buildings)
     :suns => write(site.suns)
     :plants => write(site.plants)
+    :designs => write(site.designs.flat_map(it => it.rows()))
   }
 }
 

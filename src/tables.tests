@@ -84,3 +84,62 @@ test "so is a bad row of another table, or an empty file" {
   expect refusal(:plants, "name,soils,max_slope,min_shade,max_shade\nfern,clay;,30,4,12\n")
     == "soils: has to be soils with ; between them, on line 2"
 }
+
+const design_header = "name,building,min_x,min_y,min_z,max_x,max_y,max_z\n"
+
+fn design_keys(site: Site) -> Text {
+  site.designs.flat_map(it => it.rows()).map(row => "{row.name}:{row.building}").join(" ")
+}
+
+test "designs are added, replaced and removed whole, and kept sorted" {
+  var site = site_with(:designs, "{design_header}b,y,,,,,,\na,y,,,,,,\nb,x,0,0,0,1,1,1\n")
+  expect design_keys(site) == "a:y b:x b:y"
+
+  apply(edit site, :designs, :put("{design_header}c,x,,,,,,\nb,z,,,,,,\nc,y,,,,,,\n"))
+  expect design_keys(site) == "a:y b:z c:x c:y"
+
+  expect apply(edit site, :designs, :remove(["a", "x"])) fails BadRow.missing("x")
+  apply(edit site, :designs, :remove(["c"]))
+  expect design_keys(site) == "a:y b:z"
+
+  apply(edit site, :designs, :replace("{design_header}b,x,,,,,,\n"))
+  expect design_keys(site) == "b:x"
+}
+
+test "the designs that are listed can be put again" {
+  site = site_with(:designs, "{design_header}\"a,b\",x, , ,,,,\t\na,\"y,z\",-1,-2,-3,1.5,2,3\n")
+  listed = as_csv(site, :designs)
+  expect listed
+    == "{design_header}a,\"y,z\",-1.000,-2.000,-3.000,1.500,2.000,3.000\n\"a,b\",x,,,,,,\n"
+  expect site_with(:designs, listed) == site
+}
+
+test "a design's numbers follow a building's rules" {
+  numbers = each(
+    "0,0,0,0,1,1",
+    "0,2,0,1,1,1",
+    "0,0,1,1,1,1",
+    "0,0,0,1,1,0.0001",
+    "0,0,0,2000000000,1,1",
+    "a,0,0,1,1,1",
+  )
+  expected = refusal(:buildings, "name,min_x,min_y,min_z,max_x,max_y,max_z\nx,{numbers}\n")
+  expect expected != "accepted" and refusal(:designs, "{design_header}a,x,{numbers}\n") == expected
+}
+
+test "a design's row has all six numbers or none" {
+  given = each(1..63)
+  numbers = List.filled_by(6, at => if (given >> at) % 2 == 1 { "{at}" } else { "" }).join(",")
+  expect refusal(:designs, "{design_header}a,x,{numbers}\n")
+    == "give all six numbers, or leave them all empty, on line 2"
+}
+
+test "a design's row needs both names and every column, and can't be repeated" {
+  expect refusal(:designs, "{design_header},x,,,,,,\n") == "name: can't be blank, on line 2"
+  expect refusal(:designs, "{design_header}a,,,,,,,\n") == "building: can't be blank, on line 2"
+  expect refusal(:designs, "name,building\na,x\n")
+    == "min_x: there's no column with this name, on line 1"
+  expect refusal(:designs, "{design_header}a,x\n") != "accepted"
+  expect refusal(:designs, "{design_header}a,x,,,,,,\nb,x,,,,,,\na,x,0,0,0,1,1,1\n")
+    == "two rows are named a, with building x"
+}
