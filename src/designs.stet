@@ -2,7 +2,7 @@
 import bytes { Bytes }
 import csv { Csv }
 import ./geometry { Coordinate }
-import ./site { Building, Name }
+import ./site { Building, Name, Site }
 
 pub type Alteration =
   | build(Building)  // Adds it, or has it stand in for the site's building of that name.
@@ -64,4 +64,38 @@ pub fn Design.rows(self) -> List<DesignRow> {
     }
     :take_away(building) => DesignRow { name: @name, building }
   })
+}
+
+pub type Refusal = unknown(name: Text) | nothing_to_take_away(design: Text, building: Text)
+
+pub Refusal is Shown {
+  fn text(self) -> LogLine {
+    match self {
+      :unknown(name) => "no design is named {name}"
+      :nothing_to_take_away(design, building) =>
+        "design {design} takes away {building}, which the site doesn't have"
+    }
+  }
+}
+
+// Returns the buildings as they'd stand with this design, or with none.
+pub fn buildings_with(site: Site, name: Text?) -> List<Building> {
+  wanted = name else return site.buildings
+  design = site.designs.first_where(it => it.name == wanted) else fail Refusal.unknown(wanted)
+  design.built_on(site.buildings)
+}
+
+// They're sorted as the table would be, since a plan's costs and saved results depend on the order.
+fn Design.built_on(self, buildings: [Building]) -> List<Building> {
+  var by_name = Map.of(buildings, it => (it.name, it))
+  for it in @alterations {
+    match it {
+      :build(building) => by_name[building.name] = building
+      :take_away(name) => if by_name.swap_remove(name) is none {
+        fail Refusal.nothing_to_take_away(@name, name)
+      }
+    }
+  }
+
+  by_name.values().sorted_by(it => it.name)
 }

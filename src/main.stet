@@ -3,13 +3,14 @@ import cli
 import io
 import system
 import ./cache
+import ./designs
 import ./query { Query }
 import ./report
 import ./rows
 import ./search
 import ./shade
 import ./site { Hours, Slope }
-import ./store { Searched }
+import ./store { Searched, Side }
 import ./tables { Table }
 import ./tracer
 
@@ -30,7 +31,7 @@ type Command =
   | put(table: Table, file: cli.FileOrDash, Put)  // add or update rows from a CSV file
   | remove(table: Table, names: Names)            // remove rows, or whole designs, by name
   | list(table: Table)                            // print a table as CSV
-  | search(Search)                                // print the spots that qualify, with their plants
+  | search(Search, Built)                         // print the spots that qualify, with their plants
 
 data Put {
   replace: Bool,  // remove the rows that the file doesn't have
@@ -62,6 +63,10 @@ fn Search.query(self) -> Query {
   }
 }
 
+data Built {
+  design: Text?,  // search as if this design were built
+}
+
 type Names = List<Text> where it.size > 0
 
 Options is cli.Cli { store as "STORE", command as "COMMAND" }
@@ -74,6 +79,8 @@ Search is cli.Cli {
   max_shade as "--max-shade HOURS"
   plant as "--plant NAME"
 }
+
+Built is cli.Cli { design as "--design NAME" }
 
 // Each case holds the message for the user.
 type Failure = bad_data(Text) | input_unreadable(Text) | output_lost(Text)
@@ -90,34 +97,38 @@ fn change(folder: Path, table: Table, change: tables.Change) {
   })
 }
 
-fn find(folder: Path, query: Query) {
+fn find(folder: Path, query: Query, design: Text?) {
   // What's printed and reported is what the search found.
   claim before rows.print(matches, table, index, _) {
-    last store.search_site(_, query) returned found
-      and matches == found.answer.outcome.matches
+    last store.search_site(_, query, design) returned found
+      and matches == found.side.answer.outcome.matches
       and table == found.spots
-      and identical(index, found.answer.index)
+      and identical(index, found.side.answer.index)
   }
 
   claim before report.account(reported, _) {
-    last store.search_site returned found and identical(reported, found.answer)
+    last store.search_site returned found and identical(reported, found.side.answer)
   }
 
-  Searched { answer, spots, found_damage, has_buildings } = store.search_site(folder, query)
+  Searched { spots, side } = store.search_site(folder, query, design)
   var pairs: Size = 0
   print(add => {
-    pairs = rows.print(answer.outcome.matches, spots, answer.index, add)
+    pairs = rows.print(side.answer.outcome.matches, spots, side.answer.index, add)
   })
 
-  if found_damage {
+  print_report(side, pairs)
+}
+
+fn print_report(side: Side, pairs: Size) {
+  if side.found_damage {
     io.print_error("Some saved results were damaged or half written, and have been dropped.")
   }
 
-  if not has_buildings {
+  if not side.has_buildings {
     io.print_error("There are no buildings, so no spot has any shade.")
   }
 
-  io.print_error(report.account(answer, pairs))
+  io.print_error(report.account(side.answer, pairs))
 }
 
 fn print(fill: fn(fn([u8]) fails io.Error) fails io.Error) {
@@ -132,7 +143,7 @@ fn run(folder: Path, command: Command) {
       text = tables.as_csv(store.load_site(folder), table)
       print(add => add(text))
     }
-    :search(options) => find(folder, options.query())
+    :search(options, built) => find(folder, options.query(), built.design)
   }
 }
 
@@ -148,6 +159,7 @@ fn main() -> u8 {
       Failure(:input_unreadable(message)) => report_error(2, message)
       Failure(:output_lost(message)) => report_error(3, message)
       search.Refusal(reason) => report_error(1, "{reason}")
+      designs.Refusal(reason) => report_error(1, "{reason}")
       store.Unusable(reason) => report_error(3, "{options.store.text()}: {reason.message}")
       io.Error(reason) => report_error(3, "{reason}")
     }

@@ -348,7 +348,7 @@ const version_2: List<(Str, [u8])> = [("db/site.db", site_2), ("db/results.db", 
 
 test "a store from before designs opens with none, and keeps its results" with scenarios {
   scenarios.run(main, autostart: false, files: files + each(version_1, version_2), () => {
-    expect run_command("db list designs").stdout == "{design_rows.lines()[0]}\n"
+    expect run_command("db list designs").stdout == design_heading
     if each(true, false) { succeed("db put designs designs.csv") }
     expect avoided() == reused(3)
   })
@@ -408,6 +408,82 @@ test "damaged results are traced again" (at: u16, new_byte: u8?) with scenarios 
     expect result.exit_code == 0 and result.stdout == expected
     expect new_byte is none or result.stderr.starts_with("Some saved results were damaged")
     expect avoided() == reused(3)
+  })
+}
+
+const design_heading = "name,building,min_x,min_y,min_z,max_x,max_y,max_z\n"
+
+fn put_designs(rows: Str) {
+  expect run_command("db put designs -", input: "{design_heading}{rows}") == CommandResult {}
+}
+
+test "a search with a design prints what it would if the changes were made" with scenarios {
+  (design, change, rows) = each(
+    ("bungalow", "put buildings -", "house,0,0,0,10,10,3\n"),
+    ("wing", "put buildings -", "wing,0,-30,0,10,-25,10\n"),
+    ("gone", "remove buildings house", ""),
+  )
+  options = each("", " --min-shade 1 --plant fern")
+  with_store(() => {
+    designed = run_command("db search --design nothing --design {design}{options}")
+    expect designed.exit_code == 0
+    input = "{buildings.lines()[0]}\n{rows}"
+    expect run_command("db {change}", input: input) == CommandResult {}
+    expect run_command("db search{options}") == designed
+  })
+}
+
+// As `avoided`, for a search with this design.
+fn avoided_by(design: Str) -> Text { last_line(run_command("db search --design {design}").stderr) }
+
+test "the site and each design keep their own results" with scenarios {
+  names = ["a/b", "..", "Wing", "wing", "results.db", "w".repeat(300)]
+  with_store(() => {
+    expect avoided() == reused(0)
+    for at, name in names {
+      put_designs("{name},shed,0,0,0,1,1,{at + 1}\n")
+      expect avoided_by(name) == reused(0)
+    }
+
+    power_loss()
+    for name in names { expect avoided_by(name) == reused(3) }
+    expect avoided() == reused(3)
+  })
+}
+
+test "a design's results last until its buildings would stand otherwise" with scenarios {
+  (command, rows, kept_by_bungalow, kept_by_wing) = each(
+    ("put buildings -", "{buildings.lines()[0]}\nhouse,0,0,0,9,9,9\n", 3, 0),
+    ("put buildings -", "{buildings.lines()[0]}\nwing,0,0,0,9,9,9\n", 0, 3),
+    ("remove buildings house", "", 3, 0),
+    ("put designs designs.csv --replace", "", 3, 3),
+    ("put designs -", "{design_heading}wing,wing,0,0,0,9,9,9\n", 3, 0),
+    ("remove designs gone", "", 3, 3),
+    ("put spots moved.csv", "", 2, 2),
+    ("remove suns noon", "", 0, 0),
+  )
+  with_store(() => {
+    for name in ["bungalow", "wing"] { expect avoided_by(name) == reused(0) }
+    expect run_command("db {command}", input: rows) == CommandResult {}
+    expect avoided_by("bungalow") == reused(kept_by_bungalow)
+    expect avoided_by("wing") == reused(kept_by_wing)
+  })
+}
+
+test "a design that can't be used is refused, after a search's own refusals" with scenarios {
+  with_store(() => {
+    put_designs("clear,tower,,,,,,\nclear,shed,,,,,,\nclear,house,,,,,,\n")
+    before = whole_disk()
+    expect run_command("db search --design pond") == refused(1, "no design is named pond")
+    expect run_command("db search --design clear")
+      == refused(1, "design clear takes away shed, which the site doesn't have")
+    expect run_command("db search --design pond --plant oak") == refused(1, "no plant is named oak")
+    expect whole_disk() == before
+
+    // The design follows the site.
+    rows = "{buildings}shed,0,0,0,1,1,1\ntower,0,0,0,1,1,9\n"
+    expect run_command("db put buildings -", input: rows) == CommandResult {}
+    expect run_command("db search --design clear").stderr.starts_with(no_buildings)
   })
 }
 

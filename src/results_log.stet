@@ -1,10 +1,13 @@
-// The store's file results.db. Its first two frames are a table of spots and a scene. Each later
-// one is a batch of results that were traced for those spots against that scene.
+// A file of results: the site's results.db, or a design's. Its first two frames are a table of
+// spots and a scene. Each later one is a batch of results that were traced for those spots against
+// that scene.
 //
 // Changes to the tables never touch this file. Each search compares it with the tables instead, so
 // no crash can come between a change and the dropping of the results that it spoiled.
 import bytes { Bytes }
+import codec
 import io
+import sha256
 import system { Disk }
 import ./cache {
   Batch, Cache, Result, Saved, are_true, are_true_shades, is_shade_of, is_true_batch,
@@ -63,8 +66,16 @@ pub spec fn Found.is_for(self, site: Site) -> Bool {
 
 const unreadable = Found { saved: none, is_damaged: true, writer: none }
 
-pub fn read(folder: Path) -> Found {
-  file = io.read("{folder}/results.db") catch io.Error { reason: :missing, .. } {
+// The file that has this design's results, or with none the site's own.
+pub fn path_of(folder: Path, design: Text?) -> Path {
+  if design is some(name) { "{folder}/{file_name(name)}" } else { "{folder}/results.db" }
+}
+
+// A design's name may be of any length, have slashes, or differ from another's only in case.
+fn file_name(design: Str) -> Text { "design-{codec.hex(sha256.sha256(design))}.db" }
+
+pub fn read(path: Path) -> Found {
+  file = io.read(path) catch io.Error { reason: :missing, .. } {
     return Found { saved: none, is_damaged: false, writer: none }
   }
 
@@ -159,7 +170,7 @@ pub fn Found.writer_for(self, scene: Scene, spots: SpotTable) -> frames.Writer? 
 
 // Writes the file again with what the cache has. Results for spots that have since changed are
 // kept, in case they change back, unless they're most of the results or the file was damaged.
-pub fn rewrite(folder: Path, cache: Cache, was_damaged: Bool) -> frames.Writer {
+pub fn rewrite(path: Path, cache: Cache, was_damaged: Bool) -> frames.Writer {
   claim before frames.write_file(_, payloads, _) {
     if cache.is_true() { are_filed_truly(payloads, cache.spots, cache.scene) }
   }
@@ -168,7 +179,7 @@ pub fn rewrite(folder: Path, cache: Cache, was_damaged: Bool) -> frames.Writer {
   others = if was_damaged or cache.others.size > known.size { [] } else { cache.others[..] }
   (preface, batch) = (bytes.encode(Preface { scene: cache.scene, others }), encode(known))
   var writer: frames.Writer? = none
-  io.save_with("{folder}/results.db", add => {
+  io.save_with(path, add => {
     writer = frames.write_file(label, [cache.spots.bytes, preface, batch], add)
   })
 
@@ -201,8 +212,8 @@ fn encode(batch: Batch) -> List<u8> {
 pub unique type Log { file: io.File, size: Size, writer: frames.Writer }
 
 // Opens the file to add to. The caller has to hold the store's lock from before `read`.
-pub fn open(folder: Path, take writer: frames.Writer) -> Log {
-  file = io.open_to_write("{folder}/results.db")
+pub fn open(path: Path, take writer: frames.Writer) -> Log {
+  file = io.open_to_write(path)
   size = file.size()
   Log { file, size, writer }
 }

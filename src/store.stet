@@ -1,7 +1,9 @@
 // A store is a folder. Its file site.db has all five tables, and is replaced whole by each change.
-// Its file results.db has the saved shade. Whoever writes either holds a lock on the folder.
+// Its file results.db has the site's saved shade, and each design that has been searched has a file
+// of its own like that. Whoever writes any of them holds a lock on the folder.
 import io
 import ./cache { Cache, is_true_batch }
+import ./designs
 import ./query { Query }
 import ./results_log
 import ./search { Answer }
@@ -65,37 +67,67 @@ fn changed<E>(take site: Site, change: fn(edit Site) fails E) -> Site {
   site
 }
 
-pub data Searched { answer: Answer, spots: SpotTable, found_damage: Bool, has_buildings: Bool }
+// One search, of the site as it is or as a design would leave it.
+pub data Side { answer: Answer, found_damage: Bool, has_buildings: Bool }
+
+pub data Searched { spots: SpotTable, side: Side }
 
 // Everything that was traced is durable once this returns.
-pub fn search_site(folder: Path, query: Query) -> Searched {
+pub fn search_site(folder: Path, query: Query, design: Text? = none) -> Searched {
   claim before load_site(_) { lock returned _ }
 
   // A search that's refused never gets as far as the results file.
   claim before results_log.read(_) {
-    last load_site returned site and search.check(site, query) returned _
+    last load_site returned site
+      and search.check(site, query) returned _
+      and designs.buildings_with(site, design) returned _
   }
 
+  // It searches the tables that were read, with the design's buildings and the design's results.
+  claim before search_side(_, owner, searched, asked) {
+    last load_site returned site
+      and last designs.buildings_with(site, design) returned buildings
+      and searched == Site { ..site, buildings }
+      and owner == design
+      and asked == query
+  }
+
+  claim if succeeds {
+    last load_site returned site
+      and last search_side returned side
+      and result.spots == site.spots
+      and identical(result.side, side)
+      and result.side.answer.index.soils == site.spots.soils
+  }
+
+  _lock = lock(folder)
+  var site = load_site(folder)
+  search.check(site, query)
+  site.buildings = designs.buildings_with(site, design)
+  side = search_side(folder, design, site, query)
+  Searched { spots: site.spots, side }
+}
+
+// `site` has the design's buildings already. The caller holds the lock.
+fn search_side(folder: Path, design: Text?, site: Site, query: Query) -> Side {
   // Results are only added to a file that's for this site's spots and scene: one that was found to
   // be, or one that has just been written for them.
   claim before results_log.open(_, writer) {
-    last load_site returned site
-      and ((last results_log.read returned found and found.is_for(site) and found.writer == writer)
-        or (last results_log.rewrite(_, kept, _) returned made
-          and made == writer
-          and kept.spots == site.spots
-          and kept.scene == scene_of(site)))
+    (last results_log.read returned found and found.is_for(site) and found.writer == writer)
+      or (last results_log.rewrite(_, kept, _) returned made
+        and made == writer
+        and kept.spots == site.spots
+        and kept.scene == scene_of(site))
   }
 
   // And each of them is true of those. A proof can't follow `log.add` into a parallel call, so this
   // is claimed of the two functions that pass it a batch.
   claim before cache.trace_while_saving(_, _, _, earlier, _, _) {
-    last load_site returned site
-      and if earlier is some(batch) { is_true_batch(batch, site.spots, scene_of(site)) }
+    if earlier is some(batch) { is_true_batch(batch, site.spots, scene_of(site)) }
   }
 
   claim before Cache.save_unsaved(kept, _) {
-    last load_site returned site and is_true_batch(kept.unsaved, site.spots, scene_of(site))
+    is_true_batch(kept.unsaved, site.spots, scene_of(site))
   }
 
   // The results that were read are all offered for reuse, and the plan and counts aren't altered.
@@ -107,27 +139,21 @@ pub fn search_site(folder: Path, query: Query) -> Searched {
     last search.run returned answer and identical(answer, result.answer)
   }
 
-  // If the saved results were true, the answer is right for the tables that were read.
+  // If the saved results were true, the answer is right for these tables.
   claim if succeeds {
-    last load_site returned site
-      and last results_log.read returned found
-      and result.spots == site.spots
+    last results_log.read returned found
       and result.has_buildings == (site.buildings.size > 0)
       and result.answer.index.soils == site.spots.soils
       and if found.is_true() { result.answer.is_right(site, query) }
   }
 
-  _lock = lock(folder)
-  site = load_site(folder)
-  search.check(site, query)
-
-  scene = Scene.of(site)
-  found = results_log.read(folder)
+  (path, scene) = (results_log.path_of(folder, design), Scene.of(site))
+  found = results_log.read(path)
   (writer, found_damage) = (found.writer_for(scene, site.spots), found.is_damaged)
   var cache = Cache.restore(take found.saved, scene, site.spots)
-  var log = results_log.open(folder, writer else results_log.rewrite(folder, cache, found_damage))
+  var log = results_log.open(path, writer else results_log.rewrite(path, cache, found_damage))
   answer = search.run(site, query, edit cache, batch => log.add(batch))
-  Searched { answer, spots: site.spots, found_damage, has_buildings: not site.buildings.is_empty() }
+  Side { answer, found_damage, has_buildings: not site.buildings.is_empty() }
 }
 
 fn lock(folder: Path) -> io.Lock {

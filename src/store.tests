@@ -30,11 +30,11 @@ fn make_store() {
   _ = search_site("db", Query { soils: ["peat"] })
 }
 
-fn search_rightly() -> Searched {
+fn search_rightly() -> Side {
   found = search_site("db", Query {})
-  expect found.answer.outcome.matches.map(it => (found.spots.spot(it.spot).name, it.hours))
+  expect found.side.answer.outcome.matches.map(it => (found.spots.spot(it.spot).name, it.hours))
     == samples.plain_search(garden(), Query {}).map(it => (it.0, it.2))
-  found
+  found.side
 }
 
 fn expect_all_saved() {
@@ -95,8 +95,8 @@ fn expect_repeats_to_trace_nothing(small: SmallSite, searches: [SmallQuery]) {
   stored = SmallSite { ..small, spots: small.spots + filling }.site()
   change_site("db", may_create: true, (edit site) => site = stored)
   for asked in searches {
-    first = search_site("db", asked.query()).answer
-    second = search_site("db", asked.query()).answer
+    first = search_site("db", asked.query()).side.answer
+    second = search_site("db", asked.query()).side.answer
     expect second.traced == 0 and second.outcome.matches == first.outcome.matches
   }
 }
