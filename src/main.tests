@@ -487,6 +487,54 @@ test "a design that can't be used is refused, after a search's own refusals" wit
   })
 }
 
+fn store_files() -> List<Text> { io.list_names("db") }
+
+fn results_file(design: Str) -> Text {
+  before = store_files()
+  expect avoided_by(design) == reused(0)
+  store_files().first_where(it => not before.has(it)) else panic("it has one")
+}
+
+test "a removed design's results are deleted by the next search, and no other file is"
+    with scenarios {
+  removal = each("db remove designs wing gone", "db put designs - --replace")
+  next = each("db search", "db search --design bungalow")
+  with_store(() => {
+    _ = (avoided(), avoided_by("bungalow"))
+    for name in ["design-1.db", "design-{"x".repeat(64)}.db", "notes"] {
+      write_file("db/{name}", "")
+    }
+
+    before = store_files()
+    wing = results_file("wing")
+    _ = results_file("gone")
+
+    // A search that was killed leaves the first of these. The second is the user's.
+    write_file("db/.{wing}.424a73a43a47f9c1.saving~", "")
+    write_file("db/{wing}.bak", "")
+    input = "{design_heading}bungalow,house,0,0,0,10,10,3\n"
+    expect run_command(removal, input: input) == CommandResult {}
+
+    removed = whole_disk()
+    expect run_command("db search --design wing") == refused(1, "no design is named wing")
+    expect whole_disk() == removed
+
+    expect last_line(run_command(next).stderr) == reused(3)
+    power_loss()
+    expect store_files() == (before + ["{wing}.bak"]).sorted()
+    expect avoided() == reused(3) and avoided_by("bungalow") == reused(3)
+  })
+}
+
+test "a design that's put back before the next search still has its results" with scenarios {
+  with_store(() => {
+    expect avoided_by("wing") == reused(0)
+    succeed("db remove designs wing")
+    succeed("db put designs designs.csv")
+    expect avoided_by("wing") == reused(3)
+  })
+}
+
 table Concurrent | arguments: Str {
   put            | "db put spots moved.csv"
   remove         | "db remove buildings house"

@@ -6,6 +6,7 @@
 // no crash can come between a change and the dropping of the results that it spoiled.
 import bytes { Bytes }
 import codec
+import file_trees
 import io
 import sha256
 import system { Disk }
@@ -14,7 +15,7 @@ import ./cache {
 }
 import ./frames
 import ./shade { Scene, Shade }
-import ./site { Hours, Site }
+import ./site { Hours, Name, Site }
 import ./spots { SpotId, SpotTable }
 
 // If tracing is ever to give other answers, change this and stop reading version 1, so that older
@@ -73,6 +74,34 @@ pub fn path_of(folder: Path, design: Text?) -> Path {
 
 // A design's name may be of any length, have slashes, or differ from another's only in case.
 fn file_name(design: Str) -> Text { "design-{codec.hex(sha256.sha256(design))}.db" }
+
+const file_name_size = file_name("").size
+const hex_digits = ascii_set("0123456789abcdef")
+
+// Returns the design's file that this is, or that this is an unfinished save of.
+fn design_file_of(entry: Str) -> Str? {
+  name = if file_trees.is_unfinished(entry) {
+    entry.trim_prefix(".").first_bytes(file_name_size)
+  } else {
+    entry
+  }
+
+  digest = try (try name.strip_prefix("design-")).strip_suffix(".db")
+  if name.size == file_name_size and digest.bytes.all(it => hex_digits.has(it)) {
+    name
+  } else {
+    none
+  }
+}
+
+// Deletes the results of every design but these. The caller has to hold the store's lock.
+pub fn sweep(folder: Path, designs: [Name]) {
+  kept = Set.of(designs.map(it => file_name(it)))
+  unwanted =
+    io.list_names(folder).filter(it => design_file_of(it) is some(name) and not kept.has(name))
+  for name in unwanted { io.remove("{folder}/{name}", durable: false) }
+  if not unwanted.is_empty() { io.sync(folder) }
+}
 
 pub fn read(path: Path) -> Found {
   file = io.read(path) catch io.Error { reason: :missing, .. } {

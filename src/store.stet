@@ -104,6 +104,7 @@ pub fn search_site(folder: Path, query: Query, design: Text? = none) -> Searched
   var site = load_site(folder)
   search.check(site, query)
   site.buildings = designs.buildings_with(site, design)
+  results_log.sweep(folder, site.designs.map(it => it.name))
   side = search_side(folder, design, site, query)
   Searched { spots: site.spots, side }
 }
