@@ -403,6 +403,9 @@ pub inline fn Cache.shade_of(self, at: SpotId) -> Shade {
   @known[at] else panic("`learn` comes first")
 }
 
+// Returns each spot's shade, if it was saved or has been traced.
+pub fn Cache.into_shades(take self) -> List<Shade?> { take @known }
+
 pub fn Cache.not_needed(self) -> Size {
   proved require @is_ready()
   claim result == @uses.count(it => it is :not_needed)

@@ -3,14 +3,16 @@ import cli
 import io
 import system
 import ./cache
+import ./comparison { Comparison, Findings }
 import ./designs
+import ./differences
 import ./query { Query }
 import ./report
 import ./rows
 import ./search
 import ./shade
 import ./site { Hours, Slope }
-import ./store { Searched, Side }
+import ./store { Compared, Searched, Side }
 import ./tables { Table }
 import ./tracer
 
@@ -20,8 +22,13 @@ claim never uses tracer.Tracer.trace_on_all_cores except [cache.trace_while_savi
 claim never uses cache.trace_while_saving except [search.run]
 claim never uses shade.trace_spot
 
-// Files are only written by the two functions that hold the store's lock.
-claim never uses files except [files.read, store.change_site, store.search_site]
+// Files are only written by the three functions that hold the store's lock.
+claim never uses files except [
+  files.read,
+  store.change_site,
+  store.search_site,
+  store.compare_sides,
+]
 
 // Finds planting spots by soil, slope and hours of shade.
 // STORE is a folder, and TABLE is spots, buildings, suns, plants or designs.
@@ -32,6 +39,8 @@ type Command =
   | remove(table: Table, names: Names)            // remove rows, or whole designs, by name
   | list(table: Table)                            // print a table as CSV
   | search(Search, Built)                         // print the spots that qualify, with their plants
+  // print the matches that a design gains or loses, against the site or another design
+  | compare(design: Text, second: Text?, Search)
 
 data Put {
   replace: Bool,  // remove the rows that the file doesn't have
@@ -119,6 +128,25 @@ fn find(folder: Path, query: Query, design: Text?) {
   print_report(side, pairs)
 }
 
+fn compare(folder: Path, query: Query, first: Text?, second: Text) {
+  Compared { spots, before, after } = store.compare_sides(folder, query, first, second)
+  compared = Comparison {
+    spots,
+    index: before.answer.index,
+    before: Findings.of(before.answer.outcome.matches, before.shades),
+    after: Findings.of(after.answer.outcome.matches, after.shades),
+  }
+
+  total = comparison.total(compared.tallies())
+  print(add => differences.print(compared, add))
+
+  io.print_error("Before:")
+  print_report(before, total.before)
+  io.print_error("After:")
+  print_report(after, total.after)
+  io.print_error("Lost: {total.lost.with_commas()}, gained: {total.gained.with_commas()}")
+}
+
 fn print_report(side: Side, pairs: Size) {
   if side.found_damage {
     io.print_error("Some saved results were damaged or half written, and have been dropped.")
@@ -144,6 +172,8 @@ fn run(folder: Path, command: Command) {
       print(add => add(text))
     }
     :search(options, built) => find(folder, options.query(), built.design)
+    :compare(design, none, options) => compare(folder, options.query(), none, design)
+    :compare(first, some(second), options) => compare(folder, options.query(), first, second)
   }
 }
 

@@ -498,7 +498,7 @@ fn results_file(design: Str) -> Text {
 test "a removed design's results are deleted by the next search, and no other file is"
     with scenarios {
   removal = each("db remove designs wing gone", "db put designs - --replace")
-  next = each("db search", "db search --design bungalow")
+  next = each("db search", "db search --design bungalow", "db compare bungalow")
   with_store(() => {
     _ = (avoided(), avoided_by("bungalow"))
     for name in ["design-1.db", "design-{"x".repeat(64)}.db", "notes"] {
@@ -519,7 +519,7 @@ test "a removed design's results are deleted by the next search, and no other fi
     expect run_command("db search --design wing") == refused(1, "no design is named wing")
     expect whole_disk() == removed
 
-    expect last_line(run_command(next).stderr) == reused(3)
+    expect run_command(next).stderr.contains(reused(3))
     power_loss()
     expect store_files() == (before + ["{wing}.bak"]).sorted()
     expect avoided() == reused(3) and avoided_by("bungalow") == reused(3)
@@ -532,6 +532,138 @@ test "a design that's put back before the next search still has its results" wit
     succeed("db remove designs wing")
     succeed("db put designs designs.csv")
     expect avoided_by("wing") == reused(3)
+  })
+}
+
+const changes_heading = "spot,plant,change,x,y,shade_before,shade_after\n"
+
+// The tables of the ticket that asked for designs.
+fn put_walled_garden() {
+  put_rows(:spots, """
+    name,x,y,z,soil,slope
+    s1,0,0,0,loam,2
+    s2,3,4,0,loam,12
+    s3,0,10,0,loam,2
+    s4,1.5,11,0,loam,2
+    s5,-10,12,0,sand,5
+    s6,0,9,0,loam,50
+    s7,-10,3,0,sand,5
+    """)
+  put_rows(:suns, "name,x,y,z,hours\na,0.5,-1,1,2\nb,0.2,-1,1,2\nc,-0.2,-1,1,2\nd,-0.5,-1,1,1.5\n")
+  put_rows(:buildings, "name,min_x,min_y,min_z,max_x,max_y,max_z\nwall,-20,-2,0,20,-1,5\n")
+  put_rows(:plants, """
+    name,soils,max_slope,min_shade,max_shade
+    fern,loam,30,6,12
+    hosta,loam,10,3.5,10
+    rush,clay,5,0,12
+    thyme,loam;sand,40,0,3.5
+    """)
+  put_rows(
+    :designs,
+    "{design_heading}shed,wall,-20,-2,0,20,-1,2\nopen,wall,,,,,,\nshed,shed,-2,6,0,1,8,3\n",
+  )
+}
+
+test "a comparison lists what a design loses and gains, and saves both sides' results"
+    with scenarios {
+  scenarios.run(main, autostart: false, () => {
+    put_walled_garden()
+    compared = run_command("garden compare shed")
+    expect compared.exit_code == 0 and last_line(compared.stderr) == "Lost: 2, gained: 5"
+    expect compared.stdout == """
+      {changes_heading}s2,fern,lost,3,4,7.5,0
+      s2,thyme,gained,3,4,7.5,0
+      s3,fern,gained,0,10,0,7.5
+      s3,hosta,gained,0,10,0,7.5
+      s3,thyme,lost,0,10,0,7.5
+      s4,hosta,gained,1.5,11,0,3.5
+      s7,thyme,gained,-10,3,7.5,0
+
+      """
+
+    power_loss()
+    searched = run_command("garden search --design shed")
+    expect searched.exit_code == 0 and last_line(searched.stderr) == reused(6)
+    expect searched.stdout == """
+      {heading}s1,fern,loam,2,7.5
+      s1,hosta,loam,2,7.5
+      s2,thyme,loam,12,0
+      s3,fern,loam,2,7.5
+      s3,hosta,loam,2,7.5
+      s4,hosta,loam,2,3.5
+      s4,thyme,loam,2,3.5
+      s5,thyme,sand,5,0
+      s7,thyme,sand,5,0
+
+      """
+
+    expect last_line(run_command("garden search").stderr) == reused(6)
+  })
+}
+
+test "each side of a comparison has the notices and report of a search" with scenarios {
+  (sides, first, second, totals) = each(
+    ("gone", "", " --design gone", "Lost: 3, gained: 0"),
+    ("gone wing", " --design gone", " --design wing", "Lost: 0, gained: 4"),
+    ("wing wing", " --design wing", " --design wing", "Lost: 0, gained: 0"),
+  )
+  with_store(() => {
+    for table in Table.all { succeed("twin put {table} {table}.csv") }
+    for folder in ["db", "twin"] { write_file("{folder}/results.db", "damaged") }
+    before = run_command("twin search --min-shade 1{first}").stderr
+    after = run_command("twin search --min-shade 1{second}").stderr
+    expect run_command("db compare {sides} --min-shade 1").stderr
+      == "Before:\n{before}After:\n{after}{totals}\n"
+  })
+}
+
+test "a spot that fails a limit on one side loses even the plants that would suit it"
+    with scenarios {
+  with_store(() => {
+    expect run_command("db compare bungalow --min-shade 1 --plant thyme").stdout
+      == "{changes_heading}west,thyme,lost,-5,5,2.5,0\n"
+    expect run_command("db compare bungalow --plant thyme").stdout == changes_heading
+  })
+}
+
+test "a comparison's cells are written as a search's are" with scenarios {
+  with_store(() => {
+    spot = "name,x,y,z,soil,slope\n\"a \"\"b\"\"\",-0.05,0.125,0,peat,0\n"
+    plant = "name,soils,max_slope,min_shade,max_shade\n\"moss, grey\",peat,0,1,9\n"
+    expect run_command("db put spots -", input: spot) == CommandResult {}
+    expect run_command("db put plants - --replace", input: plant) == CommandResult {}
+    expect run_command("db compare gone").stdout
+      == "{changes_heading}\"a \"\"b\"\"\",\"moss, grey\",lost,-0.05,0.125,2.5,0\n"
+  })
+}
+
+test "a comparison is refused before either side is searched" with scenarios {
+  no_shed = "design clear takes away shed, which the site doesn't have"
+  (arguments, message) = each(
+    ("pond", "no design is named pond"),
+    ("clear", no_shed),
+    ("wing pond", "no design is named pond"),
+    ("wing clear", no_shed),
+    ("pond clear", "no design is named pond"),
+    ("clear pond", no_shed),
+    ("pond clear --plant oak", "no plant is named oak"),
+  )
+  with_store(() => {
+    put_designs("clear,shed,,,,,,\n")
+    _ = avoided_by("gone")
+    succeed("db remove designs gone")
+    before = whole_disk()
+    expect run_command("db compare {arguments}") == refused(1, message)
+    expect whole_disk() == before
+  })
+}
+
+test "a comparison takes one or two designs, and no --design" with scenarios {
+  arguments =
+    each("", " wing gone wing", " wing --design gone", " wing --min-shade 2 --max-shade 1")
+  with_store(() => {
+    result = run_command("db compare{arguments}")
+    expect result.exit_code == 2 and result.stdout == ""
   })
 }
 

@@ -5,7 +5,7 @@ import ./search { Answer }
 
 type Tenths = Decimal(1)
 
-// `pairs` is the number of rows that were printed.
+// `pairs` is the number of rows that the search prints, or would on its own.
 pub fn account(answer: Answer, pairs: Size) -> Text {
   found = answer.outcome.matches
   avoided = answer.reused + answer.not_needed

@@ -344,7 +344,7 @@ fn is_plain(text: [u8]) -> Bool {
   text.skip(0, plain) == text.size
 }
 
-fn cell(text: [u8]) -> List<u8> {
+pub fn cell(text: [u8]) -> List<u8> {
   claim result == cell_of(text)
 
   if is_plain(text) { text } else { quoted(text) else panic("it was a text") }

@@ -7,7 +7,7 @@ import ./designs
 import ./query { Query }
 import ./results_log
 import ./search { Answer }
-import ./shade { Scene, scene_of }
+import ./shade { Scene, Shade, scene_of }
 import ./site { Site }
 import ./site_file
 import ./spots { SpotTable }
@@ -68,7 +68,7 @@ fn changed<E>(take site: Site, change: fn(edit Site) fails E) -> Site {
 }
 
 // One search, of the site as it is or as a design would leave it.
-pub data Side { answer: Answer, found_damage: Bool, has_buildings: Bool }
+pub data Side { answer: Answer, shades: List<Shade?>, found_damage: Bool, has_buildings: Bool }
 
 pub data Searched { spots: SpotTable, side: Side }
 
@@ -107,6 +107,24 @@ pub fn search_site(folder: Path, query: Query, design: Text? = none) -> Searched
   results_log.sweep(folder, site.designs.map(it => it.name))
   side = search_side(folder, design, site, query)
   Searched { spots: site.spots, side }
+}
+
+pub data Compared { spots: SpotTable, before: Side, after: Side }
+
+// Makes two searches under one lock. With no first design, that side is the site as it is.
+pub fn compare_sides(folder: Path, query: Query, first: Text?, second: Text) -> Compared {
+  _lock = lock(folder)
+  var site = load_site(folder)
+  search.check(site, query)
+  first_buildings = designs.buildings_with(site, first)
+  second_buildings = designs.buildings_with(site, second)
+  results_log.sweep(folder, site.designs.map(it => it.name))
+
+  site.buildings = first_buildings
+  before = search_side(folder, first, site, query)
+  site.buildings = second_buildings
+  after = search_side(folder, second, site, query)
+  Compared { spots: site.spots, before, after }
 }
 
 // `site` has the design's buildings already. The caller holds the lock.
@@ -154,7 +172,12 @@ fn search_side(folder: Path, design: Text?, site: Site, query: Query) -> Side {
   var cache = Cache.restore(take found.saved, scene, site.spots)
   var log = results_log.open(path, writer else results_log.rewrite(path, cache, found_damage))
   answer = search.run(site, query, edit cache, batch => log.add(batch))
-  Side { answer, found_damage, has_buildings: not site.buildings.is_empty() }
+  Side {
+    answer,
+    shades: cache.into_shades(),
+    found_damage,
+    has_buildings: not site.buildings.is_empty(),
+  }
 }
 
 fn lock(folder: Path) -> io.Lock {

@@ -7,7 +7,7 @@ spec fn is_plain_text(text: [u8]) -> Bool {
   every byte in text { plain.has(byte) }
 }
 
-spec fn cell_of(text: [u8]) -> [u8] {
+pub spec fn cell_of(text: [u8]) -> [u8] {
   opaque
   if is_plain_text(text) { text } else { quoted(text) else [] }
 }
