@@ -1,8 +1,8 @@
 // Prints a comparison as CSV.
-import ./comparison { Comparison }
+import ./comparison { Comparison, Tally }
 import ./geometry { Point }
 import ./rows { cell }
-import ./site { Hours }
+import ./site { Hours, Plant }
 
 const heading = "spot,plant,change,x,y,shade_before,shade_after\n"
 
@@ -39,4 +39,17 @@ fn add_rows(edit out: List<u8>, compared: Comparison, at: Size, plant_cells: [Li
 fn row_end(position: Point, before: Hours, after: Hours) -> Text {
   numbers = [position.x.text(), position.y.text(), before.text(), after.text()]
   ",{numbers.map(it => it.without_trailing_zeros()).join(",")}\n"
+}
+
+const summary_heading = "plant,before,after,lost,gained\n"
+
+// It has a row for each plant, with its tally.
+pub fn summary(plants: [Plant], tallies: [Tally]) -> List<u8> {
+  var out = copy summary_heading.bytes
+  for at, it in tallies {
+    out.append(cell(plants[at].name))
+    out.extend(",{it.before},{it.after},{it.lost},{it.gained}\n")
+  }
+
+  out
 }

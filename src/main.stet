@@ -40,7 +40,7 @@ type Command =
   | list(table: Table)                            // print a table as CSV
   | search(Search, Built)                         // print the spots that qualify, with their plants
   // print the matches that a design gains or loses, against the site or another design
-  | compare(design: Text, second: Text?, Search)
+  | compare(design: Text, second: Text?, Search, Compare)
 
 data Put {
   replace: Bool,  // remove the rows that the file doesn't have
@@ -74,6 +74,10 @@ fn Search.query(self) -> Query {
 
 data Built {
   design: Text?,  // search as if this design were built
+}
+
+data Compare {
+  summary: Bool,  // print each plant's counts of spots instead
 }
 
 type Names = List<Text> where it.size > 0
@@ -128,7 +132,7 @@ fn find(folder: Path, query: Query, design: Text?) {
   print_report(side, pairs)
 }
 
-fn compare(folder: Path, query: Query, first: Text?, second: Text) {
+fn compare(folder: Path, query: Query, first: Text?, second: Text, options: Compare) {
   Compared { spots, before, after } = store.compare_sides(folder, query, first, second)
   compared = Comparison {
     spots,
@@ -137,9 +141,14 @@ fn compare(folder: Path, query: Query, first: Text?, second: Text) {
     after: Findings.of(after.answer.outcome.matches, after.shades),
   }
 
-  total = comparison.total(compared.tallies())
-  print(add => differences.print(compared, add))
+  tallies = compared.tallies()
+  if options.summary {
+    print(add => add(differences.summary(compared.index.plants, tallies)))
+  } else {
+    print(add => differences.print(compared, add))
+  }
 
+  total = comparison.total(tallies)
   io.print_error("Before:")
   print_report(before, total.before)
   io.print_error("After:")
@@ -172,8 +181,9 @@ fn run(folder: Path, command: Command) {
       print(add => add(text))
     }
     :search(options, built) => find(folder, options.query(), built.design)
-    :compare(design, none, options) => compare(folder, options.query(), none, design)
-    :compare(first, some(second), options) => compare(folder, options.query(), first, second)
+    :compare(design, none, asked, options) => compare(folder, asked.query(), none, design, options)
+    :compare(first, some(second), asked, options) =>
+      compare(folder, asked.query(), first, second, options)
   }
 }
 

@@ -601,6 +601,33 @@ test "a comparison lists what a design loses and gains, and saves both sides' re
   })
 }
 
+const summary_heading = "plant,before,after,lost,gained\n"
+
+test "a summary has a row for each plant that's asked for, in name order" with scenarios {
+  scenarios.run(main, autostart: false, () => {
+    put_walled_garden()
+    summed = run_command("garden compare shed open --summary --max-slope 10")
+    expect summed.exit_code == 0 and summed.stderr.contains("\nAfter:\n{no_buildings}")
+    expect summed.stdout
+      == "{summary_heading}fern,2,0,2,0\nhosta,3,0,3,0\nrush,0,0,0,0\nthyme,3,5,0,2\n"
+
+    named = run_command("garden compare --summary shed --plant thyme --plant rush --plant thyme")
+    expect named.stdout == "{summary_heading}rush,0,0,0,0\nthyme,3,4,1,2\n"
+    expect last_line(named.stderr) == "Lost: 1, gained: 2"
+  })
+}
+
+test "a summary's counts are plain digits, and the totals have commas" with scenarios {
+  with_store(() => {
+    rows = List.filled_by(1204, at => "s{at},-5,5,0,clay,0\n").join("")
+    input = "name,x,y,z,soil,slope\n{rows}"
+    expect run_command("db put spots - --replace", input: input) == CommandResult {}
+    summed = run_command("db compare gone --summary")
+    expect summed.stdout == "{summary_heading}fern,1204,0,1204,0\nthyme,0,0,0,0\n"
+    expect last_line(summed.stderr) == "Lost: 1,204, gained: 0"
+  })
+}
+
 test "each side of a comparison has the notices and report of a search" with scenarios {
   (sides, first, second, totals) = each(
     ("gone", "", " --design gone", "Lost: 3, gained: 0"),
@@ -634,6 +661,8 @@ test "a comparison's cells are written as a search's are" with scenarios {
     expect run_command("db put plants - --replace", input: plant) == CommandResult {}
     expect run_command("db compare gone").stdout
       == "{changes_heading}\"a \"\"b\"\"\",\"moss, grey\",lost,-0.05,0.125,2.5,0\n"
+    expect run_command("db compare gone --summary").stdout
+      == "{summary_heading}\"moss, grey\",1,0,1,0\n"
   })
 }
 
