@@ -1,6 +1,7 @@
 // These tests run the real main on a simulated machine.
 import file_details
 import ./samples { SmallBuilding, SmallPlant, SmallSite, SmallSpot, SmallSun, Small }
+import ./site { Site, Spot }
 import server/scenarios {
   CommandResult, check_all_or_nothing, check_concurrent, power_loss, read_file_bytes, run_command,
   set_disk_fault, start_command, write_file,
@@ -35,12 +36,15 @@ const design_rows = """
 
   """
 
+const design_heading = "name,building,min_x,min_y,min_z,max_x,max_y,max_z\n"
+
 const files: List<(Str, [u8])> = [
   ("buildings.csv", buildings),
   ("suns.csv", suns),
   ("plants.csv", plants),
   ("spots.csv", spots),
   ("designs.csv", design_rows),
+  ("raised.csv", "{design_heading}gone,house,0,0,8,10,10,10\nwing,house,0,0,0,10,10,1\n"),
   ("moved.csv", "name,x,y,z,soil,slope\nwest,-50,5,0,loam,10\n"),
 ]
 
@@ -277,16 +281,21 @@ test "a command that's refused leaves the whole disk as it was" with scenarios {
   })
 }
 
+// Changes a byte of the file, or cuts it short there, and returns what it then has.
+fn damage(path: Path, at: u16, new_byte: u8?) -> List<u8> {
+  whole = io.read(path)
+  var file = copy whole
+  index = Int(at) % file.size
+  if new_byte is some(byte) { file[index] = byte } else { file.truncate(index) }
+  if file == whole { file.push(0) }
+  io.save(path, file)
+  file
+}
+
 test "damaged tables are refused, and never written over" (at: u16, new_byte: u8?) with scenarios {
   with_store(() => {
-    whole = read_file_bytes("db/site.db") else panic("it was saved")
-    var file = copy whole
-    index = Int(at) % file.size
-    if new_byte is some(byte) { file[index] = byte } else { file.truncate(index) }
-    if file == whole { file.push(0) }
-    write_file("db/site.db", file)
-
-    for command in ["db list spots", "db put spots moved.csv"] {
+    file = damage("db/site.db", at, new_byte)
+    for command in ["db list spots", "db put spots moved.csv", "db search", "db compare wing"] {
       expect run_command(command)
         == refused(3, "db: site.db is damaged, or wasn't written by this version")
     }
@@ -397,12 +406,7 @@ test "the results file doesn't grow with spots that keep moving" with scenarios 
 test "damaged results are traced again" (at: u16, new_byte: u8?) with scenarios {
   with_store(() => {
     expected = run_command("db search").stdout
-    whole = read_file_bytes("db/results.db") else panic("it was saved")
-    var file = copy whole
-    index = Int(at) % file.size
-    if new_byte is some(byte) { file[index] = byte } else { file.truncate(index) }
-    if file == whole { file.push(0) }
-    write_file("db/results.db", file)
+    _ = damage("db/results.db", at, new_byte)
 
     result = run_command("db search")
     expect result.exit_code == 0 and result.stdout == expected
@@ -410,8 +414,6 @@ test "damaged results are traced again" (at: u16, new_byte: u8?) with scenarios 
     expect avoided() == reused(3)
   })
 }
-
-const design_heading = "name,building,min_x,min_y,min_z,max_x,max_y,max_z\n"
 
 fn put_designs(rows: Str) {
   expect run_command("db put designs -", input: "{design_heading}{rows}") == CommandResult {}
@@ -701,6 +703,8 @@ table Concurrent | arguments: Str {
   remove         | "db remove buildings house"
   list           | "db list spots"
   search         | "db search --min-shade 1"
+  put_design     | "db put designs raised.csv --replace"
+  compare        | "db compare gone wing"
 }
 
 test "two commands at once act as if one ran after the other" with scenarios {
@@ -730,6 +734,7 @@ test "whatever fails, a change is made whole or not at all" with scenarios {
     "db put spots moved.csv --replace",
     "db remove spots bank lawn",
     "db remove designs gone wing",
+    "db put designs raised.csv --replace",
   )
   with_store(() => check_all_or_nothing(command, reads: listings))
 }
@@ -753,6 +758,39 @@ test "whatever fails during a search, later ones give the right answer" with sce
     check_all_or_nothing("db search --min-shade 1", reads: listings, ignored_files: [
       "db/results.db",
     ])
+  })
+}
+
+test "whatever fails during a comparison, later ones give the right answer" with scenarios {
+  set_time_limit(120s)
+
+  // It deletes one design's results, and makes another's file.
+  with_store(() => {
+    _ = avoided()
+    (gone, wing) = (results_file("gone"), results_file("wing"))
+    io.remove("db/{wing}")
+    succeed("db remove designs gone")
+    check_all_or_nothing(
+      "db compare wing",
+      reads: ["db list designs", "db compare wing --summary"],
+      ignored_files: ["db/{gone}", "db/{wing}"],
+    )
+  })
+}
+
+test "a design's damaged results are traced again, and cost no others" (at: u16, new_byte: u8?)
+    with scenarios {
+  with_store(() => {
+    path: Path = "db/{results_file("wing")}"
+    expected = run_command("db compare wing").stdout
+    _ = damage(path, at, new_byte)
+
+    result = run_command("db compare wing")
+    expect result.exit_code == 0 and result.stdout == expected
+    expect result.stderr.starts_with("Before:\nPlan, ")
+    expect result.stderr.contains("{reused(3)}\nAfter:\n")
+    expect new_byte is none or result.stderr.contains("\nAfter:\nSome saved results were damaged")
+    expect avoided_by("wing") == reused(3)
   })
 }
 
@@ -814,6 +852,138 @@ test "after any edits, a search matches a model that saves nothing" (rounds: Rou
       expect printed.exit_code == 0
       expect rows.map(row => "{row[0]} {row[1]} {row[4]}")
         == expected.map(((spot, plant, hours)) => "{spot} {plant} {hours.to_int(:down)}")
+    }
+  })
+}
+
+// Each of a design's rows is for the site's building at its place, or for a new one past the last.
+type Draft = keep | take_away | build(SmallBuilding)
+type Drafts = [Draft; 4]
+
+// Puts the design, and returns the site that making its changes would leave.
+fn put_draft(name: Str, drafts: Drafts, site: Site) -> Site {
+  var rows = "{name},b,9,9,0,10,10,1\n", made = copy site
+  tables.apply(edit made, :buildings, :put("{buildings.lines()[0]}\nb,9,9,0,10,10,1\n"))
+  for at, draft in drafts {
+    if draft is :take_away and at < site.buildings.size {
+      rows.add("{name},b{at},,,,,,\n")
+      tables.apply(edit made, :buildings, :remove(["b{at}"]))
+    } else if draft is :build(it) {
+      text = tables.as_csv(Site { buildings: [it.building("b{at}")] }, :buildings)
+      rows.add("{name},{text.lines()[1]}\n")
+      tables.apply(edit made, :buildings, :put(text))
+    }
+  }
+
+  put_designs(rows)
+  made
+}
+
+fn whole_hours(spot: Spot, site: Site) -> Int {
+  shade.trace_spot(spot.position(), shade.Scene.of(site)).hours.to_int(:down)
+}
+
+// A slow model of a comparison, which looks for each pair in two plain searches. It returns the
+// rows, the summary's rows and the totals.
+fn plain_comparison(before: Site, after: Site, query: Query) -> (Text, Text, Text) {
+  [was, now] = [before, after].map(it => samples.plain_search(it, query).map(row => (row.0, row.1)))
+    else panic("there are two")
+  (lost, gained) = (was.filter(it => not now.has(it)), now.filter(it => not was.has(it)))
+
+  var rows = "", summary = ""
+  for spot in before.spots.all() {
+    place = "{spot.x.to_int(:down)},{spot.y.to_int(:down)}"
+    end = "{place},{whole_hours(spot, before)},{whole_hours(spot, after)}\n"
+    for plant in before.plants {
+      if lost.has((spot.name, plant.name)) { rows.add("{spot.name},{plant.name},lost,{end}") }
+      if gained.has((spot.name, plant.name)) { rows.add("{spot.name},{plant.name},gained,{end}") }
+    }
+  }
+
+  for plant in before.plants {
+    counts = [was, now, lost, gained].map(pairs => "{pairs.count(it => it.1 == plant.name)}")
+    summary.add("{plant.name},{counts.join(",")}\n")
+  }
+
+  (rows, summary, "Lost: {lost.size}, gained: {gained.size}")
+}
+
+fn options_for(query: Query) -> Text {
+  var options = query.soils.map(it => " --soil {it}").join("")
+  if query.min_slope is some(it) { options.add(" --min-slope {it}") }
+  if query.max_slope is some(it) { options.add(" --max-slope {it}") }
+  if query.min_shade is some(it) { options.add(" --min-shade {it}") }
+  if query.max_shade is some(it) { options.add(" --max-shade {it}") }
+  options
+}
+
+data Trial { change: Edit, first: Drafts?, second: Drafts, limits: Limits }
+type Trials = List<Trial> where it.size <= 4
+
+data Limits { is_loam_only: Bool, max_slope: Small?, min_shade: Small?, more_shade: Small? }
+
+fn Limits.query(self) -> Query {
+  Query {
+    soils: if @is_loam_only { ["loam"] } else { [] },
+    max_slope: @max_slope.map(n => Slope(n)),
+    min_shade: @min_shade.map(n => Hours(n)),
+    max_shade: @more_shade.map(n => Hours((@min_shade else 0) + n)),
+  }
+}
+
+test "after any edits, a comparison is the difference between really making the changes" (
+  trials: Trials,
+) with scenarios {
+  var small = SmallSite {
+    spots: List.filled_by(9, at => SmallSpot {
+      x: at % 4,
+      y: at / 3,
+      z: 0,
+      soil: if at % 4 == 3 { :clay } else { :loam },
+      slope: at % 3,
+    }),
+    buildings: [
+      SmallBuilding { x: 1, y: 0, z: 1, height: 1 },
+      SmallBuilding { x: 2, y: 1, z: 1, height: 0 },
+    ],
+    suns: List.filled_by(3, at => SmallSun { x: at - 1, y: 0, is_high: true, hours: at + 1 }),
+    plants: List.filled_by(3, at => SmallPlant {
+      soils: samples.SoilKind.all[at / 2..],
+      max_slope: at + 1,
+      min_shade: at,
+      range: 1,
+    }),
+  }
+
+  scenarios.run(main, autostart: false, () => {
+    for trial in trials {
+      apply(edit small, trial.change)
+      site = small.site()
+      for table in Table.all {
+        expect run_command("db put {table} - --replace", input: tables.as_csv(site, table))
+          == CommandResult {}
+      }
+
+      (query, after) = (trial.limits.query(), put_draft("two", trial.second, site))
+      (before, sides) = match trial.first {
+        some(drafts) => (put_draft("one", drafts, site), "one two")
+        none => (copy site, "two")
+      }
+
+      options = options_for(query)
+      own = run_command("db search{options}").stdout
+      (rows, summary, totals) = plain_comparison(before, after, query)
+      listed = run_command("db compare {sides}{options}")
+      expect listed.stdout == "{changes_heading}{rows}" and last_line(listed.stderr) == totals
+
+      summed = run_command("db compare {sides}{options} --summary")
+      expect summed.stdout == "{summary_heading}{summary}" and last_line(summed.stderr) == totals
+      expect summed.stderr.count("\nShade traced: 0 ") == 2
+
+      // None of that, nor removing a design, has cost the site a match or a result.
+      succeed("db remove designs two")
+      again = run_command("db search{options}")
+      expect again.stdout == own and again.stderr.contains("\nShade traced: 0 ")
     }
   })
 }
