@@ -4,6 +4,7 @@
 // Each checksum covers the label and every frame up to it. So an intact frame from another file,
 // which a power cut can leave at the end of this one, isn't taken for part of it.
 import crc
+import io
 
 const word_size = 8
 
@@ -63,6 +64,35 @@ pub fn read(label: Str, file: [u8]) -> Contents {
 
   Contents { payloads, is_whole: rest.is_empty(), writer: Writer { checksum } }
 }
+
+// Returns where so many of the file's frames end, by their sizes alone, or none if it has fewer.
+pub fn end_of(count: Size, label: Str, file: io.File) -> Size? {
+  var end = label.size
+  for _ in 0..count {
+    size = try word_at(file, end)
+    if size > file.size() - end - 2 * word_size { return none }
+    end += Int(size) + 2 * word_size
+  }
+
+  end
+}
+
+// Whether the rest of the file is just one intact frame, which follows this writer's. Its payload
+// goes to `add` a piece at a time, so it needn't be held in memory.
+pub fn Writer.read_last(self, file: io.File, at: Size, add: fn([u8])) -> Bool {
+  size = Size.of(file.size() - at - 2 * word_size) else return false
+  if word_at(file, at) != u64(size) { return false }
+
+  var checksum = crc.crc64(@checksum, u64(size).le_bytes())
+  file.read_with(at: at + word_size, max_bytes: size, piece => {
+    checksum = crc.crc64(checksum, piece)
+    add(piece)
+  })
+
+  word_at(file, at + word_size + size) == checksum
+}
+
+fn word_at(file: io.File, at: Int) -> u64? { (try file.read_exact(at, word_size)).le64(0) }
 
 pub spec fn is_first_payload(payload: [u8], label: Str, file: [u8]) -> Bool {
   start = label.size + word_size

@@ -9,7 +9,7 @@ import ./results_log
 import ./search { Answer }
 import ./shade { Scene, Shade, scene_of }
 import ./site { Site }
-import ./site_file
+import ./site_file { Loaded }
 import ./spots { SpotTable }
 
 pub table Unusable | message: LogLine {
@@ -17,13 +17,15 @@ pub table Unusable | message: LogLine {
   damaged          | "site.db is damaged, or wasn't written by this version"
 }
 
+pub fn load_site(folder: Path) -> Site { load(folder, with_designs: true).site }
+
 // Needs no lock, since the file is never changed in place.
-pub fn load_site(folder: Path) -> Site {
-  file = io.read("{folder}/site.db") catch io.Error { reason: :missing, .. } {
+fn load(folder: Path, with_designs: Bool) -> Loaded {
+  file = io.open("{folder}/site.db") catch io.Error { reason: :missing, .. } {
     fail Unusable.missing
   }
 
-  site_file.read(file) else fail Unusable.damaged
+  site_file.read(file, with_designs) else fail Unusable.damaged
 }
 
 // Makes the whole change durable, or none of it. Other changes wait their turn.
@@ -74,37 +76,37 @@ pub data Searched { spots: SpotTable, side: Side }
 
 // Everything that was traced is durable once this returns.
 pub fn search_site(folder: Path, query: Query, design: Text? = none) -> Searched {
-  claim before load_site(_) { lock returned _ }
+  claim before load(_, _) { lock returned _ }
 
   // A search that's refused never gets as far as the results file.
   claim before results_log.read(_) {
-    last load_site returned site
-      and search.check(site, query) returned _
-      and designs.buildings_with(site, design) returned _
+    last load returned loaded
+      and search.check(loaded.site, query) returned _
+      and designs.buildings_with(loaded.site, design) returned _
   }
 
   // It searches the tables that were read, with the design's buildings and the design's results.
   claim before search_side(_, owner, searched, asked) {
-    last load_site returned site
-      and last designs.buildings_with(site, design) returned buildings
-      and searched == Site { ..site, buildings }
+    last load returned loaded
+      and last designs.buildings_with(loaded.site, design) returned buildings
+      and searched == Site { ..loaded.site, buildings }
       and owner == design
       and asked == query
   }
 
   claim if succeeds {
-    last load_site returned site
+    last load returned loaded
       and last search_side returned side
-      and result.spots == site.spots
+      and result.spots == loaded.site.spots
       and identical(result.side, side)
-      and result.side.answer.index.soils == site.spots.soils
+      and result.side.answer.index.soils == loaded.site.spots.soils
   }
 
   _lock = lock(folder)
-  var site = load_site(folder)
+  var Loaded { site, design_names } = load(folder, with_designs: design is not none)
   search.check(site, query)
   site.buildings = designs.buildings_with(site, design)
-  results_log.sweep(folder, site.designs.map(it => it.name))
+  results_log.sweep(folder, design_names)
   side = search_side(folder, design, site, query)
   Searched { spots: site.spots, side }
 }
@@ -114,11 +116,11 @@ pub data Compared { spots: SpotTable, before: Side, after: Side }
 // Makes two searches under one lock. With no first design, that side is the site as it is.
 pub fn compare_sides(folder: Path, query: Query, first: Text?, second: Text) -> Compared {
   _lock = lock(folder)
-  var site = load_site(folder)
+  var Loaded { site, design_names } = load(folder, with_designs: true)
   search.check(site, query)
   first_buildings = designs.buildings_with(site, first)
   second_buildings = designs.buildings_with(site, second)
-  results_log.sweep(folder, site.designs.map(it => it.name))
+  results_log.sweep(folder, design_names)
 
   site.buildings = first_buildings
   before = search_side(folder, first, site, query)
