@@ -404,7 +404,12 @@ pub inline fn Cache.shade_of(self, at: SpotId) -> Shade {
 }
 
 // Returns each spot's shade, if it was saved or has been traced.
-pub fn Cache.into_shades(take self) -> List<Shade?> { take @known }
+pub fn Cache.into_shades(take self) -> List<Shade?> {
+  claim result.size == (old self).spots.size
+  claim if (old self).is_true() { are_true_shades(result, (old self).spots, (old self).scene) }
+
+  take @known
+}
 
 pub fn Cache.not_needed(self) -> Size {
   proved require @is_ready()

@@ -10,7 +10,7 @@ pub type Alteration =
 
 pub Alteration is Bytes
 
-pub fn Alteration.building_name(self) -> Name {
+fn Alteration.building_name(self) -> Name {
   match self {
     :build(building) => building.name
     :take_away(name) => name
@@ -80,22 +80,54 @@ pub Refusal is Shown {
 
 // Returns the buildings as they'd stand with this design, or with none.
 pub fn buildings_with(site: Site, name: Text?) -> List<Building> {
+  claim match name {
+    none => succeeds and result == site.buildings
+    some(wanted) => if site.designs.first_where(it => it.name == wanted) is some(design) {
+      succeeds == design.fits(site.buildings)
+        and if succeeds { design.leaves(result, site.buildings) }
+    } else {
+      fails Refusal(:unknown(_))
+    }
+  }
+
   wanted = name else return site.buildings
   design = site.designs.first_where(it => it.name == wanted) else fail Refusal.unknown(wanted)
   design.built_on(site.buildings)
 }
 
+// Every building that it takes away is there.
+pub spec fn Design.fits(self, buildings: [Building]) -> Bool {
+  every it in @alterations {
+    if it is :take_away(name) { buildings.any(building => building.name == name) }
+  }
+}
+
+// They're the buildings that it builds, and those of the site's that it doesn't name.
+pub spec fn Design.leaves(self, standing: [Building], buildings: [Building]) -> Bool {
+  every it: Building {
+    standing.has(it)
+      == (@alterations.has(:build(it))
+        or (buildings.has(it) and not @alterations.any(other => other.is_about(it.name))))
+  }
+}
+
+spec fn Alteration.is_about(self, name: Name) -> Bool {
+  (self is :build(building) and building.name == name) or self == :take_away(name)
+}
+
 // They're sorted as the table would be, since a plan's costs and saved results depend on the order.
 fn Design.built_on(self, buildings: [Building]) -> List<Building> {
-  var by_name = Map.of(buildings, it => (it.name, it))
+  claim succeeds == @fits(buildings) and if succeeds { @leaves(result, buildings) }
+
+  names = Set.of(buildings.map(it => it.name))
   for it in @alterations {
-    match it {
-      :build(building) => by_name[building.name] = building
-      :take_away(name) => if by_name.swap_remove(name) is none {
-        fail Refusal.nothing_to_take_away(@name, name)
-      }
+    if it is :take_away(name) and not names.has(name) {
+      fail Refusal.nothing_to_take_away(@name, name)
     }
   }
 
-  by_name.values().sorted_by(it => it.name)
+  altered = Set.of(@alterations.map(it => it.building_name()))
+  kept = buildings.filter(it => not altered.has(it.name))
+  built = @alterations.filter_map(it => if it is :build(building) { building } else { none })
+  (kept + built).sorted_by(it => it.name)
 }

@@ -15,6 +15,7 @@ pub type PlantIndex {
   // Each soil's candidates are just the plants that take it, once each and in order.
   claim @by_soil.size == @soils.size
   claim every at, it in @by_soil { it.are_for(@soils[at], @plants) }
+  claim every at, it in @by_soil { are_places_of(it.plants, @soils[at], @plants) }
 
 // The plants that take one soil.
 pub type Candidates {
@@ -31,6 +32,13 @@ pub spec fn Candidates.are_for(self, soil: Soil, plants: [Plant]) -> Bool {
     and every at, place in @plants {
       place < plants.size and identical(plants[place], @members[at])
     }
+}
+
+// They're the places of the plants that take this soil, once each.
+pub spec fn are_places_of(places: [Size], soil: Soil, plants: [Plant]) -> Bool {
+  opaque
+  places.all_distinct(it => it)
+    and every at, plant in plants { places.any(it => it == at) == plant.soils.names.has(soil) }
 }
 
 // Its limits allow a spot with this slope, and this many thousandths of an hour of shade.
@@ -72,6 +80,7 @@ pub fn PlantIndex.of(take plants: List<Plant>, soils: [Soil]) -> PlantIndex {
   var by_soil = List<Candidates>()
   for done, soil in soils {
     invariant by_soil.size == done and every at, it in by_soil { it.are_for(soils[at], plants) }
+    invariant every at, it in by_soil { are_places_of(it.plants, soils[at], plants) }
 
     proof takers_are_the_plants(plants, soil, plants.size)
     by_soil.push(Candidates.of(takers.get(soil) else [], plants))
@@ -83,6 +92,10 @@ pub fn PlantIndex.of(take plants: List<Plant>, soils: [Soil]) -> PlantIndex {
 // The places of those that take this soil, among the first so many plants.
 spec fn takers_of(soil: Soil, plants: [Plant], count: Int) -> [Int] {
   claim every it in result { 0 <= it < count }
+  claim result.all_distinct(it => it)
+  claim if count <= plants.size {
+    every at in 0..count { result.has(at) == plants[at].soils.names.has(soil) }
+  }
 
   if not 0 < count <= plants.size { return [] }
   takers_of(soil, plants, count - 1)

@@ -133,6 +133,10 @@ fn find(folder: Path, query: Query, design: Text?) {
 }
 
 fn compare(folder: Path, query: Query, first: Text?, second: Text, options: Compare) {
+  // What's listed and counted is what the two searches found.
+  claim before differences.print(compared, _) { is_what_was_found(compared, query, first, second) }
+  claim before Comparison.tallies(compared) { is_what_was_found(compared, query, first, second) }
+
   Compared { spots, before, after } = store.compare_sides(folder, query, first, second)
   compared = Comparison {
     spots,
@@ -154,6 +158,14 @@ fn compare(folder: Path, query: Query, first: Text?, second: Text, options: Comp
   io.print_error("After:")
   print_report(after, total.after)
   io.print_error("Lost: {total.lost.with_commas()}, gained: {total.gained.with_commas()}")
+}
+
+spec fn is_what_was_found(it: Comparison, query: Query, first: Text?, second: Text) -> Bool {
+  last store.compare_sides(_, query, first, second) returned found
+    and it.spots == found.spots
+    and identical(it.index, found.before.answer.index)
+    and it.before.are_of(found.before.answer.outcome.matches, found.before.shades)
+    and it.after.are_of(found.after.answer.outcome.matches, found.after.shades)
 }
 
 fn print_report(side: Side, pairs: Size) {

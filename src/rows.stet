@@ -106,7 +106,7 @@ pub fn print<E>(
 }
 
 // A claim can't name a parameter's calls, so it names this function's.
-fn send<E>(bytes: [u8], add: fn([u8]) fails E) -> ProofOnly<List<u8>> {
+pub fn send<E>(bytes: [u8], add: fn([u8]) fails E) -> ProofOnly<List<u8>> {
   claim if succeeds { result == bytes }
 
   add(bytes)

@@ -2,7 +2,7 @@
 // Its file results.db has the site's saved shade, and each design that has been searched has a file
 // of its own like that. Whoever writes any of them holds a lock on the folder.
 import io
-import ./cache { Cache, is_true_batch }
+import ./cache { Cache, are_true_shades, is_true_batch }
 import ./designs
 import ./query { Query }
 import ./results_log
@@ -72,34 +72,59 @@ fn changed<E>(take site: Site, change: fn(edit Site) fails E) -> Site {
 // One search, of the site as it is or as a design would leave it.
 pub data Side { answer: Answer, shades: List<Shade?>, found_damage: Bool, has_buildings: Bool }
 
+// Its matches are just the right ones for these tables, and any shade that it has is true.
+pub spec fn Side.is_right(self, site: Site, query: Query) -> Bool {
+  @answer.is_right(site, query) and are_true_shades(@shades, site.spots, scene_of(site))
+}
+
+// It's what `search_side` found, given this design's buildings and its results. So it's right if
+// the saved results were true.
+spec fn is_search_of(side: Side, site: Site, design: Text?, query: Query) -> Bool {
+  any designs.buildings_with(tables, name) returned buildings {
+    tables == site
+      and name == design
+      and any search_side(_, owner, searched, asked) returned found {
+        owner == design
+          and searched == Site { ..site, buildings }
+          and asked == query
+          and identical(found, side)
+          and if every results_log.read returned it { it.is_true() } {
+            side.is_right(searched, query)
+          }
+      }
+  }
+}
+
 pub data Searched { spots: SpotTable, side: Side }
 
 // Everything that was traced is durable once this returns.
 pub fn search_site(folder: Path, query: Query, design: Text? = none) -> Searched {
   claim before load(_, _) { lock returned _ }
 
-  // A search that's refused never gets as far as the results file.
-  claim before results_log.read(_) {
+  // A search that's refused never gets as far as any results file, and its own refusals come first.
+  claim before designs.buildings_with(site, _) { search.check(site, query) returned _ }
+  claim before results_log.sweep(_, kept) {
     last load returned loaded
-      and search.check(loaded.site, query) returned _
+      and kept == loaded.design_names
       and designs.buildings_with(loaded.site, design) returned _
   }
 
-  // It searches the tables that were read, with the design's buildings and the design's results.
-  claim before search_side(_, owner, searched, asked) {
-    last load returned loaded
-      and last designs.buildings_with(loaded.site, design) returned buildings
-      and searched == Site { ..loaded.site, buildings }
-      and owner == design
-      and asked == query
-  }
+  claim before search_side(_, owner, _, _) { owner == design and results_log.sweep returned _ }
 
+  // If the saved results were true, the answer is right for the tables that were read, with the
+  // design's buildings.
   claim if succeeds {
     last load returned loaded
+      and last designs.buildings_with(loaded.site, design) returned buildings
       and last search_side returned side
-      and result.spots == loaded.site.spots
+      and last results_log.read returned found
       and identical(result.side, side)
+      and result.spots == loaded.site.spots
+      and result.side.has_buildings == (buildings.size > 0)
       and result.side.answer.index.soils == loaded.site.spots.soils
+      and if found.is_true() {
+        result.side.is_right(Site { ..loaded.site, buildings }, query)
+      }
   }
 
   _lock = lock(folder)
@@ -115,6 +140,31 @@ pub data Compared { spots: SpotTable, before: Side, after: Side }
 
 // Makes two searches under one lock. With no first design, that side is the site as it is.
 pub fn compare_sides(folder: Path, query: Query, first: Text?, second: Text) -> Compared {
+  // Both sides have the same tables.
+  claim before load(_, _) { lock returned _ }
+  claim load.calls.size <= 1
+
+  // Both designs are checked, after the search and before any results file is touched.
+  claim before designs.buildings_with(site, _) { search.check(site, query) returned _ }
+  claim before results_log.sweep(_, kept) {
+    last load returned loaded
+      and kept == loaded.design_names
+      and designs.buildings_with(loaded.site, first) returned _
+      and designs.buildings_with(loaded.site, second) returned _
+  }
+
+  claim before search_side(_, owner, _, _) {
+    (owner == first or owner == second) and results_log.sweep returned _
+  }
+
+  claim if succeeds {
+    last load returned loaded
+      and result.spots == loaded.site.spots
+      and result.before.answer.index.soils == loaded.site.spots.soils
+      and is_search_of(result.before, loaded.site, first, query)
+      and is_search_of(result.after, loaded.site, second, query)
+  }
+
   _lock = lock(folder)
   var Loaded { site, design_names } = load(folder, with_designs: true)
   search.check(site, query)
@@ -131,6 +181,17 @@ pub fn compare_sides(folder: Path, query: Query, first: Text?, second: Text) -> 
 
 // `site` has the design's buildings already. The caller holds the lock.
 fn search_side(folder: Path, design: Text?, site: Site, query: Query) -> Side {
+  // The only file that it reads or writes is this side's own.
+  claim before results_log.read(path) { is_own_file(path, design) }
+  claim before results_log.rewrite(path, _, _) { is_own_file(path, design) }
+  claim before results_log.open(path, _) { is_own_file(path, design) }
+  claim never uses files except [
+    results_log.read,
+    results_log.rewrite,
+    results_log.open,
+    results_log.Log.add,
+  ]
+
   // Results are only added to a file that's for this site's spots and scene: one that was found to
   // be, or one that has just been written for them.
   claim before results_log.open(_, writer) {
@@ -165,7 +226,7 @@ fn search_side(folder: Path, design: Text?, site: Site, query: Query) -> Side {
     last results_log.read returned found
       and result.has_buildings == (site.buildings.size > 0)
       and result.answer.index.soils == site.spots.soils
-      and if found.is_true() { result.answer.is_right(site, query) }
+      and if found.is_true() { result.is_right(site, query) }
   }
 
   (path, scene) = (results_log.path_of(folder, design), Scene.of(site))
@@ -180,6 +241,10 @@ fn search_side(folder: Path, design: Text?, site: Site, query: Query) -> Side {
     found_damage,
     has_buildings: not site.buildings.is_empty(),
   }
+}
+
+spec fn is_own_file(path: Path, design: Text?) -> Bool {
+  last results_log.path_of(_, design) returned own and identical(path, own)
 }
 
 fn lock(folder: Path) -> io.Lock {
