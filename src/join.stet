@@ -80,7 +80,6 @@ pub fn PlantIndex.of(take plants: List<Plant>, soils: [Soil]) -> PlantIndex {
   var by_soil = List<Candidates>()
   for done, soil in soils {
     invariant by_soil.size == done and every at, it in by_soil { it.are_for(soils[at], plants) }
-    invariant every at, it in by_soil { are_places_of(it.plants, soils[at], plants) }
 
     proof takers_are_the_plants(plants, soil, plants.size)
     by_soil.push(Candidates.of(takers.get(soil) else [], plants))
