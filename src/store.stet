@@ -109,7 +109,15 @@ pub fn search_site(folder: Path, query: Query, design: Text? = none) -> Searched
       and designs.buildings_with(loaded.site, design) returned _
   }
 
-  claim before search_side(_, owner, _, _) { owner == design and results_log.sweep returned _ }
+  claim before results_log.read(_) { results_log.sweep returned _ }
+
+  // It searches the tables that were read, with the design's buildings and the design's results.
+  claim before search_side(_, owner, searched, _) {
+    last load returned loaded
+      and last designs.buildings_with(loaded.site, design) returned buildings
+      and searched == Site { ..loaded.site, buildings }
+      and owner == design
+  }
 
   // If the saved results were true, the answer is right for the tables that were read, with the
   // design's buildings.
@@ -153,9 +161,8 @@ pub fn compare_sides(folder: Path, query: Query, first: Text?, second: Text) -> 
       and designs.buildings_with(loaded.site, second) returned _
   }
 
-  claim before search_side(_, owner, _, _) {
-    (owner == first or owner == second) and results_log.sweep returned _
-  }
+  claim before results_log.read(_) { results_log.sweep returned _ }
+  claim before search_side(_, owner, _, _) { owner == first or owner == second }
 
   claim if succeeds {
     last load returned loaded
