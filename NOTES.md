@@ -67,5 +67,7 @@ None.
   that it replaces, and putting it again unchanged.
 - A comparison searches its first side and then its second, from one reading of the tables. So a design
   that's compared with itself reuses on the second side what it traced on the first.
+- Comparing a design with the site counts as a search of the site, so like any other it drops the site's
+  results if its suns or buildings have changed since they were saved.
 - A removed design's results are deleted by the next search or comparison that isn't refused. A design
   that's put back before then still has them.

@@ -4,7 +4,8 @@ Searches planting spots by soil, slope and hours of shade, and lists the plants 
 
 Shade is costly: it means tracing every sun direction against the buildings. So a search samples the
 cost and pass rate of each condition and of the join to plants, and runs them in order of cost per
-spot rejected. The shade that it does trace is saved for later searches.
+spot rejected. The shade that it does trace is saved for later searches. Designs are kept beside the
+site, so you can see what a new wing would do to the planting without editing the real buildings.
 
 ## Try it
 
@@ -39,6 +40,25 @@ the buildings in name order until one blocks it. Shade is costed so, though the 
 them out in bulk. Run the search again, and it traces nothing: the last line is
 `Shade avoided: 47 (17 reused, 30 not needed)`.
 
+The example has two designs. One takes the pergola away, and the other lowers the hall and adds a wing:
+
+    tmp/main tmp/garden put designs example/designs.csv
+    tmp/main tmp/garden compare wing --summary
+
+That prints each plant's counts of spots, and then on standard error both sides' reports and the totals:
+
+    plant,before,after,lost,gained
+    fern,17,24,0,7
+    foxglove,15,12,5,2
+    hosta,20,19,4,3
+    lavender,3,3,0,0
+    thyme,8,5,3,0
+    Before:
+    ...
+    After:
+    ...
+    Lost: 12, gained: 12
+
 ## Commands
 
 | After `tmp/main STORE` | |
@@ -46,13 +66,16 @@ them out in bulk. Run the search again, and it traces nothing: the last line is
 | `put TABLE FILE [--replace]` | Adds rows from a CSV file, or `-`, replacing those with the same names. `--replace` removes all other rows. It makes the folder STORE if it's missing and the rows are good. |
 | `remove TABLE NAME...` | Removes rows. |
 | `list TABLE` | Prints a table as CSV. |
-| `search [OPTION]...` | Takes `--min-slope`, `--max-slope`, `--min-shade` and `--max-shade`, and any number of `--soil` and `--plant`. Limits are inclusive. |
+| `search [OPTION]...` | Takes `--min-slope`, `--max-slope`, `--min-shade` and `--max-shade`, and any number of `--soil` and `--plant`. Limits are inclusive. `--design NAME` searches as if that design were built. |
+| `compare DESIGN [OPTION]...` | Compares the site (before) with a design (after). It takes search's options, except `--design`, and prints `spot,plant,change,x,y,shade_before,shade_after` for each pair that's `lost` or `gained`. `--summary` prints each plant's counts instead. |
+| `compare FIRST SECOND [OPTION]...` | The same, for two designs. |
 
 A search needs sun directions and plants, and is refused without them. With no buildings it runs, and
-says before its plan that no spot has any shade.
+says before its plan that no spot has any shade. The same goes for each side of a comparison. Both are
+also refused if a design is unknown, or takes away a building that the site doesn't have.
 
-The tool exits with 1 for a bad row or a search that the tables can't answer, 2 for a wrong command line
-or an unreadable input, and 3 if the store or the output can't be used.
+The tool exits with 1 for a bad row, or a search or comparison that the tables can't answer, 2 for a
+wrong command line or an unreadable input, and 3 if the store or the output can't be used.
 
 | Table | Columns | |
 |-|-|-|
@@ -60,13 +83,18 @@ or an unreadable input, and 3 if the store or the output can't be used.
 | buildings | `name,min_x,min_y,min_z,max_x,max_y,max_z` | A box along the axes. |
 | suns | `name,x,y,z,hours` | A vector toward the sun, each part from -1 to 1 with z above 0, and the hours that it stands for. |
 | plants | `name,soils,max_slope,min_shade,max_shade` | Soils are written `clay;loam`. |
+| designs | `name,building,min_x,min_y,min_z,max_x,max_y,max_z` | Adds the building, or stands in for the site's of that name. With all six numbers empty, it takes that building away. |
+
+A design is all the rows with one name, and is put, replaced and removed whole. It holds only
+differences, so it follows later changes to the site.
 
 Numbers have up to 3 decimal places, or 6 in a sun's vector.
 
-A store has two checksummed files. site.db has the tables, and is replaced whole by each change.
-results.db is a log of traced shade, which is safe to delete, though a search that's saving to it just
-then stops with 3. Files from version 1 are still read, and each is converted when it's next written.
-Version 1 can't read the new ones.
+A store's files are checksummed. site.db has the tables, and is replaced whole by each change.
+results.db is a log of the site's traced shade. Each design that has been searched has a log of its own,
+design-HASH.db, where HASH is the SHA-256 of its name. A log is safe to delete, though a search that's
+saving to it just then stops with 3. Files from earlier versions are still read, with no designs, and
+each is converted when it's next written. Earlier versions can't read a site.db that this one wrote.
 
 A store that can't be written can't be searched, even if every result is saved. A copy of its folder
 can be, and keeps the results. If the copy is read-only too, `chmod -R u+w` it first.
@@ -78,6 +106,11 @@ bench/day.sh puts it in a new store, and runs five searches that print 1.4 milli
 with the output discarded, that takes about 0.13 s and 6 MB, where version 1 took 41 s and 45 MB.
 A search that traces every spot takes about 30 ms, and spends most of it syncing its batches of results.
 `STET_CORES=1` keeps it to one core, and the day then takes 0.19 s.
+
+Once both sides' shade is saved, comparing the campus with its annex takes about 20 ms, and with a
+design that changes half a million rows, 45 ms. A plain search doesn't decode the designs or open their
+results. It only checks their checksum and looks for removed ones' files, which adds about 3 ms for
+1,000 designs of 100 rows each.
 
 ## What's proved
 
@@ -104,6 +137,19 @@ fair search does, with no panic, is only tested.
   any spot has none. That a repeated search therefore traces nothing is only tested.
 - **Refusals.** Once its tables are read, a search is refused just when they have no suns, no plants, or
   no plant of a name that was asked for, in that order. It doesn't read the results file before that check.
+- **Designs.** A design leaves standing just the buildings that it builds, and the site's that it doesn't
+  name. It's refused just when it's unknown or takes away a building that isn't there. That's checked
+  after a search's own refusals, for both sides of a comparison, before any results file is read or
+  deleted. A search with a design is proved as above, for those buildings. Which missing building is
+  named, and the buildings' order, are only tested.
+- **Comparisons (9).** The tables are read once, after the lock is taken, and each side is a search of
+  them with its own buildings. The rows that are handed to the output are those of just the pairs that
+  one side matches and the other doesn't, in the tables' order, with each side's true shade. Each
+  plant's four counts are exact. This too assumes that the saved results were true. Writing a row's
+  numbers, printing the summary, the totals and what goes to standard error are only tested.
+- **Separate results (part of 10).** Each side reads and writes just the one file that was named for
+  it. That different designs get different files, and that only a removed design's files are deleted,
+  are only tested.
 - **Reuse (3).** Of the results that were read, a search keeps just those whose spot, suns and buildings
   are the same as now. What it traces is true, and it only adds that to a file that's for the same spots
   and scene. If it writes the file again, it keeps true results true. Frames that hold true results are
@@ -119,19 +165,22 @@ fair search does, with no panic, is only tested.
   That they're accepted at all is only tested.
 - **Changes (parts of 5 and 6).** A change to one table leaves the others alone, and one that's refused
   leaves them all alone. A change that succeeds was made to the tables that it read, and saved once.
-  They're never saved if they couldn't be read. Only a change and a search write files, and each takes
-  the lock before it reads the tables. That they keep the lock until they're done is only tested.
+  They're never saved if they couldn't be read. Only a change, a search and a comparison write files,
+  and each takes the lock before it reads the tables. That they keep it until they're done is only
+  tested.
 
 ## What's checked as it runs
 
-- Each frame's checksum, and each row's limits, whenever a file is read.
+- Each frame's checksum, and each row's limits, whenever a file is read. A plain search skips the limits
+  of the designs' rows, which it doesn't use.
+- That a comparison has a spot's shade on both sides, if the spot is a match on either.
 - That a search never uses the shade of a spot that it reports as not needed.
 - Indexes and sums that aren't proved to be in range. A slip there stops the command, and can't give a
   wrong answer.
 
 ## What's only tested
 
-- The files (5 and 6): that what's saved reads back, that damage is noticed, that version 1's still open
+- The files (5 and 6): that what's saved reads back, that damage is noticed, that older ones still open
   with true results, and that kills, power cuts, failing disks and simultaneous commands do no harm. A
   search of four batches has each of its writes and syncs fail, and has the power cut at each.
 - That a refused command leaves the disk as it was, and makes no folder. The refusals' words, the notice
@@ -143,6 +192,9 @@ fair search does, with no panic, is only tested.
   cost. That a spot which is rejected before its shade is needed isn't traced.
 - Reading CSV and options, what `put` and `remove` do to a table's rows, sorting by name, and the
   report. Whole runs with random edits are compared with a slow model that saves nothing.
+- Which edits a design's results survive, and that a removed design's are deleted. Comparisons after
+  random edits are checked against a slow model that really makes each side's changes, and so is that
+  they cost the site no match or result (10). test/designs.sh does that on the campus, with two stores.
 - Size and threads. test/run.sh searches 50,000 spots, kills one search part of the way through, and
   leaves another no room to save. test/steep.sh searches 10,000 spots twice, and counts the traces.
   test/campus.sh checks that the campus's day prints just the matches that version 1 printed, on one
