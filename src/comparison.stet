@@ -100,6 +100,10 @@ pub fn Comparison.standings(self, at: Size) -> (Standing, Standing)? {
     some((before, after)) => before.is_in(@before, @spots, at) and after.is_in(@after, @spots, at)
   }
 
+  claim if result is not none {
+    @before.shades[at] is not none and @after.shades[at] is not none
+  }
+
   (was_match, is_match) = (@before.is_match[at], @after.is_match[at])
   if not was_match and not is_match { return none }
 
