@@ -8,8 +8,10 @@ None.
    it, whatever order its tests run in.
 2. Independent filters and the join run in order of the estimated cost per spot rejected that the
    report shows.
-3. A saved result is reused only while its spot, the sun directions and the buildings are unchanged.
-4. A spot's shade is the hours of just those sun directions that a building blocks.
+3. A saved result is reused only while its spot, the chosen sun directions and the buildings are
+   unchanged.
+4. A spot's shade is the hours of just those chosen sun directions that a building blocks. Without
+   `--sun`, they're all chosen.
 5. What a command has saved survives a crash or a power cut, and a change is never half made.
 6. A damaged file never gives me a wrong answer.
 7. The calculations that are reported as avoided really weren't made, and no search traces a spot
@@ -20,6 +22,8 @@ None.
    each side's changes.
 10. Putting, searching, comparing or removing a design never changes the site's own matches, and never
     costs the site or another design a saved result.
+11. With `--sun`, standard output is exactly what I'd get without it from a store that had only the
+    chosen sun directions.
 
 ## Other rules
 - A ray that only touches a building is blocked, so no light slips between two that share a wall. A
@@ -31,9 +35,10 @@ None.
 - A file's columns may be in any order. Other columns, blank rows, and the spaces and tabs around a cell
   are ignored. A limit that's given twice takes its last value.
 - A file with a bad or repeated row changes nothing, and nor does a `remove` with an unknown name.
-- A search is refused if there are no sun directions, if there are no plants, or if `--plant` names no
-  stored plant. The first of those that applies gives the message. An unknown `--soil` just matches
-  nothing.
+- A search is refused if there are no sun directions, if there are no plants, if `--plant` names no
+  stored plant, or if no direction starts with one of the `--sun` prefixes. The first of those that
+  applies gives the message, which names the first such plant or prefix that was given. An unknown
+  `--soil` just matches nothing.
 - A search with no buildings runs, and says so just before its plan, after any notice of damage. Having
   no spots brings no refusal or notice of its own.
 - A store that can't be written can't be searched, even if every result is saved.
@@ -52,8 +57,8 @@ None.
   to look up.
 - Any edit to a spot has it traced again, even one to just its soil or slope.
 - "Unchanged" compares contents when a search begins. Putting the same rows again, in any order, keeps
-  the results, and so does a change that's undone before the next search. Any other change to the suns
-  or the buildings, even a rename, drops them all.
+  the results, and so does a change that's undone before the next search. Any other change to the chosen
+  suns or the buildings, even a rename, drops them all.
 - A search saves its results about every 256 traces, and fails if it can't. It traces the next batch
   while one is being saved, so a crash can lose two. Changes and other searches wait for it to finish.
 - Damaged results are dropped, with a notice, and traced again. A damaged site.db stops every command,
@@ -69,5 +74,11 @@ None.
   that's compared with itself reuses on the second side what it traced on the first.
 - Comparing a design with the site counts as a search of the site, so like any other it drops the site's
   results if its suns or buildings have changed since they were saved.
-- A removed design's results are deleted by the next search or comparison that isn't refused. A design
-  that's put back before then still has them.
+- A removed design's results, for every season, are deleted by the next search or comparison that isn't
+  refused. A design that's put back before then still has them.
+- A season is the directions that `--sun` chooses, if it leaves any out. The site and each design keep
+  separate results for each season, so asking about one never costs another, or the whole table, a
+  saved result. Prefixes that choose every direction use the same results as no `--sun` does.
+- A season is known by its directions' names, whichever prefixes chose them, so its results survive any
+  change to the other directions. Adding, removing or renaming one of its own makes it a new season, and
+  the old one's results stay on the disk.
