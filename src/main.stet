@@ -10,6 +10,7 @@ import ./query { Query }
 import ./report
 import ./rows
 import ./search
+import ./seasons
 import ./shade
 import ./site { Hours, Slope }
 import ./store { Compared, Searched, Side }
@@ -53,6 +54,7 @@ data Search {
   min_shade: Hours?,  // only spots with at least this much shade
   max_shade: Hours?,  // only spots with at most this much shade
   plant: List<Text>,  // join only to this plant
+  sun: List<Text>,    // count only the sun directions whose names start with this
 }
   where is_range(min_slope, max_slope), "--min-slope is above --max-slope",
     is_range(min_shade, max_shade), "--min-shade is above --max-shade"
@@ -69,6 +71,7 @@ fn Search.query(self) -> Query {
     min_shade: @min_shade,
     max_shade: @max_shade,
     plants: @plant,
+    sun_prefixes: @sun,
   }
 }
 
@@ -91,6 +94,7 @@ Search is cli.Cli {
   min_shade as "--min-shade HOURS"
   max_shade as "--max-shade HOURS"
   plant as "--plant NAME"
+  sun as "--sun PREFIX"
 }
 
 Built is cli.Cli { design as "--design NAME" }
@@ -211,6 +215,7 @@ fn main() -> u8 {
       Failure(:input_unreadable(message)) => report_error(2, message)
       Failure(:output_lost(message)) => report_error(3, message)
       search.Refusal(reason) => report_error(1, "{reason}")
+      seasons.Refusal(reason) => report_error(1, "{reason}")
       designs.Refusal(reason) => report_error(1, "{reason}")
       store.Unusable(reason) => report_error(3, "{options.store.text()}: {reason.message}")
       io.Error(reason) => report_error(3, "{reason}")

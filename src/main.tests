@@ -698,6 +698,147 @@ test "a comparison takes one or two designs, and no --design" with scenarios {
   })
 }
 
+// The tables of the ticket that asked for `--sun`.
+fn with_seasons(scene: fn()) {
+  scenarios.run(main, autostart: false, () => {
+    put_rows(:spots, """
+      name,x,y,z,soil,slope
+      s1,0,0,0,loam,2
+      s2,3,1,0,loam,4
+      s3,-2.5,3,0,loam,2
+      s4,0,10,0,sand,5
+      s5,0,30,0,loam,12
+      """)
+    put_rows(:suns, """
+      name,x,y,z,hours
+      jun-09:30,0.5,-0.25,1,4
+      jun-12:00,0,-0.5,1,3
+      jun-14:30,-0.5,-0.25,1,4.5
+      dec-12:00,0,-1,0.25,6
+      mid-jun,0,-1,1,1.5
+      June,0,-1,0.5,0.25
+      """)
+    put_rows(:buildings, "name,min_x,min_y,min_z,max_x,max_y,max_z\nwall,-20,-2,0,20,-1,5\n")
+    put_rows(:plants, """
+      name,soils,max_slope,min_shade,max_shade
+      fern,loam,30,7,12
+      hosta,loam;sand,10,3,7.5
+      thyme,loam;sand,40,0,2
+      """)
+    put_rows(:designs, "{design_heading}low,wall,-20,-2,0,20,-1,2.5\ntall,wall,-20,-2,0,20,-1,9\n")
+    scene()
+  })
+}
+
+test "a search counts each direction that starts with a prefix, once" with scenarios {
+  with_seasons(() => {
+    result = run_command("garden search --sun jun --sun jun-1")
+    expect result.exit_code == 0
+    expect result.stdout == """
+      {heading}s1,fern,loam,2,11.5
+      s2,hosta,loam,4,3
+      s3,thyme,loam,2,0
+      s4,thyme,sand,5,0
+      s5,thyme,loam,12,0
+
+      """
+  })
+}
+
+test "a comparison counts the chosen directions on both sides" with scenarios {
+  with_seasons(() => {
+    result = run_command("garden compare low tall --sun dec --sun mid --max-slope 10")
+    expect result.exit_code == 0 and last_line(result.stderr) == "Lost: 1, gained: 2"
+    expect result.stdout == """
+      {changes_heading}s3,fern,gained,-2.5,3,6,7.5
+      s4,hosta,gained,0,10,0,6
+      s4,thyme,lost,0,10,0,6
+
+      """
+  })
+}
+
+test "the first prefix that no direction starts with is refused" with scenarios {
+  (arguments, prefix) = each(
+    ("search --design nope --sun jun --sun Dec --sun apr", "Dec"),
+    ("compare nope low --sun '' --sun apr --sun Dec", "apr"),
+    ("compare low --sun dec-12:000", "dec-12:000"),
+    ("search --sun un", "un"),
+    ("search --sun jun,dec", "\"jun,dec\""),
+    ("search --sun 'jun*'", "\"jun*\""),
+    ("search --sun 'jun '", "\"jun \""),
+  )
+  with_seasons(() => {
+    // A search that went on would delete this design's results.
+    expect run_command("garden search --design tall").exit_code == 0
+    succeed("garden remove designs tall")
+    before = whole_disk()
+    expect run_command("garden {arguments}") == refused(1, "no sun direction starts with {prefix}")
+    expect whole_disk() == before
+
+    // A plant's name is written the same way.
+    expect run_command("garden search --plant {prefix}") == refused(1, "no plant is named {prefix}")
+  })
+}
+
+test "a prefix is refused after a search's other refusals" with scenarios {
+  command = "db {each("search", "compare wing")} --sun apr"
+  with_store(() => {
+    expect run_command("{command} --plant oak") == refused(1, "no plant is named oak")
+    succeed("db remove plants fern thyme")
+    expect run_command(command) == refused(1, "there are no plants, so nothing can match")
+    succeed("db remove suns morning noon")
+    expect run_command(command)
+      == refused(1, "there are no sun directions, so shade can't be worked out")
+  })
+}
+
+test "the help shows --sun" with scenarios {
+  scenarios.run(main, autostart: false, () => {
+    expect run_command("db {each("search", "compare")} --help").stdout.contains("--sun PREFIX")
+  })
+}
+
+// As `avoided`, for a search with these options.
+fn avoided_with(options: Str) -> Text { last_line(run_command("db search {options}").stderr) }
+
+test "each season keeps its own results, and costs no other any" with scenarios {
+  searches = ["", "--sun m", "--sun n"].flat_map(it => [copy it, "{it} --design wing"].list())
+  with_store(() => {
+    for options in searches { expect avoided_with(options) == reused(0) }
+    expect run_command("db compare bungalow --sun n").exit_code == 0
+    power_loss()
+    for options in searches { expect avoided_with(options) == reused(3) }
+  })
+}
+
+test "prefixes that choose the same directions share their results" with scenarios {
+  (first, second) =
+    each(("--sun m", "--sun morning --sun mo --sun mo"), ("", "--sun ''"), ("--sun n --sun m", ""))
+  with_store(() => {
+    expect avoided_with(first) == reused(0)
+    expect avoided_with(second) == reused(3)
+  })
+}
+
+test "a season's results last until their spot, its own suns or the buildings change"
+    with scenarios {
+  (command, sun, kept) = each(
+    ("put suns -", "noon,0,-1,1,5", 3),
+    ("put suns -", "evening,-1,0,1,2", 3),
+    ("put suns -", "morning,1,0,1,3", 0),
+    ("put suns -", "midday,0,-1,1,1", 0),
+    ("put spots moved.csv", "", 2),
+    ("remove buildings house", "", 0),
+  )
+  with_store(() => {
+    expect avoided_with("--sun m") == reused(0)
+    expect run_command("db {command}", input: "name,x,y,z,hours\n{sun}\n") == CommandResult {}
+    expect avoided_with("--sun m") == reused(kept)
+    expect avoided_with("--sun m") == reused(3)
+  })
+}
+
 table Concurrent | arguments: Str {
   put            | "db put spots moved.csv"
   remove         | "db remove buildings house"

@@ -7,7 +7,8 @@ pub data Query {
   max_slope: Slope? = none,
   min_shade: Hours? = none,
   max_shade: Hours? = none,
-  plants: List<Text> = [],  // So will any plant.
+  plants: List<Text> = [],        // So will any plant.
+  sun_prefixes: List<Text> = [],  // And every sun direction counts.
 }
 
 // The conditions that depend only on the spot, and so can run in any order.

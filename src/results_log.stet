@@ -1,6 +1,6 @@
-// A file of results: the site's results.db, or a design's. Its first two frames are a table of
-// spots and a scene. Each later one is a batch of results that were traced for those spots against
-// that scene.
+// A file of results: the site's or a design's, for all the sun directions or for one season. Its
+// first two frames are a table of spots and a scene. Each later one is a batch of results that were
+// traced for those spots against that scene.
 //
 // Changes to the tables never touch this file. Each search compares it with the tables instead, so
 // no crash can come between a change and the dropping of the results that it spoiled.
@@ -14,6 +14,7 @@ import ./cache {
   Batch, Cache, Result, Saved, are_true, are_true_shades, is_shade_of, is_true_batch,
 }
 import ./frames
+import ./seasons { Season }
 import ./shade { Scene, Shade }
 import ./site { Hours, Name, Site }
 import ./spots { SpotId, SpotTable }
@@ -68,12 +69,23 @@ pub spec fn Found.is_for(self, site: Site) -> Bool {
 const unreadable = Found { saved: none, is_damaged: true, writer: none }
 
 // The file that has this design's results, or with none the site's own.
-pub fn path_of(folder: Path, design: Text?) -> Path {
-  if design is some(name) { "{folder}/{file_name(name)}" } else { "{folder}/results.db" }
+pub fn path_of(folder: Path, design: Text?, season: Season?) -> Path {
+  stem = if design is some(name) { stem_of(name) } else { "results" }
+  suffix = if season is some(it) { suffix_of(it) } else { "" }
+  "{folder}/{stem}{suffix}.db"
 }
 
-// A design's name may be of any length, have slashes, or differ from another's only in case.
-fn file_name(design: Str) -> Text { "design-{codec.hex(sha256.sha256(design))}.db" }
+fn stem_of(design: Str) -> Text { "design-{digest_of(design)}" }
+
+// The sizes show where each name ends, since a name may have any character.
+fn suffix_of(season: Season) -> Text {
+  "-suns-{digest_of(season.names.map(it => "{it.size}:{it}").join(""))}"
+}
+
+// A name may be of any length, have slashes, or differ from another only in case.
+fn digest_of(name: Str) -> Text { codec.hex(sha256.sha256(name)) }
+
+fn file_name(design: Str) -> Text { "{stem_of(design)}.db" }
 
 const file_name_size = file_name("").size
 const hex_digits = ascii_set("0123456789abcdef")

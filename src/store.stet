@@ -1,12 +1,14 @@
 // A store is a folder. Its file site.db has all five tables, and is replaced whole by each change.
 // Its file results.db has the site's saved shade, and each design that has been searched has a file
-// of its own like that. Whoever writes any of them holds a lock on the folder.
+// of its own like that. So has each season that either has been searched for. Whoever writes any of
+// them holds a lock on the folder.
 import io
 import ./cache { Cache, are_true_shades, is_true_batch }
 import ./designs
 import ./query { Query }
 import ./results_log
 import ./search { Answer }
+import ./seasons { Season }
 import ./shade { Scene, Shade, scene_of }
 import ./site { Site }
 import ./site_file { Loaded }
@@ -83,7 +85,7 @@ spec fn is_search_of(side: Side, site: Site, design: Text?, query: Query) -> Boo
   any designs.buildings_with(tables, name) returned buildings {
     tables == site
       and name == design
-      and any search_side(_, owner, searched, asked) returned found {
+      and any search_side(_, owner, _, searched, asked) returned found {
         owner == design
           and searched == Site { ..site, buildings }
           and asked == query
@@ -112,7 +114,7 @@ pub fn search_site(folder: Path, query: Query, design: Text? = none) -> Searched
   claim before results_log.read(_) { results_log.sweep returned _ }
 
   // It searches the tables that were read, with the design's buildings and the design's results.
-  claim before search_side(_, owner, searched, _) {
+  claim before search_side(_, owner, _, searched, _) {
     last load returned loaded
       and last designs.buildings_with(loaded.site, design) returned buildings
       and searched == Site { ..loaded.site, buildings }
@@ -138,9 +140,10 @@ pub fn search_site(folder: Path, query: Query, design: Text? = none) -> Searched
   _lock = lock(folder)
   var Loaded { site, design_names } = load(folder, with_designs: design is not none)
   search.check(site, query)
+  season = seasons.choose(edit site.suns, query.sun_prefixes)
   site.buildings = designs.buildings_with(site, design)
   results_log.sweep(folder, design_names)
-  side = search_side(folder, design, site, query)
+  side = search_side(folder, design, season, site, query)
   Searched { spots: site.spots, side }
 }
 
@@ -162,7 +165,7 @@ pub fn compare_sides(folder: Path, query: Query, first: Text?, second: Text) -> 
   }
 
   claim before results_log.read(_) { results_log.sweep returned _ }
-  claim before search_side(_, owner, _, _) { owner == first or owner == second }
+  claim before search_side(_, owner, _, _, _) { owner == first or owner == second }
 
   claim if succeeds {
     last load returned loaded
@@ -175,23 +178,24 @@ pub fn compare_sides(folder: Path, query: Query, first: Text?, second: Text) -> 
   _lock = lock(folder)
   var Loaded { site, design_names } = load(folder, with_designs: true)
   search.check(site, query)
+  season = seasons.choose(edit site.suns, query.sun_prefixes)
   first_buildings = designs.buildings_with(site, first)
   second_buildings = designs.buildings_with(site, second)
   results_log.sweep(folder, design_names)
 
   site.buildings = first_buildings
-  before = search_side(folder, first, site, query)
+  before = search_side(folder, first, season, site, query)
   site.buildings = second_buildings
-  after = search_side(folder, second, site, query)
+  after = search_side(folder, second, season, site, query)
   Compared { spots: site.spots, before, after }
 }
 
-// `site` has the design's buildings already. The caller holds the lock.
-fn search_side(folder: Path, design: Text?, site: Site, query: Query) -> Side {
+// `site` has the design's buildings and the season's suns already. The caller holds the lock.
+fn search_side(folder: Path, design: Text?, season: Season?, site: Site, query: Query) -> Side {
   // The only file that it reads or writes is this side's own.
-  claim before results_log.read(path) { is_own_file(path, design) }
-  claim before results_log.rewrite(path, _, _) { is_own_file(path, design) }
-  claim before results_log.open(path, _) { is_own_file(path, design) }
+  claim before results_log.read(path) { is_own_file(path, design, season) }
+  claim before results_log.rewrite(path, _, _) { is_own_file(path, design, season) }
+  claim before results_log.open(path, _) { is_own_file(path, design, season) }
   claim never uses files except [
     results_log.read,
     results_log.rewrite,
@@ -236,7 +240,7 @@ fn search_side(folder: Path, design: Text?, site: Site, query: Query) -> Side {
       and if found.is_true() { result.is_right(site, query) }
   }
 
-  (path, scene) = (results_log.path_of(folder, design), Scene.of(site))
+  (path, scene) = (results_log.path_of(folder, design, season), Scene.of(site))
   found = results_log.read(path)
   (writer, found_damage) = (found.writer_for(scene, site.spots), found.is_damaged)
   var cache = Cache.restore(take found.saved, scene, site.spots)
@@ -250,8 +254,8 @@ fn search_side(folder: Path, design: Text?, site: Site, query: Query) -> Side {
   }
 }
 
-spec fn is_own_file(path: Path, design: Text?) -> Bool {
-  last results_log.path_of(_, design) returned own and identical(path, own)
+spec fn is_own_file(path: Path, design: Text?, season: Season?) -> Bool {
+  last results_log.path_of(_, design, season) returned own and identical(path, own)
 }
 
 fn lock(folder: Path) -> io.Lock {
