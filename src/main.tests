@@ -839,6 +839,34 @@ test "a season's results last until their spot, its own suns or the buildings ch
   })
 }
 
+fn season_file(options: Str) -> Text {
+  before = store_files()
+  expect avoided_with(options) == reused(0)
+  store_files().first_where(it => not before.has(it)) else panic("it has one")
+}
+
+test "a removed design's seasons are deleted by the next search, and no others are" with scenarios {
+  next = each("db search", "db search --sun m", "db compare bungalow --sun m")
+  kept = ["", "--sun m", "--sun m --design bungalow"]
+  with_store(() => {
+    for options in kept { expect avoided_with(options) == reused(0) }
+    before = store_files()
+    wing = season_file("--sun m --design wing")
+    _ = season_file("--sun n --design wing")
+
+    // A search that was killed leaves the first of these. The others are the user's.
+    write_file("db/.{wing}.424a73a43a47f9c1.saving~", "")
+    own: List<Text> = ["{wing}.bak", wing.replace(".db", "-old.db")]
+    for name in own { write_file("db/{name}", "") }
+
+    succeed("db remove designs wing")
+    expect run_command(next).exit_code == 0
+    power_loss()
+    expect store_files() == (before + own).sorted()
+    for options in kept { expect avoided_with(options) == reused(3) }
+  })
+}
+
 table Concurrent | arguments: Str {
   put            | "db put spots moved.csv"
   remove         | "db remove buildings house"

@@ -85,32 +85,32 @@ fn suffix_of(season: Season) -> Text {
 // A name may be of any length, have slashes, or differ from another only in case.
 fn digest_of(name: Str) -> Text { codec.hex(sha256.sha256(name)) }
 
-fn file_name(design: Str) -> Text { "{stem_of(design)}.db" }
-
-const file_name_size = file_name("").size
+const digest_size = digest_of("").size
 const hex_digits = ascii_set("0123456789abcdef")
 
-// Returns the design's file that this is, or that this is an unfinished save of.
-fn design_file_of(entry: Str) -> Str? {
+fn is_digest(text: Str) -> Bool {
+  text.size == digest_size and text.bytes.all(it => hex_digits.has(it))
+}
+
+// Returns the design's stem, if this is one of a design's files or an unfinished save of one.
+fn design_stem_in(entry: Str) -> Str? {
   name = if file_trees.is_unfinished(entry) {
-    entry.trim_prefix(".").first_bytes(file_name_size)
+    (saved, some(_)) = entry.trim_prefix(".").cut_text(".db") else return none
+    saved
   } else {
-    entry
+    try entry.strip_suffix(".db")
   }
 
-  digest = try (try name.strip_prefix("design-")).strip_suffix(".db")
-  if name.size == file_name_size and digest.bytes.all(it => hex_digits.has(it)) {
-    name
-  } else {
-    none
-  }
+  (stem, season) = name.cut_text("-suns-")
+  if season is some(digest) and not is_digest(digest) { return none }
+  if is_digest(try stem.strip_prefix("design-")) { stem } else { none }
 }
 
 // Deletes the results of every design but these. The caller has to hold the store's lock.
 pub fn sweep(folder: Path, designs: [Name]) {
-  kept = Set.of(designs.map(it => file_name(it)))
+  kept = Set.of(designs.map(it => stem_of(it)))
   unwanted =
-    io.list_names(folder).filter(it => design_file_of(it) is some(name) and not kept.has(name))
+    io.list_names(folder).filter(it => design_stem_in(it) is some(stem) and not kept.has(stem))
   for name in unwanted { io.remove("{folder}/{name}", durable: false) }
   if not unwanted.is_empty() { io.sync(folder) }
 }
