@@ -881,6 +881,15 @@ test "two commands at once act as if one ran after the other" with scenarios {
   with_store(() => check_concurrent(first.arguments, second.arguments, reads: listings))
 }
 
+test "so do a season's search and another command" with scenarios {
+  other =
+    each("db search", "db search --sun m", "db compare wing --sun n", "db remove suns morning")
+  with_store(() => check_concurrent("db search --sun m", other, reads: [
+    "db search",
+    "db search --sun m",
+  ]))
+}
+
 test "so do two changes that would each make the store" with scenarios {
   with_store(() => check_concurrent("new put spots spots.csv", "new put suns suns.csv", reads: [
     "new list spots",
@@ -960,6 +969,38 @@ test "a design's damaged results are traced again, and cost no others" (at: u16,
     expect result.stderr.contains("{reused(3)}\nAfter:\n")
     expect new_byte is none or result.stderr.contains("\nAfter:\nSome saved results were damaged")
     expect avoided_by("wing") == reused(3)
+  })
+}
+
+test "a season's damaged results are traced again, and cost no others" (at: u16, new_byte: u8?)
+    with scenarios {
+  with_store(() => {
+    _ = avoided()
+    path: Path = "db/{season_file("--sun m")}"
+    expected = run_command("db search --sun m").stdout
+    _ = damage(path, at, new_byte)
+
+    result = run_command("db search --sun m")
+    expect result.exit_code == 0 and result.stdout == expected
+    expect new_byte is none or result.stderr.starts_with("Some saved results were damaged")
+    expect avoided_with("--sun m") == reused(3) and avoided() == reused(3)
+  })
+}
+
+test "whatever fails during a season's search, later ones give the right answer" with scenarios {
+  set_time_limit(120s)
+  with_store(() => {
+    _ = avoided()
+    file = season_file("--sun m")
+    io.remove("db/{file}")
+
+    // The read is for the same season. If it were the same command, its report would be compared
+    // too, and that rightly differs after a torn batch.
+    check_all_or_nothing(
+      "db search --sun m",
+      reads: ["db search", "db search --sun morning"],
+      ignored_files: ["db/{file}"],
+    )
   })
 }
 
@@ -1083,6 +1124,7 @@ fn options_for(query: Query) -> Text {
   if query.max_slope is some(it) { options.add(" --max-slope {it}") }
   if query.min_shade is some(it) { options.add(" --min-shade {it}") }
   if query.max_shade is some(it) { options.add(" --max-shade {it}") }
+  for it in query.sun_prefixes { options.add(" --sun '{it}'") }
   options
 }
 
@@ -1100,10 +1142,8 @@ fn Limits.query(self) -> Query {
   }
 }
 
-test "after any edits, a comparison is the difference between really making the changes" (
-  trials: Trials,
-) with scenarios {
-  var small = SmallSite {
+fn small_garden() -> SmallSite {
+  SmallSite {
     spots: List.filled_by(9, at => SmallSpot {
       x: at % 4,
       y: at / 3,
@@ -1123,7 +1163,12 @@ test "after any edits, a comparison is the difference between really making the 
       range: 1,
     }),
   }
+}
 
+test "after any edits, a comparison is the difference between really making the changes" (
+  trials: Trials,
+) with scenarios {
+  var small = small_garden()
   scenarios.run(main, autostart: false, () => {
     for trial in trials {
       apply(edit small, trial.change)
@@ -1153,6 +1198,65 @@ test "after any edits, a comparison is the difference between really making the 
       succeed("db remove designs two")
       again = run_command("db search{options}")
       expect again.stdout == own and again.stderr.contains("\nShade traced: 0 ")
+    }
+  })
+}
+
+// In the table's order. Some start with others, and some differ only in case.
+const sun_names: List<Text> = ["A", "a", "a*", "ab", "ba", "é"]
+
+type SunNumber = Int where 0 <= it <= 5
+type Prefixes = List<(SunNumber, Small)> where 1 <= it.size <= 3
+
+// Each prefix is so many characters of a direction's name.
+data SeasonTrial { change: Edit, prefixes: Prefixes, design: Drafts, limits: Limits }
+type SeasonTrials = List<SeasonTrial> where it.size <= 3
+
+fn SeasonTrial.query(self) -> Query {
+  sun_prefixes = @prefixes.map(
+    ((sun, size)) => sun_names[sun].char_list().first_items(size).map(it => "{it}").join("")
+  )
+  Query { ..@limits.query(), sun_prefixes }
+}
+
+test "after any edits, --sun prints what a store with only those directions does" (
+  trials: SeasonTrials,
+) with scenarios {
+  var small = small_garden()
+  small.suns += small.suns.map(it => SmallSun { ..it, y: 1, is_high: false })
+  scenarios.run(main, autostart: false, () => {
+    for trial in trials {
+      apply(edit small, trial.change)
+      suns_by_name = List.filled_by(sun_names.size, at => small.suns[at].sun(sun_names[at]))
+      (site, query) = (Site { ..small.site(), suns: suns_by_name }, trial.query())
+      for (folder, stored) in [("db", copy site), ("twin", samples.with_chosen_suns(site, query))] {
+        for table in Table.all {
+          input = tables.as_csv(stored, table)
+          expect run_command("{folder} put {table} - --replace", input: input) == CommandResult {}
+        }
+      }
+
+      _ = put_draft("plan", trial.design, site)
+      design = run_command("db list designs").stdout
+      expect run_command("twin put designs -", input: design) == CommandResult {}
+
+      (options, limits) = (options_for(query), options_for(trial.limits.query()))
+      whole = run_command("db search{limits}").stdout
+      for command in ["search", "search --design plan", "compare plan", "compare plan --summary"] {
+        result = run_command("db {command}{options}")
+        expect result.exit_code == 0
+        expect result.stdout == run_command("twin {command}{limits}").stdout
+      }
+
+      again = run_command("db search{options}")
+      expect again.stderr.contains("\nShade traced: 0 ")
+      rows = again.stdout.lines()[1..].map(line => line.split(',').list())
+      expect rows.map(row => "{row[0]} {row[1]} {row[4]}")
+        == samples.plain_search(site, query).map(it => "{it.0} {it.1} {it.2.to_int(:down)}")
+
+      // None of that has cost the whole table a match or a result.
+      after = run_command("db search{limits}")
+      expect after.stdout == whole and after.stderr.contains("\nShade traced: 0 ")
     }
   })
 }

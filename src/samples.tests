@@ -87,12 +87,21 @@ pub fn SmallQuery.query(self) -> Query {
   }
 }
 
+// The site as it would be if it had only the sun directions that the query chooses.
+pub fn with_chosen_suns(site: Site, query: Query) -> Site {
+  if query.sun_prefixes.is_empty() { return site }
+
+  suns = site.suns.filter(sun => query.sun_prefixes.any(it => sun.name.first_bytes(it.size) == it))
+  Site { ..site, suns }
+}
+
 // A slow model of a search, which traces every spot and tries every plant. It returns each match's
 // spot, plant and hours of shade.
 pub fn plain_search(site: Site, query: Query) -> List<(Name, Text, Hours)> {
+  scene = shade.Scene.of(with_chosen_suns(site, query))
   var found = List<(Name, Text, Hours)>()
   for spot in site.spots.all() {
-    hours = shade.trace_spot(spot.position(), shade.Scene.of(site)).hours
+    hours = shade.trace_spot(spot.position(), scene).hours
     if not query.soils.is_empty() and not query.soils.has(spot.soil) { continue }
     if query.min_slope is some(limit) and spot.slope < limit { continue }
     if query.max_slope is some(limit) and spot.slope > limit { continue }
