@@ -79,6 +79,19 @@ pub spec fn Side.is_right(self, site: Site, query: Query) -> Bool {
   @answer.is_right(site, query) and are_true_shades(@shades, site.spots, scene_of(site))
 }
 
+// The tables of a store that has only the sun directions that the query chooses.
+spec fn in_season(site: Site, query: Query) -> Site {
+  Site { ..site, suns: seasons.chosen(site.suns, query.sun_prefixes) }
+}
+
+// The stored tables passed a search's checks, and then the prefixes did. These are what's left.
+spec fn is_checked(site: Site, query: Query) -> Bool {
+  last load returned loaded
+    and search.check(loaded.site, query) returned _
+    and seasons.choose returned _
+    and site == in_season(loaded.site, query)
+}
+
 // It's what `search_side` found, given this design's buildings and its results. So it's right if
 // the saved results were true.
 spec fn is_search_of(side: Side, site: Site, design: Text?, query: Query) -> Bool {
@@ -104,28 +117,32 @@ pub fn search_site(folder: Path, query: Query, design: Text? = none) -> Searched
   claim before load(_, _) { lock returned _ }
 
   // A search that's refused never gets as far as any results file, and its own refusals come first.
-  claim before designs.buildings_with(site, _) { search.check(site, query) returned _ }
+  claim before seasons.choose(_, _) { search.check returned _ }
+  claim before designs.buildings_with(site, _) { is_checked(site, query) }
   claim before results_log.sweep(_, kept) {
     last load returned loaded
       and kept == loaded.design_names
-      and designs.buildings_with(loaded.site, design) returned _
+      and designs.buildings_with(in_season(loaded.site, query), design) returned _
   }
 
   claim before results_log.read(_) { results_log.sweep returned _ }
 
-  // It searches the tables that were read, with the design's buildings and the design's results.
-  claim before search_side(_, owner, _, searched, _) {
+  // It searches the tables that were read, with the design's buildings and the chosen suns, and
+  // uses the results of that design and season.
+  claim before search_side(_, owner, season, searched, _) {
     last load returned loaded
-      and last designs.buildings_with(loaded.site, design) returned buildings
-      and searched == Site { ..loaded.site, buildings }
+      and last designs.buildings_with(in_season(loaded.site, query), design) returned buildings
+      and searched == Site { ..in_season(loaded.site, query), buildings }
       and owner == design
+      and last seasons.choose returned made
+      and season == made
   }
 
   // If the saved results were true, the answer is right for the tables that were read, with the
-  // design's buildings.
+  // design's buildings and only the chosen suns.
   claim if succeeds {
     last load returned loaded
-      and last designs.buildings_with(loaded.site, design) returned buildings
+      and last designs.buildings_with(in_season(loaded.site, query), design) returned buildings
       and last search_side returned side
       and last results_log.read returned found
       and identical(result.side, side)
@@ -133,7 +150,7 @@ pub fn search_site(folder: Path, query: Query, design: Text? = none) -> Searched
       and result.side.has_buildings == (buildings.size > 0)
       and result.side.answer.index.soils == loaded.site.spots.soils
       and if found.is_true() {
-        result.side.is_right(Site { ..loaded.site, buildings }, query)
+        result.side.is_right(Site { ..in_season(loaded.site, query), buildings }, query)
       }
   }
 
@@ -156,23 +173,26 @@ pub fn compare_sides(folder: Path, query: Query, first: Text?, second: Text) -> 
   claim load.calls.size <= 1
 
   // Both designs are checked, after the search and before any results file is touched.
-  claim before designs.buildings_with(site, _) { search.check(site, query) returned _ }
+  claim before seasons.choose(_, _) { search.check returned _ }
+  claim before designs.buildings_with(site, _) { is_checked(site, query) }
   claim before results_log.sweep(_, kept) {
     last load returned loaded
       and kept == loaded.design_names
-      and designs.buildings_with(loaded.site, first) returned _
-      and designs.buildings_with(loaded.site, second) returned _
+      and designs.buildings_with(in_season(loaded.site, query), first) returned _
+      and designs.buildings_with(in_season(loaded.site, query), second) returned _
   }
 
   claim before results_log.read(_) { results_log.sweep returned _ }
-  claim before search_side(_, owner, _, _, _) { owner == first or owner == second }
+  claim before search_side(_, owner, season, _, _) {
+    (owner == first or owner == second) and last seasons.choose returned made and season == made
+  }
 
   claim if succeeds {
     last load returned loaded
       and result.spots == loaded.site.spots
       and result.before.answer.index.soils == loaded.site.spots.soils
-      and is_search_of(result.before, loaded.site, first, query)
-      and is_search_of(result.after, loaded.site, second, query)
+      and is_search_of(result.before, in_season(loaded.site, query), first, query)
+      and is_search_of(result.after, in_season(loaded.site, query), second, query)
   }
 
   _lock = lock(folder)
