@@ -59,6 +59,11 @@ That prints each plant's counts of spots, and then on standard error both sides'
     ...
     Lost: 12, gained: 12
 
+To ask about just some of the sun directions, give the start of their names, such as `--sun dec` for
+`dec-12:00`. The example's are named by the hour, so this counts only the shade before noon:
+
+    tmp/main tmp/garden search --sun 0 --sun 10 --sun 11 --min-shade 5
+
 ## Commands
 
 | After `tmp/main STORE` | |
@@ -66,9 +71,14 @@ That prints each plant's counts of spots, and then on standard error both sides'
 | `put TABLE FILE [--replace]` | Adds rows from a CSV file, or `-`, replacing those with the same names. `--replace` removes all other rows. It makes the folder STORE if it's missing and the rows are good. |
 | `remove TABLE NAME...` | Removes rows. |
 | `list TABLE` | Prints a table as CSV. |
-| `search [OPTION]...` | Takes `--min-slope`, `--max-slope`, `--min-shade` and `--max-shade`, and any number of `--soil` and `--plant`. Limits are inclusive. `--design NAME` searches as if that design were built. |
+| `search [OPTION]...` | Takes `--min-slope`, `--max-slope`, `--min-shade` and `--max-shade`, and any number of `--soil`, `--plant` and `--sun`. Limits are inclusive. `--design NAME` searches as if that design were built. |
 | `compare DESIGN [OPTION]...` | Compares the site (before) with a design (after). It takes search's options, except `--design`, and prints `spot,plant,change,x,y,shade_before,shade_after` for each pair that's `lost` or `gained`. `--summary` prints each plant's counts instead. |
 | `compare FIRST SECOND [OPTION]...` | The same, for two designs. |
+
+With `--sun PREFIX`, only the directions whose names start with one of the prefixes count, each once,
+and on both sides of a comparison. Shade is the hours of those that are blocked, and isn't scaled. Case
+matters, no character is special, and an empty prefix takes them all. A prefix that no direction starts
+with is refused.
 
 A search needs sun directions and plants, and is refused without them. With no buildings it runs, and
 says before its plan that no spot has any shade. The same goes for each side of a comparison. Both are
@@ -92,9 +102,13 @@ Numbers have up to 3 decimal places, or 6 in a sun's vector.
 
 A store's files are checksummed. site.db has the tables, and is replaced whole by each change.
 results.db is a log of the site's traced shade. Each design that has been searched has a log of its own,
-design-HASH.db, where HASH is the SHA-256 of its name. A log is safe to delete, though a search that's
-saving to it just then stops with 3. Files from earlier versions are still read, with no designs, and
-each is converted when it's next written. Earlier versions can't read a site.db that this one wrote.
+design-HASH.db, where HASH is the SHA-256 of its name. Each season, or choice of directions by `--sun`,
+has its own too: results-suns-HASH.db, or design-HASH-suns-HASH.db, by a hash of the directions' names.
+Those take about 0.7 MB each for 20,000 spots, and are only deleted with their design. A log is safe to
+delete, though a search that's saving to it just then stops with 3.
+
+Files from earlier versions are still read, with no designs if they had none, and each is converted when
+it's next written. Versions from before designs can't read a site.db that this one wrote.
 
 A store that can't be written can't be searched, even if every result is saved. A copy of its folder
 can be, and keeps the results. If the copy is read-only too, `chmod -R u+w` it first.
@@ -137,6 +151,12 @@ fair search does, with no panic, is only tested.
   any spot has none. That a repeated search therefore traces nothing is only tested.
 - **Refusals.** Once its tables are read, a search is refused just when they have no suns, no plants, or
   no plant of a name that was asked for, in that order. It doesn't read the results file before that check.
+  The refusals of a prefix and of a design come next.
+- **Seasons (11).** `--sun` keeps just the directions that start with one of its prefixes, each once and
+  with its own hours, and never none. It's refused just when no direction starts with some prefix, and
+  the refusal holds the first such one. That's checked before the designs are, and before any results
+  file is read or deleted. A search, and each side of a comparison, is proved as here for tables that
+  have only those directions. That the output is byte for byte that of such a store is only tested.
 - **Designs.** A design leaves standing just the buildings that it builds, and the site's that it doesn't
   name. It's refused just when it's unknown or takes away a building that isn't there. That's checked
   after a search's own refusals, for both sides of a comparison, before any results file is read or
@@ -148,8 +168,8 @@ fair search does, with no panic, is only tested.
   plant's four counts are exact. This too assumes that the saved results were true. Writing a row's
   numbers, printing the summary, the totals and what goes to standard error are only tested.
 - **Separate results (part of 10).** Each side reads and writes just the one file that was named for
-  it. That different designs get different files, and that only a removed design's files are deleted,
-  are only tested.
+  its design and season. That different designs and seasons get different files, and that only a removed
+  design's files are deleted, are only tested.
 - **Reuse (3).** Of the results that were read, a search keeps just those whose spot, suns and buildings
   are the same as now. What it traces is true, and it only adds that to a file that's for the same spots
   and scene. If it writes the file again, it keeps true results true. Frames that hold true results are
@@ -195,6 +215,9 @@ fair search does, with no panic, is only tested.
 - Which edits a design's results survive, and that a removed design's are deleted. Comparisons after
   random edits are checked against a slow model that really makes each side's changes, and so is that
   they cost the site no match or result (10). test/designs.sh does that on the campus, with two stores.
+- Which edits a season's results survive, and that it costs no other season, nor the whole table, a
+  result. After random edits, `--sun` is checked against a store that has only the chosen directions.
+  test/seasons.sh does that on the campus.
 - Size and threads. test/run.sh searches 50,000 spots, kills one search part of the way through, and
   leaves another no room to save. test/steep.sh searches 10,000 spots twice, and counts the traces.
   test/campus.sh checks that the campus's day prints just the matches that version 1 printed, on one
