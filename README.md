@@ -128,71 +128,68 @@ results. It only checks their checksum and looks for removed ones' files, which 
 
 ## What's proved
 
-The rules' numbers are those in NOTES.md. The proofs are about commands that get to their end. That a
-fair search does, with no panic, is only tested.
+The numbers are those of the rules in NOTES.md. All the proofs share these limits:
 
-- **Shade (4).** A ray is blocked just when some point of it, past the spot, is in a building. That's
-  stated in the tables' own columns. The tracer that searches use gives each spot the hours of just the
-  blocked sun directions, and the box tests that a plain scan would make. That includes the rounding in
-  its floating point, for all the numbers that the tables accept. The build checks one fact for this
-  proof by trying each case: that a 32-bit float holds every whole number below 5,300,000.
+- They start from the tables in memory, and from a request that has already been read. Loading and
+  saving the tables, and passing on the command line's options and names, are only tested.
+- They assume that the saved shade which a search read is correct.
+- They say what's handed over to be printed. That a command does print it is only tested, and so are the
+  quoting of cells, the digits of numbers, and the text of reports and messages.
+- They're about commands that finish. That a valid one does, with no panic, is only tested.
+
+Within those limits:
+
+- **Shade (4).** A sun direction is blocked just when the ray toward it, past the spot, touches a
+  building. A spot's shade is the hours of just the blocked directions. Rounding never changes that, for
+  any numbers that the tables accept. The build checks one fact for this proof by trying each case: that
+  a 32-bit float holds every whole number below 5,300,000.
 - **Matches (1).** A search finds exactly the spots that meet its conditions and suit some plant that
-  was asked for, each once and with its true shade, whatever the order of the tests. Each is printed
-  with exactly the plants that suit it. This assumes that the saved results that it read were true. It
-  starts from the tables as they were loaded and the conditions that were made from the options, and
-  ends at the bytes that are handed to the output. How a cell is quoted, and a number's digits, are only
-  tested.
-- **Order (2).** A plan has every condition that was asked for, and its filters and join are in order
-  of estimated cost per spot rejected. The steps run in that order, and it's the plan that the report is
-  given. The join costs 1. Shade costs 1 if every spot has a result once the sample has been taken, and
-  otherwise 1 plus the sample's mean box tests. The other estimates, and the drawing of the sample, are
-  only tested.
+  was asked for, whatever the order of its tests. Each comes once, with its true shade, and has a row
+  for exactly the plants that suit it.
+- **Order (2).** A plan has every condition that was asked for. Its filters and join are in order of
+  estimated cost per spot rejected, and they run in that order. The join costs 1. Shade costs 1 if every
+  spot has a result once the sample has been taken, and otherwise 1 plus the mean of the box tests that
+  are recorded for the sample. The tracer counts those as a plain scan would, but that its counts reach
+  the plan and the report is only tested. So are the other estimates, and the drawing of the sample.
 - **Repeats (part of 8).** Once the sample has its results, saving more doesn't change shade's cost while
   any spot has none. That a repeated search therefore traces nothing is only tested.
-- **Refusals.** Once its tables are read, a search is refused just when they have no suns, no plants, or
-  no plant of a name that was asked for, in that order. It doesn't read the results file before that check.
-  The refusals of a prefix and of a design come next.
-- **Seasons (11).** `--sun` keeps just the directions that start with one of its prefixes, each once and
-  with its own hours, and never none. It's refused just when no direction starts with some prefix, and
-  the refusal holds the first such one. That's checked before the designs are, and before any results
-  file is read or deleted. A search, and each side of a comparison, is proved as here for tables that
-  have only those directions. That the output is byte for byte that of such a store is only tested.
+- **Refusals.** A search or a comparison is refused for the first of these that applies, before any
+  results file is read or deleted: no suns, no plants, an unknown plant, a prefix that no direction
+  starts with, and a design that's unknown or takes away a building that isn't there. Those checks refuse
+  nothing else. That the message names the right plant, prefix or building is only tested.
+- **Seasons (part of 11).** `--sun` keeps just the directions that start with one of its prefixes, each
+  once and with its own hours, and always at least one. A search, and each side of a comparison, is
+  right for just those directions. That the output is byte for byte that of a store with no others is
+  only tested.
 - **Designs.** A design leaves standing just the buildings that it builds, and the site's that it doesn't
-  name. It's refused just when it's unknown or takes away a building that isn't there. That's checked
-  after a search's own refusals, for both sides of a comparison, before any results file is read or
-  deleted. A search with a design is proved as above, for those buildings. Which missing building is
-  named, and the buildings' order, are only tested.
-- **Comparisons (9).** The tables are read once, after the lock is taken, and each side is a search of
-  them with its own buildings. The rows that are handed to the output are those of just the pairs that
-  one side matches and the other doesn't, in the tables' order, with each side's true shade. Each
-  plant's four counts are exact. This too assumes that the saved results were true. Writing a row's
-  numbers, printing the summary, the totals and what goes to standard error are only tested.
-- **Separate results (part of 10).** Each side reads and writes just the one file that was named for
-  its design and season. That different designs and seasons get different files, and that only a removed
-  design's files are deleted, are only tested.
-- **Reuse (3).** Of the results that were read, a search keeps just those whose spot, suns and buildings
-  are the same as now. What it traces is true, and it only adds that to a file that's for the same spots
-  and scene. If it writes the file again, it keeps true results true. Frames that hold true results are
-  read back as true, under the same spots and scene. The proof stops at the frames: that the disk gives
-  back those that were written is only tested. So is the last step of a save, from the cache to the log,
-  which a proof can't follow into a parallel call.
+  name. A search with a design is right for those buildings. Their order is only tested.
+- **Comparisons (9).** Both sides search one reading of the tables, each with its own buildings. There's
+  a row for just the pairs of a spot and a plant that one side matches and the other doesn't, in the
+  tables' order. Each side's shade is true, and each plant's four counts are exact. That those numbers
+  go in the right columns is only tested, and so are the totals and the two sides' reports.
+- **Separate results (part of 10).** Each side reads and writes just one results file, the one that was
+  chosen for its design and season. That different designs and seasons get different files, and that
+  only a removed design's files are deleted, are only tested.
+- **Reuse (3).** Of the results that it read, a search reuses only those whose spot, suns and buildings
+  are the same as now, and it traces none of those again. What it traces is correct, and is only added
+  to a file that's for the same spots, suns and buildings. Encoding results, decoding them and rewriting
+  their file keep them correct. That every result is written, and is read back, is only tested.
 - **Counts (7).** Each spot counts as just one of traced, reused and not needed. A traced spot had no
-  saved result, and a reused one had. "Traced" is also the size of all the batches that went to the
-  tracer, so no spot went twice and no avoided one went at all. The report is given those counts, and
-  printing them is only tested.
-- **Spots.** A packed table gives back the spots that it was made of. Every row of a table is a valid
-  spot, even if its bytes came from a damaged file, and one table's bytes are never read as another.
-  That they're accepted at all is only tested.
-- **Changes (parts of 5 and 6).** A change to one table leaves the others alone, and one that's refused
-  leaves them all alone. A change that succeeds was made to the tables that it read, and saved once.
-  They're never saved if they couldn't be read. Only a change, a search and a comparison write files,
-  and each takes the lock before it reads the tables. That they keep it until they're done is only
-  tested.
+  saved result, and a reused one had. No spot is traced twice in a search, and none that counts as
+  avoided is traced at all.
+- **Spots.** Spots are packed to save room, and unpacking gives back the same spots. Even a damaged file
+  can't give a spot that breaks the table's limits. That an undamaged table is accepted is only tested.
+- **Changes (parts of 5 and 6).** In memory, a change to one table leaves the others alone, and a
+  refused change leaves them all alone. That the others also come through the load and the save intact
+  is only tested. A change that succeeds was made to the tables that it read, and is saved once. Tables
+  that couldn't be read are never written over.
+- **Locking.** Only a change, a search and a comparison write files, and each takes the store's lock
+  before it reads the tables. That this keeps other commands out until it's done is only tested.
 
 ## What's checked as it runs
 
-- Each frame's checksum, and each row's limits, whenever a file is read. A plain search skips the limits
-  of the designs' rows, which it doesn't use.
+- A file's checksums, and each row's limits, whenever it's read. A plain search skips the limits of the
+  designs' rows, which it doesn't use.
 - That a comparison has a spot's shade on both sides, if the spot is a match on either.
 - That a search never uses the shade of a spot that it reports as not needed.
 - Indexes and sums that aren't proved to be in range. A slip there stops the command, and can't give a
