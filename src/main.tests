@@ -698,6 +698,74 @@ test "a comparison takes one or two designs, and no --design" with scenarios {
   })
 }
 
+// The tables of the ticket about spots inside buildings. The design's shed covers bed, has edge on
+// its wall and roof on its roof, and its canopy is over arbor. The site's own wall covers vault.
+fn put_shed_garden() {
+  put_rows(:spots, """
+    name,x,y,z,soil,slope
+    arbor,-10,7,0,loam,2
+    bed,0,7,0,loam,2
+    bog,0,9,0,peat,1
+    edge,0,8,0,loam,2
+    roof,0,7,3,loam,2
+    vault,0,-1.5,0,loam,2
+    """)
+  put_rows(:suns, "name,x,y,z,hours\na,0.5,-1,1,2\nb,0.2,-1,1,2\nc,-0.2,-1,1,2\nd,-0.5,-1,1,1.5\n")
+  put_rows(:buildings, "name,min_x,min_y,min_z,max_x,max_y,max_z\nwall,-20,-2,0,20,-1,5\n")
+  put_rows(:plants, """
+    name,soils,max_slope,min_shade,max_shade
+    fern,loam,30,6,12
+    moss,peat,30,4,12
+    thyme,loam,40,0,3.5
+    """)
+  put_rows(:designs, "{design_heading}shed,canopy,-14,2,2.5,-6,9,2.7\nshed,shed,-2,6,0,2,8,3\n")
+}
+
+const left_out = "Inside a building, so left out"
+
+test "a comparison gains nothing inside a building, and still prints both shades" with scenarios {
+  scenarios.run(main, autostart: false, () => {
+    put_shed_garden()
+    compared = run_command("garden compare shed")
+    expect compared.exit_code == 0 and compared.stdout == """
+      {changes_heading}arbor,fern,gained,-10,7,0,7.5
+      arbor,thyme,lost,-10,7,0,7.5
+      bed,thyme,lost,0,7,0,7.5
+      bog,moss,gained,0,9,0,7.5
+      edge,fern,gained,0,8,0,7.5
+      edge,thyme,lost,0,8,0,7.5
+
+      """
+
+    expect compared.stderr.lines().filter(it => it.starts_with(left_out))
+      == ["{left_out}: 1", "{left_out}: 2"]
+  })
+}
+
+test "the report counts the spots that only a building kept from matching" with scenarios {
+  scenarios.run(main, autostart: false, () => {
+    put_shed_garden()
+    ferns = run_command("garden search --design shed --plant fern")
+    expect ferns.stdout == "{heading}arbor,fern,loam,2,7.5\nedge,fern,loam,2,7.5\n"
+    expect ferns.stderr == """
+      Plan, from a sample of 3 spots:
+      step            cost  passes  cost/rejection  spots in  spots out
+      join to plants     1   80.0%             5.0         6          5
+      plants' shade                                        5          4
+
+      {left_out}: 2
+      Matches: 2, at 2 of 6 spots
+      Shade traced: 5 (0 for the sample), which a plain scan would do in 44 box tests
+      Shade avoided: 1 (0 reused, 1 not needed)
+
+      """
+
+    // It's too dark in there for thyme anyway.
+    thyme = run_command("garden search --design shed --plant thyme")
+    expect thyme.stdout == "{heading}roof,thyme,loam,2,0\n" and not thyme.stderr.contains(left_out)
+  })
+}
+
 // The tables of the ticket that asked for `--sun`.
 fn with_seasons(scene: fn()) {
   scenarios.run(main, autostart: false, () => {
