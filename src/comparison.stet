@@ -1,6 +1,7 @@
 // The difference between two searches of the same spots and plants, under different buildings.
 import ./cache { are_true_shades }
 import ./executor { Match, are_right, meets, suits }
+import ./indoors { is_inside }
 import ./join { PlantIndex, allows }
 import ./query { Query }
 import ./shade { Scene, Shade, true_shade }
@@ -38,8 +39,9 @@ pub fn Findings.of(matches: [Match], shades: [Shade?]) -> Findings {
   Findings { is_match, shades }
 }
 
-// If its search was right, a side lists just the pairs that meet the conditions under its scene,
-// and has each spot's true shade. `standings` checks that there's a shade wherever one is needed.
+// If its search was right, a side lists just the outdoor pairs that meet the conditions under its
+// scene, and has each spot's true shade. `standings` checks that there's a shade wherever one is
+// needed.
 pub proof fn lists_just_the_matches(
   side: Findings,
   matches: [Match],
@@ -62,7 +64,8 @@ pub proof fn lists_just_the_matches(
       == (meets(:soil, query, spot, scene)
         and meets(:slope, query, spot, scene)
         and meets(:shade, query, spot, scene)
-        and suits(plant, spot, scene))
+        and suits(plant, spot, scene)
+        and not is_inside(spot, scene.buildings))
   }
 }
 

@@ -1,5 +1,6 @@
 // Runs a search's steps in the order that it's given. Each sees the spots that the last one passed.
 import ./cache { Batch, Cache, points_traced }
+import ./indoors { is_inside }
 import ./join { PlantIndex }
 import ./query { Filter, Query }
 import ./shade { Scene, true_shade }
@@ -33,11 +34,16 @@ pub spec fn suits(plant: Plant, spot: Spot, scene: Scene) -> Bool {
     and plant.min_shade.units <= true_shade(spot.position(), scene) <= plant.max_shade.units
 }
 
-pub spec fn qualifies(spot: Spot, query: Query, plants: [Plant], scene: Scene) -> Bool {
+// It would qualify if it were outdoors.
+pub spec fn passes_every_test(spot: Spot, query: Query, plants: [Plant], scene: Scene) -> Bool {
   meets(:soil, query, spot, scene)
     and meets(:slope, query, spot, scene)
     and meets(:shade, query, spot, scene)
     and plants.any(plant => suits(plant, spot, scene))
+}
+
+pub spec fn qualifies(spot: Spot, query: Query, plants: [Plant], scene: Scene) -> Bool {
+  passes_every_test(spot, query, plants, scene) and not is_inside(spot, scene.buildings)
 }
 
 // They're the spots that qualify, once each and in the table's order, with their true shade.
@@ -133,11 +139,11 @@ pub spec fn joins(spot: Spot, plants: [Plant]) -> Bool {
   plants.any(it => it.soils.names.has(spot.soil) and spot.slope <= it.max_slope)
 }
 
-// Any order that has every filter keeps just the spots that qualify.
+// Any order that has every filter keeps just the spots that pass every test.
 proof fn steps_add_up(order: Order, query: Query, plants: [Plant], scene: Scene) {
   require order.covers(query)
   claim every spot: Spot {
-    qualifies(spot, query, plants, scene)
+    passes_every_test(spot, query, plants, scene)
       == (meets_all(order.before_join, query, spot, scene)
         and joins(spot, plants)
         and meets_all(order.after_join, query, spot, scene)

@@ -1,4 +1,4 @@
-import ./samples { SmallPlant, SmallQuery, SmallSite, SmallSpot }
+import ./samples { SmallBuilding, SmallPlant, SmallQuery, SmallSite, SmallSpot, SmallSun }
 import ./site { Site }
 
 const orders: List<List<Filter>> = [
@@ -37,6 +37,30 @@ test "every order gives the plain model's matches" (small: SmallSite, asked: Sma
       expect outcome.matches.flat_map(it => plants_for(it, site, index)) == expected.map(it => it.1)
     }
   }
+}
+
+test "a plant that takes any shade matches at just the spots that are outdoors" (
+  buildings: List<SmallBuilding>,
+  sun: SmallSun,
+) {
+  site = SmallSite {
+    spots: List.filled_by(64, at => SmallSpot {
+      x: at % 4,
+      y: at / 4 % 4,
+      z: at / 16,
+      soil: :loam,
+      slope: 0,
+    }),
+    buildings,
+    suns: [sun],
+    plants: [SmallPlant { soils: [:loam], max_slope: 0, min_shade: 0, range: 3 }],
+  }.site()
+
+  var cache = empty_cache(site)
+  index = PlantIndex.of(site.plants, site.spots.soils)
+  outcome = execute(Order { before_join: [], after_join: [] }, Query {}, index, edit cache, _ => {})
+  expect outcome.matches.map(it => site.spots.spot(it.spot))
+    == site.spots.all().filter(it => not samples.is_indoors(it, site.buildings))
 }
 
 // 600 spots, of which every other one has the only soil that the one plant takes.

@@ -1,5 +1,5 @@
 // Small sites for generated tests. They draw on few values, so that shadows fall on spots, rays
-// graze walls, and limits tie.
+// graze walls, buildings cover spots, and limits tie.
 import ./geometry { Component, Meters }
 import ./query { Query }
 import ./shade
@@ -11,7 +11,10 @@ pub type Step = Int where -1 <= it <= 1
 pub type SoilKind = clay | loam | sand
 
 pub data SmallSpot { x: Small, y: Small, z: Small, soil: SoilKind, slope: Small }
-pub data SmallBuilding { x: Small, y: Small, z: Small, height: Small }
+
+// Spots are at whole meters, so only a wide one can have any inside it.
+pub data SmallBuilding { x: Small, y: Small, z: Small, height: Small, is_wide: Bool = false }
+
 pub data SmallSun { x: Step, y: Step, is_high: Bool, hours: Small }
 pub data SmallPlant { soils: List<SoilKind>, max_slope: Small, min_shade: Small, range: Small }
 
@@ -35,13 +38,17 @@ pub fn SmallSpot.spot(self, name: Str) -> Spot {
   Spot { name, x: Meters(@x), y: Meters(@y), z: Meters(@z), soil: @soil.name, slope: Slope(@slope) }
 }
 
+pub fn SmallBuilding.width(self) -> Int {
+  if @is_wide { 2 } else { 1 }
+}
+
 pub fn SmallBuilding.building(self, name: Str) -> Building {
   Building {
     name,
     min_x: Meters(@x),
     min_y: Meters(@y),
     min_z: Meters(@z),
-    max_x: Meters(@x + 1),
+    max_x: Meters(@x + @width()),
     max_y: Meters(@y + 2),
     max_z: Meters(@z + @height + 1),
   }
@@ -95,6 +102,16 @@ pub fn with_chosen_suns(site: Site, query: Query) -> Site {
   Site { ..site, suns }
 }
 
+pub fn is_indoors(spot: Spot, buildings: [Building]) -> Bool {
+  for it in buildings {
+    if spot.x <= it.min_x or spot.x >= it.max_x { continue }
+    if spot.y <= it.min_y or spot.y >= it.max_y { continue }
+    if spot.z >= it.min_z and spot.z < it.max_z { return true }
+  }
+
+  false
+}
+
 // A slow model of a search, which traces every spot and tries every plant. It returns each match's
 // spot, plant and hours of shade.
 pub fn plain_search(site: Site, query: Query) -> List<(Name, Text, Hours)> {
@@ -102,6 +119,7 @@ pub fn plain_search(site: Site, query: Query) -> List<(Name, Text, Hours)> {
   var found = List<(Name, Text, Hours)>()
   for spot in site.spots.all() {
     hours = shade.trace_spot(spot.position(), scene).hours
+    if is_indoors(spot, site.buildings) { continue }
     if not query.soils.is_empty() and not query.soils.has(spot.soil) { continue }
     if query.min_slope is some(limit) and spot.slope < limit { continue }
     if query.max_slope is some(limit) and spot.slope > limit { continue }

@@ -6,7 +6,7 @@ fn is_hidden_by_walking(sun: SmallSun, spot: SmallSpot, building: SmallBuilding)
   for step in 1..32 {
     // In quarters of a meter.
     (x, y, z) = (4 * spot.x + step * sun.x, 4 * spot.y + step * sun.y, 4 * spot.z + step * rise)
-    if 0 <= x - 4 * building.x <= 4
+    if 0 <= x - 4 * building.x <= 4 * building.width()
         and 0 <= y - 4 * building.y <= 8
         and 0 <= z - 4 * building.z <= 4 * (building.height + 1) {
       return true
