@@ -4,8 +4,8 @@
 None.
 
 ## Rules that must always hold
-1. A search lists exactly the spots that meet my conditions, each with exactly the plants that suit
-   it, whatever order its tests run in.
+1. A search lists exactly the outdoor spots that meet my conditions, each with exactly the plants that
+   suit it, whatever order its tests run in.
 2. Independent filters and the join run in order of the estimated cost per spot rejected that the
    report shows.
 3. A saved result is reused only while its spot, the chosen sun directions and the buildings are
@@ -24,10 +24,14 @@ None.
     costs the site or another design a saved result.
 11. With `--sun`, standard output is exactly what I'd get without it from a store that had only the
     chosen sun directions.
+12. No spot inside a building is ever a match, as the buildings stand for that search or side.
 
 ## Other rules
 - A ray that only touches a building is blocked, so no light slips between two that share a wall. A
   spot on a roof, or on a wall that faces the sun, isn't shaded by that building. One inside is.
+- Being inside a building isn't a step of the plan. Such a spot is sampled, traced and counted in the
+  plan's table like any other, and is only left out after the last step.
+- Each box is taken by itself, so a spot on a wall that two of them share is inside neither.
 - Only buildings cast shade. The ground doesn't.
 - The join is on soil and slope. A plant's range of shade needs both the join and the shade, so it
   isn't an independent filter, and is tested last. A spot that no plant suits isn't a match.

@@ -48,7 +48,7 @@ The example has two designs. One takes the pergola away, and the other lowers th
 That prints each plant's counts of spots, and then on standard error both sides' reports and the totals:
 
     plant,before,after,lost,gained
-    fern,17,24,0,7
+    fern,17,22,2,7
     foxglove,15,12,5,2
     hosta,20,19,4,3
     lavender,3,3,0,0
@@ -57,7 +57,7 @@ That prints each plant's counts of spots, and then on standard error both sides'
     ...
     After:
     ...
-    Lost: 12, gained: 12
+    Lost: 14, gained: 12
 
 To ask about just some of the sun directions, give the start of their names, such as `--sun dec` for
 `dec-12:00`. The example's are named by the hour, so this counts only the shade before noon:
@@ -79,6 +79,12 @@ With `--sun PREFIX`, only the directions whose names start with one of the prefi
 and on both sides of a comparison. Shade is the hours of those that are blocked, and isn't scaled. Case
 matters, no character is special, and an empty prefix takes them all. A prefix that no direction starts
 with is refused.
+
+A spot that's inside a building matches no plant, as the buildings stand for that search or side. Inside
+means strictly between one box's limits in x and in y, with `min_z <= z < max_z`. So a spot on a wall, on
+a roof or beneath a raised box can still match, and **a box has to reach down to the spots that it
+covers**. If any spots would have matched but for this rule, the report counts them just before its
+`Matches:` line, as in `Inside a building, so left out: 2`. A comparison still prints both their shades.
 
 A search needs sun directions and plants, and is refused without them. With no buildings it runs, and
 says before its plan that no spot has any shade. The same goes for each side of a comparison. Both are
@@ -143,9 +149,11 @@ Within those limits:
   building. A spot's shade is the hours of just the blocked directions. Rounding never changes that, for
   any numbers that the tables accept. The build checks one fact for this proof by trying each case: that
   a 32-bit float holds every whole number below 5,300,000.
-- **Matches (1).** A search finds exactly the spots that meet its conditions and suit some plant that
-  was asked for, whatever the order of its tests. Each comes once, with its true shade, and has a row
-  for exactly the plants that suit it.
+- **Matches (1 and 12).** A search finds exactly the spots that meet its conditions, suit some plant
+  that was asked for and aren't inside a building, whatever the order of its tests. Each comes once, with
+  its true shade, and has a row for exactly the plants that suit it. The spots that it sets aside as
+  inside a building are just those that would otherwise have matched, once each. That the report gives
+  their number is only tested.
 - **Order (2).** A plan has every condition that was asked for. Its filters and join are in order of
   estimated cost per spot rejected, and they run in that order. The join costs 1. Shade costs 1 if every
   spot has a result once the sample has been taken, and otherwise 1 plus the mean of the box tests that
@@ -217,5 +225,5 @@ Within those limits:
   test/seasons.sh does that on the campus.
 - Size and threads. test/run.sh searches 50,000 spots, kills one search part of the way through, and
   leaves another no room to save. test/steep.sh searches 10,000 spots twice, and counts the traces.
-  test/campus.sh checks that the campus's day prints just the matches that version 1 printed, on one
-  core and on four.
+  test/campus.sh checks that the campus's day prints just the matches that version 1 printed, less
+  those inside a building, on one core and on four.

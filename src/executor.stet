@@ -15,7 +15,11 @@ pub data Match { spot: SpotId, hours: Hours }
 // How many spots got past each step.
 pub data Passed { filters: Map<Filter, Int> = Map(), join: Int = 0 }
 
-pub data Outcome { matches: List<Match>, passed: Passed }
+pub data Outcome {
+  matches: List<Match>,
+  left_out: List<Match>,  // They'd be matches too, if they weren't inside a building.
+  passed: Passed,
+}
 
 // These spec functions say what a search means, with no order, index or cache.
 pub spec fn meets(filter: Filter, query: Query, spot: Spot, scene: Scene) -> Bool {
@@ -64,6 +68,23 @@ pub spec fn are_right(
     }
 }
 
+// They're the spots that only a building around them keeps from qualifying, once each.
+pub spec fn are_left_out(
+  left_out: [Match],
+  spots: SpotTable,
+  query: Query,
+  plants: [Plant],
+  scene: Scene,
+) -> Bool {
+  ids = left_out.map(it => it.spot)
+  is_rising(ids) and every at: SpotId {
+    ids.has(at)
+      == (at < spots.size
+        and passes_every_test(spots.entry(at), query, plants, scene)
+        and is_inside(spots.entry(at), scene.buildings))
+  }
+}
+
 pub spec fn is_rising(ids: [SpotId]) -> Bool {
   every later in 0..ids.size {
     every earlier in 0..later { ids[earlier] < ids[later] }
@@ -100,6 +121,10 @@ pub fn execute<E>(
     are_right(result.matches, cache.spots, query, index.plants, cache.scene)
   }
 
+  claim if succeeds and (old cache).is_true() {
+    are_left_out(result.left_out, cache.spots, query, index.plants, cache.scene)
+  }
+
   // The steps run in just this order, with the join in its place.
   claim before keep_passing(filter, _, _, _, _) {
     (order.before_join + order.after_join).get(keep_passing.calls.size) == filter
@@ -128,7 +153,32 @@ pub fn execute<E>(
   cache.save_unsaved(save)
 
   proof steps_add_up(order, query, index.plants, cache.scene)
-  Outcome { matches: suited(left, index, cache), passed }
+  inside = take_inside(edit left, cache)
+  Outcome { matches: suited(left, index, cache), left_out: suited(inside, index, cache), passed }
+}
+
+// Removes the spots that are inside a building, and returns them.
+fn take_inside(edit ids: List<SpotId>, cache: Cache) -> List<SpotId> {
+  claim if cache.is_true() {
+    are_kept(result, old ids, at => is_inside(cache.spots.entry(at), cache.scene.buildings))
+      and are_kept(ids, old ids, at => not is_inside(cache.spots.entry(at), cache.scene.buildings))
+  }
+
+  // Only those that get no sun at all can be, and they're usually few.
+  proof indoors.inside_is_dark(cache.scene)
+  all_day = cache.scene.suns.sum(sun => sun.hours.units)
+  var found = copy ids
+  keep(edit found, at => cache.shade_of(at).hours.units == all_day)
+  prove if cache.is_true() {
+    every at in ids {
+      if is_inside(cache.spots.entry(at), cache.scene.buildings) { found.has(at) }
+    }
+  }
+
+  is_flagged = indoors.flags(found, cache.spots, cache.scene.buildings)
+  keep(edit found, at => is_flagged[at])
+  keep(edit ids, at => not is_flagged[at])
+  found
 }
 
 spec fn meets_all(filters: [Filter], query: Query, spot: Spot, scene: Scene) -> Bool {

@@ -12,10 +12,14 @@ pub fn account(answer: Answer, pairs: Size) -> Text {
   """
     Plan, from a sample of {answer.plan.sample_size.with_noun("spot", "spots")}:
     {steps_table(answer)}
-    Matches: {pairs.with_commas()}, at {found.size.with_commas()} of {answer.spots.with_commas()} spots
+    {left_out_line(answer.outcome.left_out.size)}Matches: {pairs.with_commas()}, at {found.size.with_commas()} of {answer.spots.with_commas()} spots
     Shade traced: {answer.traced.with_commas()} ({answer.traced_for_sample.with_commas()} for the sample), which a plain scan would do in {answer.box_tests.with_commas()} box tests
     Shade avoided: {avoided.with_commas()} ({answer.reused.with_commas()} reused, {answer.not_needed.with_commas()} not needed)
     """
+}
+
+fn left_out_line(spots: Size) -> Text {
+  if spots == 0 { "" } else { "Inside a building, so left out: {spots.with_commas()}\n" }
 }
 
 data Step { name: Text, estimate: Estimate, passed: Int }
@@ -50,7 +54,7 @@ fn steps_table(answer: Answer) -> Text {
     "",
     "",
     reached.with_commas(),
-    answer.outcome.matches.size.with_commas(),
+    (answer.outcome.matches.size + answer.outcome.left_out.size).with_commas(),
   ])
   unicode.format_table(rows, [:left, :right, :right, :right, :right, :right])
 }

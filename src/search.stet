@@ -55,10 +55,12 @@ spec fn wanted_plants(site: Site, query: Query) -> [Plant] {
   site.plants.filter(plant => query.plants.is_empty() or query.plants.has(plant.name))
 }
 
-// It has just the spots that qualify, and its index has just the plants that were asked for.
+// It has just the spots that qualify, and apart from them those that would if they were outdoors.
+// Its index has just the plants that were asked for.
 pub spec fn Answer.is_right(self, site: Site, query: Query) -> Bool {
   @index.plants == wanted_plants(site, query)
     and executor.are_right(@outcome.matches, site.spots, query, @index.plants, scene_of(site))
+    and executor.are_left_out(@outcome.left_out, site.spots, query, @index.plants, scene_of(site))
 }
 
 pub fn run<E>(

@@ -47,7 +47,8 @@ done
 # apart from 64 that are in the sample. The rest are traced just once.
 "$PROGRAM" whole search --min-shade 4 > expected 2> first
 "$PROGRAM" whole search --min-shade 4 > again 2> second
-[ "$(wc -l < expected)" -eq 71012 ] || fail "the number of matches has changed"
+[ "$(wc -l < expected)" -eq 67902 ] || fail "the number of matches has changed"
+grep -q '^Inside a building, so left out: 1,357$' first || fail "$(cat first)"
 grep -q '(0 reused, 13,242 not needed)' first || fail "$(cat first)"
 grep -q '^Shade avoided: 50,000 ' second || fail "$(cat second)"
 cmp expected again
