@@ -415,6 +415,20 @@ test "damaged results are traced again" (at: u16, new_byte: u8?) with scenarios 
   })
 }
 
+const survey = "SQLite format 3, with a survey in it\n"
+const not_ours = "db: results.db isn't a file of saved shade: move it or delete it"
+
+test "a search leaves another program's results.db alone, and says to move it" with scenarios {
+  with_store(() => {
+    write_file("db/results.db", survey)
+    expect run_command("db search") == refused(3, not_ours)
+    expect read_file_bytes("db/results.db") == survey.bytes
+
+    io.rename("db/results.db", "survey.db")
+    expect avoided() == reused(0)
+  })
+}
+
 fn put_designs(rows: Str) {
   expect run_command("db put designs -", input: "{design_heading}{rows}") == CommandResult {}
 }
