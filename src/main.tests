@@ -429,6 +429,50 @@ test "a search leaves another program's results.db alone, and says to move it" w
   })
 }
 
+const own_words = "shadeplan results"
+
+fn is_anothers(file: [u8]) -> Bool {
+  not file.starts_with(own_words) and not own_words.bytes.starts_with(file)
+}
+
+table AnyCommand  | arguments: Str              | uses_results_db: Bool {
+  search          | "db search"                 | true
+  search_all_suns | "db search --sun m --sun n" | true
+  compare         | "db compare wing"           | true
+  search_design   | "db search --design wing"   | false
+  search_season   | "db search --sun m"         | false
+  compare_designs | "db compare wing bungalow"  | false
+  compare_season  | "db compare wing --sun m"   | false
+  put             | "db put spots moved.csv"    | false
+  remove          | "db remove spots lawn"      | false
+  list            | "db list spots"             | false
+}
+
+type Letters = Int where 0 <= it <= own_words.size
+
+test "no command changes a results.db that isn't the store's, and only those that need it stop" (
+  command: AnyCommand,
+  letters: Letters,
+  rest: List<u8>,
+) with scenarios {
+  file = concat([own_words[..letters], rest])
+  with_store(() => {
+    // A search that went on would delete this design's results.
+    _ = avoided_by("gone")
+    succeed("db remove designs gone")
+    write_file("db/results.db", file)
+
+    before = whole_disk()
+    result = run_command(command.arguments)
+    if is_anothers(file) { expect read_file_bytes("db/results.db") == file }
+    if is_anothers(file) and command.uses_results_db {
+      expect result == refused(3, not_ours) and whole_disk() == before
+    } else {
+      expect result.exit_code == 0
+    }
+  })
+}
+
 fn put_designs(rows: Str) {
   expect run_command("db put designs -", input: "{design_heading}{rows}") == CommandResult {}
 }
