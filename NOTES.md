@@ -67,6 +67,8 @@ None.
   while one is being saved, so a crash can lose two. Changes and other searches wait for it to finish.
 - Damaged results are dropped, with a notice, and traced again. A damaged site.db stops every command,
   and is never written over.
+- Damage to the first words of results.db can't be told from another program's file, and is treated as
+  one. A design's or a season's file is always taken for the store's own, whatever it holds.
 - A design's row with just some of its six numbers is a bad row. All eight columns have to be there,
   even if every row takes a building away.
 - A design is refused after a search's own refusals, and a comparison checks both of its designs before

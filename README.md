@@ -113,6 +113,10 @@ has its own too: results-suns-HASH.db, or design-HASH-suns-HASH.db, by a hash of
 Those take about 0.7 MB each for 20,000 spots, and are only deleted with their design. A log is safe to
 delete, though a search that's saving to it just then stops with 3.
 
+A results.db that doesn't begin with `shadeplan results`, and isn't empty or those words cut short, is
+taken for another program's and left alone. A search or comparison that would use it exits with 3, after
+any other refusal, and asks you to move it or delete it. Commands that don't use it still work.
+
 Files from earlier versions are still read, with no designs if they had none, and each is converted when
 it's next written. Versions from before designs can't read a site.db that this one wrote.
 
@@ -165,6 +169,9 @@ Within those limits:
   results file is read or deleted: no suns, no plants, an unknown plant, a prefix that no direction
   starts with, and a design that's unknown or takes away a building that isn't there. Those checks refuse
   nothing else. That the message names the right plant, prefix or building is only tested.
+- **Another program's results.db.** After those checks, a search or comparison that would use results.db
+  only goes on if a look at a file's first words passed. That it looks at the right file, and which
+  files pass, are only tested.
 - **Seasons (part of 11).** `--sun` keeps just the directions that start with one of its prefixes, each
   once and with its own hours, and always at least one. A search, and each side of a comparison, is
   right for just those directions. That the output is byte for byte that of a store with no others is

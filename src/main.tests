@@ -182,7 +182,7 @@ test "a search with no buildings runs, and says so before its plan" with scenari
       expect result.stderr.starts_with("{no_buildings}Plan, ")
     }
 
-    write_file("db/results.db", "damaged")
+    write_file("db/results.db", "{own_words}, damaged")
     report = run_command("db search").stderr
     expect report.starts_with("Some saved results") and report.contains("\n{no_buildings}Plan, ")
   })
@@ -403,12 +403,18 @@ test "the results file doesn't grow with spots that keep moving" with scenarios 
   })
 }
 
-test "damaged results are traced again" (at: u16, new_byte: u8?) with scenarios {
+test "damaged results are traced again, if their first words are intact" (at: u16, new_byte: u8?)
+    with scenarios {
   with_store(() => {
     expected = run_command("db search").stdout
-    _ = damage("db/results.db", at, new_byte)
+    file = damage("db/results.db", at, new_byte)
 
     result = run_command("db search")
+    if is_anothers(file) {
+      expect result == refused(3, not_ours) and read_file_bytes("db/results.db") == file
+      return
+    }
+
     expect result.exit_code == 0 and result.stdout == expected
     expect new_byte is none or result.stderr.starts_with("Some saved results were damaged")
     expect avoided() == reused(3)
@@ -470,6 +476,27 @@ test "no command changes a results.db that isn't the store's, and only those tha
     } else {
       expect result.exit_code == 0
     }
+  })
+}
+
+test "a results.db that's empty, or whose first words are cut short, is the store's own"
+    with scenarios {
+  with_store(() => {
+    write_file("db/results.db", own_words[..each(0..=own_words.size)])
+    expect run_command("db search").stderr.starts_with("Some saved results were damaged")
+    expect avoided() == reused(3)
+  })
+}
+
+test "another program's results.db is refused last" with scenarios {
+  (arguments, message) = each(
+    ("search --plant oak", "no plant is named oak"),
+    ("search --sun m --sun n --sun apr", "no sun direction starts with apr"),
+    ("compare pond", "no design is named pond"),
+  )
+  with_store(() => {
+    write_file("db/results.db", survey)
+    expect run_command("db {arguments}") == refused(1, message)
   })
 }
 
@@ -696,7 +723,7 @@ test "each side of a comparison has the notices and report of a search" with sce
   )
   with_store(() => {
     for table in Table.all { succeed("twin put {table} {table}.csv") }
-    for folder in ["db", "twin"] { write_file("{folder}/results.db", "damaged") }
+    for folder in ["db", "twin"] { write_file("{folder}/results.db", "{own_words}, damaged") }
     before = run_command("twin search --min-shade 1{first}").stderr
     after = run_command("twin search --min-shade 1{second}").stderr
     expect run_command("db compare {sides} --min-shade 1").stderr

@@ -115,6 +115,18 @@ pub fn sweep(folder: Path, designs: [Name]) {
   if not unwanted.is_empty() { io.sync(folder) }
 }
 
+// Every version's label starts with these.
+const first_words = "shadeplan results"
+
+// Whether it's some other program's file. A damaged one of ours may be empty, or cut short.
+pub fn is_foreign(path: Path) -> Bool {
+  file = io.open(path) catch io.Error { reason: :missing, .. } { return false }
+
+  var start = List<u8>()
+  file.read_with(max_bytes: first_words.size, piece => start.extend(piece))
+  not first_words.bytes.starts_with(start)
+}
+
 pub fn read(path: Path) -> Found {
   file = io.read(path) catch io.Error { reason: :missing, .. } {
     return Found { saved: none, is_damaged: false, writer: none }

@@ -17,6 +17,7 @@ import ./spots { SpotTable }
 pub table Unusable | message: LogLine {
   missing          | "there's no store here yet: `put` makes one"
   damaged          | "site.db is damaged, or wasn't written by this version"
+  foreign_results  | "results.db isn't a file of saved shade: move it or delete it"
 }
 
 pub fn load_site(folder: Path) -> Site { load(folder, with_designs: true).site }
@@ -92,6 +93,12 @@ spec fn is_checked(site: Site, query: Query) -> Bool {
     and site == in_season(loaded.site, query)
 }
 
+// This side doesn't use results.db, or else that was found not to be another program's.
+spec fn may_use_results(design: Text?) -> Bool {
+  last seasons.choose returned season
+    and (design is not none or season is not none or results_log.is_foreign returned false)
+}
+
 // It's what `search_side` found, given this design's buildings and its results. So it's right if
 // the saved results were true.
 spec fn is_search_of(side: Side, site: Site, design: Text?, query: Query) -> Bool {
@@ -119,10 +126,16 @@ pub fn search_site(folder: Path, query: Query, design: Text? = none) -> Searched
   // A search that's refused never gets as far as any results file, and its own refusals come first.
   claim before seasons.choose(_, _) { search.check returned _ }
   claim before designs.buildings_with(site, _) { is_checked(site, query) }
+  claim before results_log.is_foreign(_) {
+    last load returned loaded
+      and designs.buildings_with(in_season(loaded.site, query), design) returned _
+  }
+
   claim before results_log.sweep(_, kept) {
     last load returned loaded
       and kept == loaded.design_names
       and designs.buildings_with(in_season(loaded.site, query), design) returned _
+      and may_use_results(design)
   }
 
   claim before results_log.read(_) { results_log.sweep returned _ }
@@ -159,6 +172,7 @@ pub fn search_site(folder: Path, query: Query, design: Text? = none) -> Searched
   search.check(site, query)
   season = seasons.choose(edit site.suns, query.sun_prefixes)
   site.buildings = designs.buildings_with(site, design)
+  check_results_file(folder, design, season)
   results_log.sweep(folder, design_names)
   side = search_side(folder, design, season, site, query)
   Searched { spots: site.spots, side }
@@ -175,11 +189,18 @@ pub fn compare_sides(folder: Path, query: Query, first: Text?, second: Text) -> 
   // Both designs are checked, after the search and before any results file is touched.
   claim before seasons.choose(_, _) { search.check returned _ }
   claim before designs.buildings_with(site, _) { is_checked(site, query) }
+  claim before results_log.is_foreign(_) {
+    last load returned loaded
+      and designs.buildings_with(in_season(loaded.site, query), first) returned _
+      and designs.buildings_with(in_season(loaded.site, query), second) returned _
+  }
+
   claim before results_log.sweep(_, kept) {
     last load returned loaded
       and kept == loaded.design_names
       and designs.buildings_with(in_season(loaded.site, query), first) returned _
       and designs.buildings_with(in_season(loaded.site, query), second) returned _
+      and may_use_results(first)
   }
 
   claim before results_log.read(_) { results_log.sweep returned _ }
@@ -201,6 +222,7 @@ pub fn compare_sides(folder: Path, query: Query, first: Text?, second: Text) -> 
   season = seasons.choose(edit site.suns, query.sun_prefixes)
   first_buildings = designs.buildings_with(site, first)
   second_buildings = designs.buildings_with(site, second)
+  check_results_file(folder, first, season)
   results_log.sweep(folder, design_names)
 
   site.buildings = first_buildings
@@ -208,6 +230,14 @@ pub fn compare_sides(folder: Path, query: Query, first: Text?, second: Text) -> 
   site.buildings = second_buildings
   after = search_side(folder, second, season, site, query)
   Compared { spots: site.spots, before, after }
+}
+
+// The other results files have a hash in their names, so only results.db can be another program's.
+fn check_results_file(folder: Path, design: Text?, season: Season?) {
+  if design is not none or season is not none { return }
+  if results_log.is_foreign(results_log.path_of(folder, design, season)) {
+    fail Unusable.foreign_results
+  }
 }
 
 // `site` has the design's buildings and the season's suns already. The caller holds the lock.
