@@ -168,6 +168,16 @@ test "each option narrows the search" with scenarios {
   })
 }
 
+test "a line break at the end of a soil doesn't cost a match" with scenarios {
+  with_store(() => {
+    spot = "name,x,y,z,soil,slope\nbog,5,15,0,\"peat\n\",1\n"
+    plant = "name,soils,max_slope,min_shade,max_shade\nmoss,\"peat\n\",30,0,12\n"
+    expect run_command("db put spots -", input: spot) == CommandResult {}
+    expect run_command("db put plants -", input: plant) == CommandResult {}
+    expect run_command("db search --plant moss").stdout == "{heading}bog,moss,peat,1,4\n"
+  })
+}
+
 const no_buildings = "There are no buildings, so no spot has any shade.\n"
 
 test "a search with no buildings runs, and says so before its plan" with scenarios {
