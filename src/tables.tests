@@ -1,3 +1,5 @@
+import ./untidy { Blank, Untidiness, tidy_file, untidy_file }
+
 const header = "name,x,y,z,soil,slope\n"
 
 fn site_with(table: Table, text: Str) -> Site {
@@ -62,6 +64,19 @@ test "a plant's soils share one cell" {
   expect site.plants[0].soils.names == ["clay", "loam"]
   expect as_csv(site, :plants)
     == "name,soils,max_slope,min_shade,max_shade\nfern,clay;loam,30.000,4.000,12.000\n"
+}
+
+test "an untidy file stores just what the tidy one does" (changes: List<Untidiness>) {
+  table = each(Table.all)
+  tidy = tidy_file(table)
+  expect site_with(table, untidy_file(tidy, changes)) == site_with(table, tidy)
+}
+
+test "blanks in the middle of a name or a soil are kept" {
+  text = "a{each(Blank.all).text}b"
+  spot = site_with(:spots, "{header}\"{text}\",0,0,0,\"{text}\",1\n").spots.spot(0)
+  plants = site_with(:plants, "name,soils,max_slope,min_shade,max_shade\nc,\"{text}\",1,1,1\n")
+  expect spot.name == text and spot.soil == text and plants.plants[0].soils.names == [text]
 }
 
 test "a bad spot is refused, with the reason" {
