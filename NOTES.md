@@ -36,8 +36,12 @@ None.
 - The join is on soil and slope. A plant's range of shade needs both the join and the shade, so it
   isn't an independent filter, and is tested last. A spot that no plant suits isn't a match.
 - Names and soils are compared exactly, case included. Rows and matches are sorted by name, bytewise.
-- A file's columns may be in any order. Other columns, blank rows, and the spaces and tabs around a cell
-  are ignored. A limit that's given twice takes its last value.
+- A file's columns may be in any order. Other columns and blank rows are ignored. So are spaces, tabs,
+  line breaks and form feeds at either end of a cell's text, the header's too, or around each of a
+  plant's soils. Those in the middle are kept.
+- A row that an earlier version stored with those around a cell keeps them until it's put again. If
+  they're around its name, a row that's put with the bare name replaces it, and `remove` needs them.
+- A limit that's given twice takes its last value.
 - A file with a bad or repeated row changes nothing, and nor does a `remove` with an unknown name.
 - A search is refused if there are no sun directions, if there are no plants, if `--plant` names no
   stored plant, or if no direction starts with one of the `--sun` prefixes. The first of those that

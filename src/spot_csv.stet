@@ -1,5 +1,5 @@
 // Reads spots from CSV of the usual shape: the columns in order, and no quotes, padding or blank
-// lines. Any other file, valid or not, is left to the csv library, which also words the errors.
+// lines. Any other file, valid or not, is left to tidy_csv.stet, which also finds the errors.
 import ./geometry { Coordinate, Meters, Point }
 import ./site { Slope }
 import ./spots { SpotRow }
@@ -50,7 +50,7 @@ inline fn Scanner.word(edit self) -> Str? {
   start = @at
   @at += @text.bytes[start..].find_in_or_end(ends_word)
   word = @text[start..@at]
-  if word.is_empty() or word[0] == ' ' or word[word.size - 1] == ' ' { return none }
+  if word.is_empty() or word.trim().size < word.size { return none }
   if @passes(',') { word } else { none }
 }
 

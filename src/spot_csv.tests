@@ -1,10 +1,10 @@
-import csv
 import ./site { Spot }
+import ./tidy_csv
 
-// Returns false if the text was left to the library.
+// Returns false if the text was left to the general reader.
 fn is_read_alike(text: Str) -> Bool {
   rows = parse(text) else return false
-  plain = csv.decode<Spot>(text, ',', csv.RecordOptions { trim_cells: true })
+  plain = tidy_csv.decode<Spot>(text)
   expect rows == plain.map(spot => SpotRow.of(spot))
   true
 }
@@ -15,7 +15,7 @@ test "a file of the usual shape is read, with or without its last line end" {
   expect is_read_alike(each(sample, sample.trim_end(), heading))
 }
 
-test "after any one edit, a file is read as the library reads it, or not at all" {
+test "after any one edit, a file is read as the general reader reads it, or not at all" {
   edits = [
     "",
     " ",
@@ -25,6 +25,8 @@ test "after any one edit, a file is read as the library reads it, or not at all"
     ";",
     "\r",
     "\n",
+    "\u{b}",
+    "\u{c}",
     "-",
     "+",
     ".",

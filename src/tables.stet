@@ -4,6 +4,7 @@ import ./designs { Design, DesignRow }
 import ./site { Building, Plant, Site, Spot, Sun }
 import ./spot_csv
 import ./spots { SpotRow, SpotTable }
+import ./tidy_csv { decode }
 
 pub type Table = spots | buildings | suns | plants | designs
 
@@ -92,7 +93,7 @@ fn remove_known_spots(table: SpotTable, names: Set<Text>) -> SpotTable? {
   if kept.size == table.size - names.size { SpotTable.of_rows(kept) } else { none }
 }
 
-// Returns none if the file is unusual or repeats a name.
+// Returns none if the file or a stored name is unusual, or the file repeats a name.
 fn put_usual_spots(table: SpotTable, text: Str) -> SpotTable? {
   var rows = try spot_csv.parse(text)
   rows.sort_by(row => row.name)
@@ -105,6 +106,8 @@ fn put_usual_spots(table: SpotTable, text: Str) -> SpotTable? {
   var merged = List<SpotRow>(), next: Size = 0
   for at in 0..table.size {
     kept = table.row(at)
+    if kept.name.trim().size < kept.name.size { return none }
+
     while next < rows.size and rows[next].name <= kept.name {
       merged.push(rows[next])
       next += 1
@@ -128,7 +131,12 @@ fn changed_by<T: Row + Owned + Copy, E>(
 ) -> List<T> {
   var by_name = Map.of(rows, row => (row.key(), row))
   match change {
-    :put(text) => for name, row in read_rows(text) { by_name[name] = row }
+    :put(text) => {
+      // An earlier version may have stored a name with a line break around it.
+      new_rows = read_rows(text)
+      by_name.retain((name, _) => not new_rows.has(name.trim()))
+      for name, row in new_rows { by_name[name] = row }
+    }
     :replace(text) => by_name = read_rows(text)
     :remove(names) => for name in Set.of(names) {
       if by_name.swap_remove(name) is none { fail BadRow.missing(name) }
@@ -163,10 +171,6 @@ fn parse_designs(text: Str) -> Map<Text, Design> {
   }
 
   by_name
-}
-
-fn decode<T: Csv + Owned>(text: Str) -> List<T> {
-  csv.decode<T>(text, ',', csv.RecordOptions { trim_cells: true })
 }
 
 pub fn as_csv(site: Site, table: Table) -> Text {

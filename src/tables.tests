@@ -79,6 +79,26 @@ test "blanks in the middle of a name or a soil are kept" {
   expect spot.name == text and spot.soil == text and plants.plants[0].soils.names == [text]
 }
 
+test "a row that was stored with a line break keeps it, until the row is put again" {
+  var site = Site {
+    spots: SpotTable.of([Spot { name: "bog\n", x: 0, y: 0, z: 0, soil: "peat\n", slope: 1 }]),
+  }
+
+  apply(edit site, :spots, :put("{header}lawn,0,0,0,loam,1\n"))
+  expect soils(site) == "bog\n:peat\n lawn:loam"
+
+  row = each("\"bog\n\",0,0,0,\"peat\n\",1", "bog,0,0,0,peat,1")
+  apply(edit site, :spots, :put("{header}{row}\n"))
+  expect soils(site) == "bog:peat lawn:loam"
+}
+
+test "a file's first mistake is reported, with the file's own line number" {
+  rows = "{header}\"\na\n\",0,0,0,\"wet\nclay\",1\n\n"
+  expect refusal(:spots, "{rows}b,0,0,0,loam,-1\nc\"\n") == "slope: can't be negative, on line 7"
+  expect refusal(:spots, "{rows}c\"\nb,0,0,0,loam,-1\n")
+    .starts_with("an unquoted cell contains a quote, on line 7")
+}
+
 test "a bad spot is refused, with the reason" {
   (rows, reason) = each(
     ("a,0,0,0,loam,1\na,1,1,1,clay,1", "two rows are named a"),

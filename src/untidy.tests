@@ -9,7 +9,7 @@ pub table tidy_file(table: Table) -> Str {
   :designs   => "name,building,min_x,min_y,min_z,max_x,max_y,max_z\na b,c,0,1,2,3,4,5\nd,e,,,,,,\n"
 }
 
-pub table Blank | text: Str {
+pub table Blank   | text: Str {
   space           | " "
   tab             | "\t"
   line_feed       | "\n"
