@@ -228,6 +228,25 @@ test "a search that makes no sense is refused" with scenarios {
   })
 }
 
+test "the first soil that no spot has is refused, even if the others match" with scenarios {
+  (arguments, message) = each(
+    ("compare wing --soil Loam", "no spot has the soil Loam"),
+    ("search --soil clay --soil sand --soil peat", "no spot has the soil sand"),
+    ("search --soil 'clay;loam'", "no spot has the soil \"clay;loam\""),
+    ("search --soil peat --plant oak", "no plant is named oak"),
+    ("search --design pond --sun z --soil peat", "no spot has the soil peat"),
+    ("compare wing --sun z --soil loam --soil Peat --soil clay", "no spot has the soil Peat"),
+  )
+  with_store(() => {
+    // A search that went on would delete this design's results.
+    _ = avoided_by("gone")
+    succeed("db remove designs gone")
+    before = whole_disk()
+    expect run_command("db {arguments}") == refused(1, message)
+    expect whole_disk() == before
+  })
+}
+
 test "each refusal has its message and exit code" with scenarios {
   with_store(() => {
     expect run_command("db remove spots pond") == refused(1, "spots: no row is named pond")
