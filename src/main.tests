@@ -1,6 +1,6 @@
 // These tests run the real main on a simulated machine.
 import file_details
-import ./samples { SmallBuilding, SmallPlant, SmallSite, SmallSpot, SmallSun, Small }
+import ./samples { SmallBuilding, SmallPlant, SmallSite, SmallSpot, SmallSun, Small, SoilKind }
 import ./site { Site, Spot }
 import server/scenarios {
   CommandResult, check_all_or_nothing, check_concurrent, power_loss, read_file_bytes, run_command,
@@ -244,6 +244,26 @@ test "the first soil that no spot has is refused, even if the others match" with
     before = whole_disk()
     expect run_command("db {arguments}") == refused(1, message)
     expect whole_disk() == before
+  })
+}
+
+test "a soil is refused just if there are spots, and none that's left has it" (
+  removed: [Bool; 4],
+  asked: List<SoilKind>,
+) with scenarios {
+  with_store(() => {
+    var soils = List<Text>()
+    for at, line in spots.lines()[1..] {
+      cells = line.split(',').list()
+      if removed[at] { succeed("db remove spots {cells[0]}") } else { soils.push(cells[4]) }
+    }
+
+    result = run_command("db search{asked.map(it => " --soil {it}").join("")}")
+    if not soils.is_empty() and asked.first_where(it => not soils.has(it.name)) is some(slip) {
+      expect result == refused(1, "no spot has the soil {slip}")
+    } else {
+      expect result.exit_code == 0
+    }
   })
 }
 
@@ -1339,7 +1359,7 @@ fn small_garden() -> SmallSite {
     ],
     suns: List.filled_by(3, at => SmallSun { x: at - 1, y: 0, is_high: true, hours: at + 1 }),
     plants: List.filled_by(3, at => SmallPlant {
-      soils: samples.SoilKind.all[at / 2..],
+      soils: SoilKind.all[at / 2..],
       max_slope: at + 1,
       min_shade: at,
       range: 1,

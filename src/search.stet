@@ -27,9 +27,7 @@ pub fn check(site: Site, query: Query) {
   } else if site.plants.is_empty() {
     fails Refusal(:no_plants)
   } else {
-    succeeds == every name in query.plants {
-      any it in site.plants { it.name == name }
-    }
+    succeeds == (are_plants_known(site, query) and are_soils_known(site, query))
   }
 
   if site.suns.is_empty() { fail Refusal.no_suns }
@@ -37,6 +35,16 @@ pub fn check(site: Site, query: Query) {
   for name in query.plants {
     if not site.plants.any(plant => plant.name == name) { fail Refusal.unknown_plant(name) }
   }
+}
+
+spec fn are_plants_known(site: Site, query: Query) -> Bool {
+  every name in query.plants {
+    any it in site.plants { it.name == name }
+  }
+}
+
+spec fn are_soils_known(site: Site, query: Query) -> Bool {
+  site.spots.size == 0 or every soil in query.soils { site.spots.soils.any(it => it == soil) }
 }
 
 pub data Answer {
