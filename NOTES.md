@@ -44,9 +44,9 @@ None.
 - A limit that's given twice takes its last value.
 - A file with a bad or repeated row changes nothing, and nor does a `remove` with an unknown name.
 - A search is refused if there are no sun directions, if there are no plants, if `--plant` names no
-  stored plant, or if no direction starts with one of the `--sun` prefixes. The first of those that
-  applies gives the message, which names the first such plant or prefix that was given. An unknown
-  `--soil` just matches nothing.
+  stored plant, if there are spots and none has one of the `--soil` soils, or if no direction starts with
+  one of the `--sun` prefixes. The first of those that applies gives the message, which names the first
+  such plant, soil or prefix that was given.
 - A search with no buildings runs, and says so just before its plan, after any notice of damage. Having
   no spots brings no refusal or notice of its own.
 - A store that can't be written can't be searched, even if every result is saved.

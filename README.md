@@ -88,7 +88,8 @@ covers**. If any spots would have matched but for this rule, the report counts t
 
 A search needs sun directions and plants, and is refused without them. With no buildings it runs, and
 says before its plan that no spot has any shade. The same goes for each side of a comparison. Both are
-also refused if a design is unknown, or takes away a building that the site doesn't have.
+also refused if a design is unknown, or takes away a building that the site doesn't have. So is a
+`--plant` that isn't stored, and a `--soil` that no spot has, unless there are no spots at all.
 
 The tool exits with 1 for a bad row, or a search or comparison that the tables can't answer, 2 for a
 wrong command line or an unreadable input, and 3 if the store or the output can't be used.
@@ -166,9 +167,11 @@ Within those limits:
 - **Repeats (part of 8).** Once the sample has its results, saving more doesn't change shade's cost while
   any spot has none. That a repeated search therefore traces nothing is only tested.
 - **Refusals.** A search or a comparison is refused for the first of these that applies, before any
-  results file is read or deleted: no suns, no plants, an unknown plant, a prefix that no direction
-  starts with, and a design that's unknown or takes away a building that isn't there. Those checks refuse
-  nothing else. That the message names the right plant, prefix or building is only tested.
+  results file is read or deleted: no suns, no plants, an unknown plant, a soil that isn't in the list
+  that's kept with the spots (if there are any spots), a prefix that no direction starts with, and a
+  design that's unknown or takes away a building that isn't there. Those checks refuse nothing else. That
+  list has every spot's soil. That it has no others is only tested, and so is that the message names the
+  right plant, soil, prefix or building.
 - **Another program's results.db.** After those checks, a search or comparison that would use results.db
   only goes on if a look at a file's first words passed. That it looks at the right file, and which
   files pass, are only tested.

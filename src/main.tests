@@ -157,11 +157,15 @@ test "a garden is searched as its tables are put, one at a time" with scenarios 
 
 test "each option narrows the search" with scenarios {
   (options, rows) = each(
-    ("--soil clay --soil peat", "north,fern,clay,5,4\n"),
+    ("--soil clay", "north,fern,clay,5,4\n"),
+    (
+      "--soil clay --soil loam --min-shade 1 --plant fern",
+      "north,fern,clay,5,4\nwest,fern,loam,10,2.5\n",
+    ),
     ("--min-slope 10 --plant fern", "west,fern,loam,10,2.5\n"),
     ("--max-shade 2.499", "lawn,thyme,loam,0,0\n"),
     ("--plant thyme", "lawn,thyme,loam,0,0\nwest,thyme,loam,10,2.5\n"),
-    ("--soil peat", ""),
+    ("--soil clay --min-slope 6", ""),
   )
   with_store(() => {
     expect run_command("db search {options}").stdout == "{heading}{rows}"
@@ -233,6 +237,7 @@ test "the first soil that no spot has is refused, even if the others match" with
     ("compare wing --soil Loam", "no spot has the soil Loam"),
     ("search --soil clay --soil sand --soil peat", "no spot has the soil sand"),
     ("search --soil 'clay;loam'", "no spot has the soil \"clay;loam\""),
+    ("search --soil ''", "no spot has the soil \"\""),
     ("search --soil peat --plant oak", "no plant is named oak"),
     ("search --design pond --sun z --soil peat", "no spot has the soil peat"),
     ("compare wing --sun z --soil loam --soil Peat --soil clay", "no spot has the soil Peat"),
@@ -540,6 +545,7 @@ test "a results.db that's empty, or whose first words are cut short, is the stor
 test "another program's results.db is refused last" with scenarios {
   (arguments, message) = each(
     ("search --plant oak", "no plant is named oak"),
+    ("search --soil peat", "no spot has the soil peat"),
     ("search --sun m --sun n --sun apr", "no sun direction starts with apr"),
     ("compare pond", "no design is named pond"),
   )

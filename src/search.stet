@@ -7,7 +7,7 @@ import ./query { Query }
 import ./shade { scene_of }
 import ./site { Plant, Site }
 
-pub type Refusal = no_suns | no_plants | unknown_plant(name: Text)
+pub type Refusal = no_suns | no_plants | unknown_plant(name: Text) | unknown_soil(soil: Text)
 
 pub Refusal is Shown {
   fn text(self) -> LogLine {
@@ -15,6 +15,7 @@ pub Refusal is Shown {
       :no_suns => "there are no sun directions, so shade can't be worked out"
       :no_plants => "there are no plants, so nothing can match"
       :unknown_plant(name) => "no plant is named {name}"
+      :unknown_soil(soil) => "no spot has the soil {soil}"
     }
   }
 }
@@ -26,14 +27,23 @@ pub fn check(site: Site, query: Query) {
     fails Refusal(:no_suns)
   } else if site.plants.is_empty() {
     fails Refusal(:no_plants)
+  } else if not are_plants_known(site, query) {
+    fails Refusal(:unknown_plant(_))
+  } else if not are_soils_known(site, query) {
+    fails Refusal(:unknown_soil(_))
   } else {
-    succeeds == (are_plants_known(site, query) and are_soils_known(site, query))
+    succeeds
   }
 
   if site.suns.is_empty() { fail Refusal.no_suns }
   if site.plants.is_empty() { fail Refusal.no_plants }
   for name in query.plants {
     if not site.plants.any(plant => plant.name == name) { fail Refusal.unknown_plant(name) }
+  }
+
+  if site.spots.size == 0 { return }
+  for soil in query.soils {
+    if not site.spots.soils.any(it => it == soil) { fail Refusal.unknown_soil(soil) }
   }
 }
 

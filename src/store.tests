@@ -27,7 +27,7 @@ fn garden() -> Site {
 // Makes a store whose results file is ready to be added to, and has no results yet.
 fn make_store() {
   change_site("db", may_create: true, (edit site) => site = garden())
-  _ = search_site("db", Query { soils: ["peat"] })
+  _ = search_site("db", Query { min_slope: 1 })
 }
 
 fn search_rightly() -> Side {
@@ -47,7 +47,7 @@ fn expect_all_saved() {
 // a write, and a sync.
 fn changes_to_open() -> Int {
   before = Disk.changes_tried
-  _ = search_site("db", Query { soils: ["peat"] })
+  _ = search_site("db", Query { min_slope: 1 })
   Disk.changes_tried - before
 }
 
