@@ -906,6 +906,33 @@ test "the report counts the spots that only a building kept from matching" with 
   })
 }
 
+// That garden's tables, as the ticket wrote them.
+const untidy_tables: List<(Table, Str)> = [
+  (
+    :spots,
+    ",,,,,\nname,x,y,z,soil,slope\n \narbor,-10,7,0,loam,2\n\"bed\" ,0,7,0, \"loam\",2\n, , , , ,\nbog,0,9,0,\"peat\n\",1\n,,\nedge,0,8,0,loam,2\nroof,0,7,3,loam,2\nvault,0,-1.5,0,loam,2\n",
+  ),
+  (:suns, "\t\nname,x,y,z,hours\na,0.5,-1,1,2\nb,0.2,-1,1,2\nc,-0.2,-1,1,2\nd,-0.5,-1,1,1.5\n"),
+  (
+    :buildings,
+    "note,name,min_x,min_y,min_z,max_x,max_y,max_z,note\nbrick,wall,-20,-2,0,20,-1,5, \"old, listed\"\n",
+  ),
+  (
+    :plants,
+    "name,soils,max_slope,min_shade,max_shade\nfern,loam,30,6,12\n\"moss\r\n\",\"peat\n\",30,4,12\nthyme,loam,40,0,3.5\n",
+  ),
+]
+
+test "a file isn't refused for its blank rows, padding or unused columns" with scenarios {
+  (table, input) = each(untidy_tables)
+  scenarios.run(main, autostart: false, () => {
+    put_shed_garden()
+    before = whole_disk()
+    expect run_command("garden put {table} - --replace", input: input) == CommandResult {}
+    expect whole_disk() == before
+  })
+}
+
 // The tables of the ticket that asked for `--sun`.
 fn with_seasons(scene: fn()) {
   scenarios.run(main, autostart: false, () => {
