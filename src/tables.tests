@@ -72,6 +72,29 @@ test "an untidy file stores just what the tidy one does" (changes: List<Untidine
   expect site_with(table, untidy_file(tidy, changes)) == site_with(table, tidy)
 }
 
+test "a mistake below an untidy file is still refused, with its own line number" (
+  changes: List<Untidiness>,
+) {
+  table = each(Table.all)
+  (row, reason) = each(
+    ("a\"b", "an unquoted cell contains a quote"),
+    ("a \"b\"", "an unquoted cell contains a quote"),
+    ("\"a\" b", "there's text after a cell's closing quote"),
+    (" ,a", "a row has a different number of cells than the header"),
+  )
+  file = untidy_file(tidy_file(table), changes)
+  (message, _) = refusal(table, "{file}{row}\n").cut_text(" (")
+  expect message == "{reason}, on line {file.count("\n") + 1}"
+}
+
+test "so is a repeated column that the table uses" (changes: List<Untidiness>, column: u8) {
+  table = each(Table.all)
+  names = tidy_file(table).lines()[0]
+  repeated = names.split(',').list()[Int(column) % (names.count(",") + 1)]
+  expect refusal(table, untidy_file("{names},{repeated}", changes))
+    .starts_with("two columns have the same name, on line ")
+}
+
 test "blanks in the middle of a name or a soil are kept" {
   text = "a{each(Blank.all).text}b"
   spot = site_with(:spots, "{header}\"{text}\",0,0,0,\"{text}\",1\n").spots.spot(0)
