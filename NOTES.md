@@ -25,6 +25,7 @@ None.
 11. With `--sun`, standard output is exactly what I'd get without it from a store that had only the
     chosen sun directions.
 12. No spot inside a building is ever a match, as the buildings stand for that search or side.
+13. Blank rows, padding and unused columns never change what's stored.
 
 ## Other rules
 - A ray that only touches a building is blocked, so no light slips between two that share a wall. A
@@ -36,11 +37,10 @@ None.
 - The join is on soil and slope. A plant's range of shade needs both the join and the shade, so it
   isn't an independent filter, and is tested last. A spot that no plant suits isn't a match.
 - Names and soils are compared exactly, case included. Rows and matches are sorted by name, bytewise.
-- A file's columns may be in any order. Other columns and blank rows are ignored. So are spaces, tabs,
-  line breaks and form feeds at either end of a cell's text, the header's too, or around each of a
-  plant's soils. Those in the middle are kept.
-- A row that an earlier version stored with those around a cell keeps them until it's put again. If
-  they're around its name, a row that's put with the bare name replaces it, and `remove` needs them.
+- A header's cells are trimmed like any others, so `name, name` repeats a column.
+- A row that an earlier version stored with a line break or a form feed around a cell keeps it until the
+  row is put again. If it's around the name, a row that's put with the bare name replaces that one, but
+  `remove` needs the name as it's stored.
 - A limit that's given twice takes its last value.
 - A file with a bad or repeated row changes nothing, and nor does a `remove` with an unknown name.
 - A search is refused if there are no sun directions, if there are no plants, if `--plant` names no

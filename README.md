@@ -105,6 +105,14 @@ wrong command line or an unreadable input, and 3 if the store or the output can'
 A design is all the rows with one name, and is put, replaced and removed whole. It holds only
 differences, so it follows later changes to the site.
 
+A file's columns may be in any order. These are ignored, in every table:
+
+- Columns that the table doesn't use, even two with one name. One that it uses can't be repeated.
+- A row whose cells are all blank, however many it has, above or below the header.
+- Spaces, tabs, line breaks and form feeds at either end of a cell's text, or around each of a plant's
+  soils. Those in the middle are kept.
+- Spaces and tabs outside a cell's quotes. A stray quote is refused.
+
 Numbers have up to 3 decimal places, or 6 in a sun's vector.
 
 A store's files are checksummed. site.db has the tables, and is replaced whole by each change.
@@ -227,6 +235,8 @@ Within those limits:
   cost. That a spot which is rejected before its shade is needed isn't traced.
 - Reading CSV and options, what `put` and `remove` do to a table's rows, sorting by name, and the
   report. Whole runs with random edits are compared with a slow model that saves nothing.
+- That blank rows, padding and unused columns never change what's stored (13). Each table is put from
+  files that have those added at random.
 - Which edits a design's results survive, and that a removed design's are deleted. Comparisons after
   random edits are checked against a slow model that really makes each side's changes, and so is that
   they cost the site no match or result (10). test/designs.sh does that on the campus, with two stores.

@@ -21,9 +21,16 @@ pub table Blank   | text: Str {
 pub data Place { row: u8, column: u8 }
 
 // Only these may be outside a cell's quotes.
-pub table Gap | text: Str { space | " "; tab | "\t" }
+pub table Gap | text: Str {
+  space       | " "
+  tab         | "\t"
+}
 
-pub table Unused | heading: Str { note | "note"; capital | "Name"; nameless | "" }
+pub table Unused | heading: Str {
+  note           | "note"
+  capital        | "Name"
+  nameless       | ""
+}
 
 pub data BlankCell { blanks: List<Blank>, is_quoted: Bool }
 
@@ -67,7 +74,11 @@ fn Sheet.apply(edit self, change: Untidiness) {
     :gap_before(place, gap) => @cell(place).before.add(gap.text)
     :gap_after(place, gap) => @cell(place).after.add(gap.text)
     :blank_row(above, cells) => {
-      row = cells.map(it => Cell { text: it.blanks.map(blank => blank.text).join(""), is_quoted: it.is_quoted })
+      row = cells.map(it => Cell {
+        text: it.blanks.map(blank => blank.text).join(""),
+        is_quoted: it.is_quoted,
+      })
+
       @blank_lines[Int(above) % @blank_lines.size].add(line_of(row))
     }
     :unused_column(at, unused) => for number, edit row in @rows {
