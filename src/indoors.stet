@@ -1,7 +1,7 @@
 // Nothing can be planted inside a building.
 import ./geometry { Block, Point }
-import ./shade { Scene, blocks, true_shade }
-import ./site { Building, Spot, Sun }
+import ./shade { Scene, true_shade }
+import ./site { Building, Spot }
 import ./spots { SpotId, SpotTable }
 import ./tracer { tile_size }
 
@@ -75,9 +75,7 @@ fn bounds(ids: [SpotId], spots: SpotTable) -> (Point, Point) {
   claim every at in ids { is_between(spots.entry(at), result.0, result.1) }
 
   var low = spots.position(ids[0]), high = low
-  for done, at in ids {
-    invariant every it in ids[..done] { is_between(spots.entry(it), low, high) }
-
+  for at in ids {
     Point { x, y, z } = spots.position(at)
     low = Point { x: min(low.x, x), y: min(low.y, y), z: min(low.z, z) }
     high = Point { x: max(high.x, x), y: max(high.y, y), z: max(high.z, z) }

@@ -256,7 +256,6 @@ inline fn Printer.write_between(self, it: Match, edit out: List<u8>) -> (Size, S
     put_all(edit out, line_end, cell(name))
   }
 
-  prove out[..name_end] == row_end(spot, it.hours) + cell_of(spot.name)
   out[name_end] = ','
   (line_end, name_end + 1)
 }

@@ -430,6 +430,7 @@ simd fn find_blockers(
         mark_spots(spots, spot_gaps, rise_x, rise_y, number, edit blockers)
         proof try_box(blockers, before, all_gaps, buildings, tile, fan, group, box)
       } else {
+        // A spare lane has no building of its own.
         proof skip_boxes(blockers, all_gaps, buildings, tile, fan, group, box, box + 1)
       }
     }

@@ -108,7 +108,6 @@ proof fn heights_keep_order(
   conversion_keeps_order(a * b_speed, b * a_speed)
   height_range(low, a, a_speed, up)
   height_range(high, b, b_speed, up)
-  prove F64(a) * rise(a_speed, up) <= F64(b) * rise(b_speed, up) * 1.00000001
 }
 
 // One of the comparisons that the rough test makes, of where it enters `a` and leaves `b`.
@@ -161,7 +160,7 @@ proof fn agrees_with_overlap(gap: Gap, x: Axis, y: Axis, z: Axis) {
   claim if gap.surely_blocks(rise_x, rise_y) { all_overlap(x, y, z) }
 
   up = z.speed
-  product_is_height(gap.near_x, x.near, x.speed, up)
+  product_is_height(gap.near_x, x.near, x.speed, up)  // Where the ray enters, and then leaves.
   product_is_height(gap.far_x, x.far, x.speed, up)
   product_is_height(gap.near_y, y.near, y.speed, up)
   product_is_height(gap.far_y, y.far, y.speed, up)  // All six faces get a height.

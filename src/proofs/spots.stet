@@ -149,13 +149,6 @@ proof fn reads_own_bytes(a: [u8], b: [u8], place: Int, width: Width) {
   require 0 <= place, place + word_size <= a.size, place + word_size <= b.size
   require every at in place..place + width { a[at] == b[at] }
   claim a.load_le64(place) & mask_of(width) == b.load_le64(place) & mask_of(width)
-
-  low_bytes_decide(a.load_le64(place), b.load_le64(place), width)
-}
-
-proof fn low_bytes_decide(a: u64, b: u64, width: Width) {
-  require every at in 0..word_size { at >= width or byte_of(a, at) == byte_of(b, at) }
-  claim a & mask_of(width) == b & mask_of(width)
 }
 
 proof fn later_bytes_dont_matter(column: Column, numbers: [Int], a: [u8], b: [u8], kept: Int) {

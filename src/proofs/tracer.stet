@@ -191,11 +191,6 @@ proof fn side_is_close(side: Side, at: Int, from: Int, near: F32, far: F32, low:
   face_is_close(side, at, from, far, to_far(side.sign, side.corner, low, high))
 }
 
-proof fn sign_is_kept(rounded: F32, exact: Int) {
-  require rough.is_close(rounded, exact)
-  claim if exact <= 0 { rounded <= 0.0 } else { rounded >= 0.5 }
-}
-
 proof fn gap_is_close(tile: Tile, at: Int, box: Gap, it: Building) {
   require tile.is_sound(), tile.measures(box, it), 0 <= at < tile.points.size, at < tile_size
 
@@ -207,7 +202,6 @@ proof fn gap_is_close(tile: Tile, at: Int, box: Gap, it: Building) {
   side_is_close(tile.x, at, spot.x.units, box.near_x, box.far_x, it.min_x.units, it.max_x.units)
   side_is_close(tile.y, at, spot.y.units, box.near_y, box.far_y, it.min_y.units, it.max_y.units)
   side_is_close(tile.z, at, spot.z.units, box.near_z, box.far_z, it.min_z.units, it.max_z.units)
-  sign_is_kept(box.near_z - tile.z.offsets[at], it.min_z.units - spot.z.units)
 }
 
 // A building that blocks a ray gets past all three tests, and one that's sure to really does.
@@ -461,8 +455,8 @@ proof fn add_all(shades: [Shade], first: [Shade], suns: [Sun], points: [Point], 
 
   // The fans have the suns in another order, which doesn't change a sum.
   prove every at, spot in points { shades[at].is_for(spot, scene) } by {
-    permutation_sum(suns, scene.suns, sun => hours_lost(sun, spot, scene.buildings))
-    permutation_sum(suns, scene.suns, sun => boxes_tried(sun, spot, scene.buildings))
+    permutation_sum(suns, scene.suns, sun => hours_lost(sun, spot, scene.buildings))   // Its hours.
+    permutation_sum(suns, scene.suns, sun => boxes_tried(sun, spot, scene.buildings))  // Its cost.
   }
 }
 
