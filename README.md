@@ -162,7 +162,7 @@ Within those limits:
   building. A spot's shade is the hours of just the blocked directions. Rounding never changes that, for
   any numbers that the tables accept. The build checks one fact for this proof by trying each case: that
   a 32-bit float holds every whole number below 5,300,000.
-- **Matches (1 and 12).** A search finds exactly the spots that meet its conditions, suit some plant
+- **Matches (1).** A search finds exactly the spots that meet its conditions, suit some plant
   that was asked for and aren't inside a building, whatever the order of its tests. Each comes once, with
   its true shade, and has a row for exactly the plants that suit it. The spots that it sets aside as
   inside a building are just those that would otherwise have matched, once each. That the report gives
@@ -235,7 +235,7 @@ Within those limits:
   cost. That a spot which is rejected before its shade is needed isn't traced.
 - Reading CSV and options, what `put` and `remove` do to a table's rows, sorting by name, and the
   report. Whole runs with random edits are compared with a slow model that saves nothing.
-- That blank rows, padding and unused columns never change what's stored (13). Each table is put from
+- That blank rows, padding and unused columns never change what's stored (12). Each table is put from
   files that have those added at random.
 - Which edits a design's results survive, and that a removed design's are deleted. Comparisons after
   random edits are checked against a slow model that really makes each side's changes, and so is that
