@@ -82,6 +82,50 @@ test "tables are kept from one run to the next" with scenarios {
   })
 }
 
+test "names with a dash or a comma can be removed, listed and searched" with scenarios {
+  scenarios.run(main, autostart: false, () => {
+    put_rows(:spots, """
+      name,x,y,z,soil,slope
+      s2,3,4,0,loam,12
+      -old,1,1,0,loam,8
+      "bed, north",-1.5,2.25,0,sandy loam,5
+      s1,0,0,0,loam,4.999
+      s3,0,4.001,0,loam,5
+      """)
+    expect run_command("garden remove spots s1 pond") == refused(1, "spots: no row is named pond")
+    succeed("garden remove spots -- -old")
+    expect run_command("garden list spots") == CommandResult {
+      stdout: """
+        name,x,y,z,soil,slope
+        "bed, north",-1.500,2.250,0.000,sandy loam,5.000
+        s1,0.000,0.000,0.000,loam,4.999
+        s2,3.000,4.000,0.000,loam,12.000
+        s3,0.000,4.001,0.000,loam,5.000
+
+        """,
+    }
+
+    put_rows(:suns, "name,x,y,z,hours\n-am,0.5,-1,1,2.5\nnoon,0,-1,0.25,4\n")
+    put_rows(:buildings, "name,min_x,min_y,min_z,max_x,max_y,max_z\nwall,-20,-2,0,20,-1,5\n")
+    put_rows(:plants, """
+      name,soils,max_slope,min_shade,max_shade
+      fern,loam;sandy loam,12,2.5,12
+      hosta,loam;sandy loam,30,0,10
+      thyme,loam,40,0,2
+      """)
+    result = run_command(
+      "garden search --sun=-am --min-slope 5 --max-shade 2.5 --plant thyme --plant fern"
+    )
+    expect result.exit_code == 0 and result.stderr.contains("\nMatches: 3, at 3 of 4 spots\n")
+    expect result.stdout == """
+      {heading}"bed, north",fern,sandy loam,5,2.5
+      s2,fern,loam,12,2.5
+      s3,thyme,loam,5,0
+
+      """
+  })
+}
+
 const heading = "spot,plant,soil,slope,shade_hours\n"
 
 test "a search prints its matches, its plan and what it avoided" with scenarios {
