@@ -288,7 +288,7 @@ test "the first soil that no spot has is refused, even if the others match" with
   )
   with_store(() => {
     // A search that went on would delete this design's results.
-    _ = avoided_by("gone")
+    _ = avoided("--design gone")
     succeed("db remove designs gone")
     before = whole_disk()
     expect run_command("db {arguments}") == refused(1, message)
@@ -403,7 +403,7 @@ test "damaged tables are refused, and never written over" (at: u16, new_byte: u8
 }
 
 // Runs a search that needs the shade of lawn, north and west, and returns its last line.
-fn avoided() -> Text { last_line(run_command("db search").stderr) }
+fn avoided(options: Str = "") -> Text { last_line(run_command("db search {options}").stderr) }
 
 fn last_line(text: Str) -> Text { text.lines().last() else panic("there's a report") }
 
@@ -562,7 +562,7 @@ test "no command changes a results.db that isn't the store's, and only those tha
   file = concat([own_words[..letters], rest])
   with_store(() => {
     // A search that went on would delete this design's results.
-    _ = avoided_by("gone")
+    _ = avoided("--design gone")
     succeed("db remove designs gone")
     write_file("db/results.db", file)
 
@@ -619,20 +619,17 @@ test "a search with a design prints what it would if the changes were made" with
   })
 }
 
-// As `avoided`, for a search with this design.
-fn avoided_by(design: Str) -> Text { last_line(run_command("db search --design {design}").stderr) }
-
 test "the site and each design keep their own results" with scenarios {
   names = ["a/b", "..", "Wing", "wing", "results.db", "w".repeat(300)]
   with_store(() => {
     expect avoided() == reused(0)
     for at, name in names {
       put_designs("{name},shed,0,0,0,1,1,{at + 1}\n")
-      expect avoided_by(name) == reused(0)
+      expect avoided("--design {name}") == reused(0)
     }
 
     power_loss()
-    for name in names { expect avoided_by(name) == reused(3) }
+    for name in names { expect avoided("--design {name}") == reused(3) }
     expect avoided() == reused(3)
   })
 }
@@ -649,10 +646,10 @@ test "a design's results last until its buildings would stand otherwise" with sc
     ("remove suns noon", "", 0, 0),
   )
   with_store(() => {
-    for name in ["bungalow", "wing"] { expect avoided_by(name) == reused(0) }
+    for name in ["bungalow", "wing"] { expect avoided("--design {name}") == reused(0) }
     expect run_command("db {command}", input: rows) == CommandResult {}
-    expect avoided_by("bungalow") == reused(kept_by_bungalow)
-    expect avoided_by("wing") == reused(kept_by_wing)
+    expect avoided("--design bungalow") == reused(kept_by_bungalow)
+    expect avoided("--design wing") == reused(kept_by_wing)
   })
 }
 
@@ -675,9 +672,10 @@ test "a design that can't be used is refused, after a search's own refusals" wit
 
 fn store_files() -> List<Text> { io.list_names("db") }
 
-fn results_file(design: Str) -> Text {
+// Runs a search that has no results yet, and returns the name of the file that it makes for them.
+fn results_file(options: Str) -> Text {
   before = store_files()
-  expect avoided_by(design) == reused(0)
+  expect avoided(options) == reused(0)
   store_files().first_where(it => not before.has(it)) else panic("it has one")
 }
 
@@ -686,14 +684,14 @@ test "a removed design's results are deleted by the next search, and no other fi
   removal = each("db remove designs wing gone", "db put designs - --replace")
   next = each("db search", "db search --design bungalow", "db compare bungalow")
   with_store(() => {
-    _ = (avoided(), avoided_by("bungalow"))
+    _ = (avoided(), avoided("--design bungalow"))
     for name in ["design-1.db", "design-{"x".repeat(64)}.db", "notes"] {
       write_file("db/{name}", "")
     }
 
     before = store_files()
-    wing = results_file("wing")
-    _ = results_file("gone")
+    wing = results_file("--design wing")
+    _ = results_file("--design gone")
 
     // A search that was killed leaves the first of these. The second is the user's.
     write_file("db/.{wing}.424a73a43a47f9c1.saving~", "")
@@ -708,16 +706,16 @@ test "a removed design's results are deleted by the next search, and no other fi
     expect run_command(next).stderr.contains(reused(3))
     power_loss()
     expect store_files() == (before + ["{wing}.bak"]).sorted()
-    expect avoided() == reused(3) and avoided_by("bungalow") == reused(3)
+    expect avoided() == reused(3) and avoided("--design bungalow") == reused(3)
   })
 }
 
 test "a design that's put back before the next search still has its results" with scenarios {
   with_store(() => {
-    expect avoided_by("wing") == reused(0)
+    expect avoided("--design wing") == reused(0)
     succeed("db remove designs wing")
     succeed("db put designs designs.csv")
-    expect avoided_by("wing") == reused(3)
+    expect avoided("--design wing") == reused(3)
   })
 }
 
@@ -865,7 +863,7 @@ test "a comparison is refused before either side is searched" with scenarios {
   )
   with_store(() => {
     put_designs("clear,shed,,,,,,\n")
-    _ = avoided_by("gone")
+    _ = avoided("--design gone")
     succeed("db remove designs gone")
     before = whole_disk()
     expect run_command("db compare {arguments}") == refused(1, message)
@@ -1078,16 +1076,13 @@ test "the help shows --sun" with scenarios {
   })
 }
 
-// As `avoided`, for a search with these options.
-fn avoided_with(options: Str) -> Text { last_line(run_command("db search {options}").stderr) }
-
 test "each season keeps its own results, and costs no other any" with scenarios {
   searches = ["", "--sun m", "--sun n"].flat_map(it => [copy it, "{it} --design wing"].list())
   with_store(() => {
-    for options in searches { expect avoided_with(options) == reused(0) }
+    for options in searches { expect avoided(options) == reused(0) }
     expect run_command("db compare bungalow --sun n").exit_code == 0
     power_loss()
-    for options in searches { expect avoided_with(options) == reused(3) }
+    for options in searches { expect avoided(options) == reused(3) }
   })
 }
 
@@ -1095,8 +1090,8 @@ test "prefixes that choose the same directions share their results" with scenari
   (first, second) =
     each(("--sun m", "--sun morning --sun mo --sun mo"), ("", "--sun ''"), ("--sun n --sun m", ""))
   with_store(() => {
-    expect avoided_with(first) == reused(0)
-    expect avoided_with(second) == reused(3)
+    expect avoided(first) == reused(0)
+    expect avoided(second) == reused(3)
   })
 }
 
@@ -1111,27 +1106,21 @@ test "a season's results last until their spot, its own suns or the buildings ch
     ("remove buildings house", "", 0),
   )
   with_store(() => {
-    expect avoided_with("--sun m") == reused(0)
+    expect avoided("--sun m") == reused(0)
     expect run_command("db {command}", input: "name,x,y,z,hours\n{sun}\n") == CommandResult {}
-    expect avoided_with("--sun m") == reused(kept)
-    expect avoided_with("--sun m") == reused(3)
+    expect avoided("--sun m") == reused(kept)
+    expect avoided("--sun m") == reused(3)
   })
-}
-
-fn season_file(options: Str) -> Text {
-  before = store_files()
-  expect avoided_with(options) == reused(0)
-  store_files().first_where(it => not before.has(it)) else panic("it has one")
 }
 
 test "a removed design's seasons are deleted by the next search, and no others are" with scenarios {
   next = each("db search", "db search --sun m", "db compare bungalow --sun m")
   kept = ["", "--sun m", "--sun m --design bungalow"]
   with_store(() => {
-    for options in kept { expect avoided_with(options) == reused(0) }
+    for options in kept { expect avoided(options) == reused(0) }
     before = store_files()
-    wing = season_file("--sun m --design wing")
-    _ = season_file("--sun n --design wing")
+    wing = results_file("--sun m --design wing")
+    _ = results_file("--sun n --design wing")
 
     // A search that was killed leaves the first of these. The others are the user's.
     write_file("db/.{wing}.424a73a43a47f9c1.saving~", "")
@@ -1142,7 +1131,7 @@ test "a removed design's seasons are deleted by the next search, and no others a
     expect run_command(next).exit_code == 0
     power_loss()
     expect store_files() == (before + own).sorted()
-    for options in kept { expect avoided_with(options) == reused(3) }
+    for options in kept { expect avoided(options) == reused(3) }
   })
 }
 
@@ -1224,7 +1213,7 @@ test "whatever fails during a comparison, later ones give the right answer" with
   // It deletes one design's results, and makes another's file.
   with_store(() => {
     _ = avoided()
-    (gone, wing) = (results_file("gone"), results_file("wing"))
+    (gone, wing) = (results_file("--design gone"), results_file("--design wing"))
     io.remove("db/{wing}")
     succeed("db remove designs gone")
     check_all_or_nothing(
@@ -1238,7 +1227,7 @@ test "whatever fails during a comparison, later ones give the right answer" with
 test "a design's damaged results are traced again, and cost no others" (at: u16, new_byte: u8?)
     with scenarios {
   with_store(() => {
-    path: Path = "db/{results_file("wing")}"
+    path: Path = "db/{results_file("--design wing")}"
     expected = run_command("db compare wing").stdout
     _ = damage(path, at, new_byte)
 
@@ -1247,7 +1236,7 @@ test "a design's damaged results are traced again, and cost no others" (at: u16,
     expect result.stderr.starts_with("Before:\nPlan, ")
     expect result.stderr.contains("{reused(3)}\nAfter:\n")
     expect new_byte is none or result.stderr.contains("\nAfter:\nSome saved results were damaged")
-    expect avoided_by("wing") == reused(3)
+    expect avoided("--design wing") == reused(3)
   })
 }
 
@@ -1255,14 +1244,14 @@ test "a season's damaged results are traced again, and cost no others" (at: u16,
     with scenarios {
   with_store(() => {
     _ = avoided()
-    path: Path = "db/{season_file("--sun m")}"
+    path: Path = "db/{results_file("--sun m")}"
     expected = run_command("db search --sun m").stdout
     _ = damage(path, at, new_byte)
 
     result = run_command("db search --sun m")
     expect result.exit_code == 0 and result.stdout == expected
     expect new_byte is none or result.stderr.starts_with("Some saved results were damaged")
-    expect avoided_with("--sun m") == reused(3) and avoided() == reused(3)
+    expect avoided("--sun m") == reused(3) and avoided() == reused(3)
   })
 }
 
@@ -1270,7 +1259,7 @@ test "whatever fails during a season's search, later ones give the right answer"
   set_time_limit(120s)
   with_store(() => {
     _ = avoided()
-    file = season_file("--sun m")
+    file = results_file("--sun m")
     io.remove("db/{file}")
 
     // The read is for the same season. If it were the same command, its report would be compared
