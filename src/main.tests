@@ -36,7 +36,13 @@ const design_rows = """
 
   """
 
-const design_heading = "name,building,min_x,min_y,min_z,max_x,max_y,max_z\n"
+table columns(table: Table) -> Str {
+  :spots     => "name,x,y,z,soil,slope\n"
+  :buildings => "name,min_x,min_y,min_z,max_x,max_y,max_z\n"
+  :suns      => "name,x,y,z,hours\n"
+  :plants    => "name,soils,max_slope,min_shade,max_shade\n"
+  :designs   => "name,building,min_x,min_y,min_z,max_x,max_y,max_z\n"
+}
 
 const files: List<(Str, [u8])> = [
   ("buildings.csv", buildings),
@@ -44,7 +50,7 @@ const files: List<(Str, [u8])> = [
   ("plants.csv", plants),
   ("spots.csv", spots),
   ("designs.csv", design_rows),
-  ("raised.csv", "{design_heading}gone,house,0,0,8,10,10,10\nwing,house,0,0,0,10,10,1\n"),
+  ("raised.csv", "{columns(:designs)}gone,house,0,0,8,10,10,10\nwing,house,0,0,0,10,10,1\n"),
   ("moved.csv", "name,x,y,z,soil,slope\nwest,-50,5,0,loam,10\n"),
 ]
 
@@ -56,7 +62,14 @@ fn with_store(scene: fn()) {
   })
 }
 
-fn succeed(command: Str) { expect run_command(command) == CommandResult {} }
+fn succeed(command: Str, input: Str = "") {
+  expect run_command(command, input: input) == CommandResult {}
+}
+
+// The rows have no header.
+fn put_rows(table: Table, rows: Str, options: Str = "") {
+  succeed("db put {table} - {options}", "{columns(table)}{rows}")
+}
 
 fn refused(exit_code: u8, message: Str) -> CommandResult {
   CommandResult { exit_code, stderr: "shadeplan: {message}\n" }
@@ -77,7 +90,7 @@ test "tables are kept from one run to the next" with scenarios {
       """
 
     succeed("db put spots spots.csv")
-    expect run_command("db put spots - --replace", input: listed) == CommandResult {}
+    succeed("db put spots - --replace", listed)
     expect run_command("db list spots").stdout == listed
   })
 }
@@ -85,16 +98,15 @@ test "tables are kept from one run to the next" with scenarios {
 test "names with a dash or a comma can be removed, listed and searched" with scenarios {
   scenarios.run(main, autostart: false, () => {
     put_rows(:spots, """
-      name,x,y,z,soil,slope
       s2,3,4,0,loam,12
       -old,1,1,0,loam,8
       "bed, north",-1.5,2.25,0,sandy loam,5
       s1,0,0,0,loam,4.999
       s3,0,4.001,0,loam,5
       """)
-    expect run_command("garden remove spots s1 pond") == refused(1, "spots: no row is named pond")
-    succeed("garden remove spots -- -old")
-    expect run_command("garden list spots") == CommandResult {
+    expect run_command("db remove spots s1 pond") == refused(1, "spots: no row is named pond")
+    succeed("db remove spots -- -old")
+    expect run_command("db list spots") == CommandResult {
       stdout: """
         name,x,y,z,soil,slope
         "bed, north",-1.500,2.250,0.000,sandy loam,5.000
@@ -105,17 +117,15 @@ test "names with a dash or a comma can be removed, listed and searched" with sce
         """,
     }
 
-    put_rows(:suns, "name,x,y,z,hours\n-am,0.5,-1,1,2.5\nnoon,0,-1,0.25,4\n")
-    put_rows(:buildings, "name,min_x,min_y,min_z,max_x,max_y,max_z\nwall,-20,-2,0,20,-1,5\n")
+    put_rows(:suns, "-am,0.5,-1,1,2.5\nnoon,0,-1,0.25,4\n")
+    put_rows(:buildings, "wall,-20,-2,0,20,-1,5\n")
     put_rows(:plants, """
-      name,soils,max_slope,min_shade,max_shade
       fern,loam;sandy loam,12,2.5,12
       hosta,loam;sandy loam,30,0,10
       thyme,loam,40,0,2
       """)
-    result = run_command(
-      "garden search --sun=-am --min-slope 5 --max-shade 2.5 --plant thyme --plant fern"
-    )
+    result =
+      run_command("db search --sun=-am --min-slope 5 --max-shade 2.5 --plant thyme --plant fern")
     expect result.exit_code == 0 and result.stderr.contains("\nMatches: 3, at 3 of 4 spots\n")
     expect result.stdout == """
       {heading}"bed, north",fern,sandy loam,5,2.5
@@ -153,7 +163,6 @@ test "a search prints its matches, its plan and what it avoided" with scenarios 
 }
 
 const bank_spots = """
-  name,x,y,z,soil,slope
   s1,0,10,0,loam,2
   s2,0,0,0,loam,2
   s3,3,4,0,loam,12
@@ -166,13 +175,9 @@ const bank_spots = """
 
   """
 
-fn put_rows(table: Table, rows: Str) {
-  expect run_command("garden put {table} -", input: rows) == CommandResult {}
-}
-
 // Returns the report.
 fn search_garden(rows: Str) -> Text {
-  result = run_command("garden search --min-shade 6")
+  result = run_command("db search --min-shade 6")
   expect result.exit_code == 0 and result.stdout == "{heading}{rows}"
   result.stderr
 }
@@ -180,17 +185,14 @@ fn search_garden(rows: Str) -> Text {
 test "a garden is searched as its tables are put, one at a time" with scenarios {
   scenarios.run(main, autostart: false, () => {
     put_rows(:spots, bank_spots)
-    put_rows(:suns, "name,x,y,z,hours\na,0.5,-1,1,2\nb,0.2,-1,1,2\nc,-0.2,-1,1,2\nd,-0.5,-1,1,2\n")
-    expect run_command("garden search --min-shade 6")
+    put_rows(:suns, "a,0.5,-1,1,2\nb,0.2,-1,1,2\nc,-0.2,-1,1,2\nd,-0.5,-1,1,2\n")
+    expect run_command("db search --min-shade 6")
       == refused(1, "there are no plants, so nothing can match")
 
-    put_rows(
-      :plants,
-      "name,soils,max_slope,min_shade,max_shade\nfern,loam,30,6,12\nhosta,loam,10,5,10\n",
-    )
+    put_rows(:plants, "fern,loam,30,6,12\nhosta,loam,10,5,10\n")
     expect search_garden("").starts_with(no_buildings)
 
-    put_rows(:buildings, "name,min_x,min_y,min_z,max_x,max_y,max_z\nwall,-20,-2,0,20,-1,5\n")
+    put_rows(:buildings, "wall,-20,-2,0,20,-1,5\n")
     rows = "s2,fern,loam,2,8\ns2,hosta,loam,2,8\ns3,fern,loam,12,8\n"
     expect search_garden(rows).contains(
       "\nShade traced: 8 (3 for the sample), which a plain scan would do in 32 box tests\n"
@@ -218,10 +220,8 @@ test "each option narrows the search" with scenarios {
 
 test "a line break at the end of a soil doesn't cost a match" with scenarios {
   with_store(() => {
-    spot = "name,x,y,z,soil,slope\nbog,5,15,0,\"peat\n\",1\n"
-    plant = "name,soils,max_slope,min_shade,max_shade\nmoss,\"peat\n\",30,0,12\n"
-    expect run_command("db put spots -", input: spot) == CommandResult {}
-    expect run_command("db put plants -", input: plant) == CommandResult {}
+    put_rows(:spots, "bog,5,15,0,\"peat\n\",1\n")
+    put_rows(:plants, "moss,\"peat\n\",30,0,12\n")
     expect run_command("db search --plant moss").stdout == "{heading}bog,moss,peat,1,4\n"
   })
 }
@@ -455,7 +455,7 @@ const version_2: List<(Str, [u8])> = [("db/site.db", site_2), ("db/results.db", 
 
 test "a store from before designs opens with none, and keeps its results" with scenarios {
   scenarios.run(main, autostart: false, files: files + each(version_1, version_2), () => {
-    expect run_command("db list designs").stdout == design_heading
+    expect run_command("db list designs").stdout == columns(:designs)
     if each(true, false) { succeed("db put designs designs.csv") }
     expect avoided() == reused(3)
   })
@@ -493,7 +493,7 @@ test "the results file doesn't grow with spots that keep moving" with scenarios 
     _ = avoided()
     first_size = read_file_bytes("db/results.db")?.size else panic("it was saved")
     for x in 20..50 {
-      _ = run_command("db put spots -", input: "name,x,y,z,soil,slope\nwest,{x},5,0,loam,10\n")
+      put_rows(:spots, "west,{x},5,0,loam,10\n")
       expect avoided() == reused(2)
     }
 
@@ -599,10 +599,6 @@ test "another program's results.db is refused last" with scenarios {
   })
 }
 
-fn put_designs(rows: Str) {
-  expect run_command("db put designs -", input: "{design_heading}{rows}") == CommandResult {}
-}
-
 test "a search with a design prints what it would if the changes were made" with scenarios {
   (design, change, rows) = each(
     ("bungalow", "put buildings -", "house,0,0,0,10,10,3\n"),
@@ -613,8 +609,7 @@ test "a search with a design prints what it would if the changes were made" with
   with_store(() => {
     designed = run_command("db search --design nothing --design {design}{options}")
     expect designed.exit_code == 0
-    input = "{buildings.lines()[0]}\n{rows}"
-    expect run_command("db {change}", input: input) == CommandResult {}
+    succeed("db {change}", "{columns(:buildings)}{rows}")
     expect run_command("db search{options}") == designed
   })
 }
@@ -624,7 +619,7 @@ test "the site and each design keep their own results" with scenarios {
   with_store(() => {
     expect avoided() == reused(0)
     for at, name in names {
-      put_designs("{name},shed,0,0,0,1,1,{at + 1}\n")
+      put_rows(:designs, "{name},shed,0,0,0,1,1,{at + 1}\n")
       expect avoided("--design {name}") == reused(0)
     }
 
@@ -636,18 +631,18 @@ test "the site and each design keep their own results" with scenarios {
 
 test "a design's results last until its buildings would stand otherwise" with scenarios {
   (command, rows, kept_by_bungalow, kept_by_wing) = each(
-    ("put buildings -", "{buildings.lines()[0]}\nhouse,0,0,0,9,9,9\n", 3, 0),
-    ("put buildings -", "{buildings.lines()[0]}\nwing,0,0,0,9,9,9\n", 0, 3),
+    ("put buildings -", "{columns(:buildings)}house,0,0,0,9,9,9\n", 3, 0),
+    ("put buildings -", "{columns(:buildings)}wing,0,0,0,9,9,9\n", 0, 3),
     ("remove buildings house", "", 3, 0),
     ("put designs designs.csv --replace", "", 3, 3),
-    ("put designs -", "{design_heading}wing,wing,0,0,0,9,9,9\n", 3, 0),
+    ("put designs -", "{columns(:designs)}wing,wing,0,0,0,9,9,9\n", 3, 0),
     ("remove designs gone", "", 3, 3),
     ("put spots moved.csv", "", 2, 2),
     ("remove suns noon", "", 0, 0),
   )
   with_store(() => {
     for name in ["bungalow", "wing"] { expect avoided("--design {name}") == reused(0) }
-    expect run_command("db {command}", input: rows) == CommandResult {}
+    succeed("db {command}", rows)
     expect avoided("--design bungalow") == reused(kept_by_bungalow)
     expect avoided("--design wing") == reused(kept_by_wing)
   })
@@ -655,7 +650,7 @@ test "a design's results last until its buildings would stand otherwise" with sc
 
 test "a design that can't be used is refused, after a search's own refusals" with scenarios {
   with_store(() => {
-    put_designs("clear,tower,,,,,,\nclear,shed,,,,,,\nclear,house,,,,,,\n")
+    put_rows(:designs, "clear,tower,,,,,,\nclear,shed,,,,,,\nclear,house,,,,,,\n")
     before = whole_disk()
     expect run_command("db search --design pond") == refused(1, "no design is named pond")
     expect run_command("db search --design clear")
@@ -664,8 +659,7 @@ test "a design that can't be used is refused, after a search's own refusals" wit
     expect whole_disk() == before
 
     // The design follows the site.
-    rows = "{buildings}shed,0,0,0,1,1,1\ntower,0,0,0,1,1,9\n"
-    expect run_command("db put buildings -", input: rows) == CommandResult {}
+    put_rows(:buildings, "house,0,0,0,10,10,10\nshed,0,0,0,1,1,1\ntower,0,0,0,1,1,9\n")
     expect run_command("db search --design clear").stderr.starts_with(no_buildings)
   })
 }
@@ -696,8 +690,7 @@ test "a removed design's results are deleted by the next search, and no other fi
     // A search that was killed leaves the first of these. The second is the user's.
     write_file("db/.{wing}.424a73a43a47f9c1.saving~", "")
     write_file("db/{wing}.bak", "")
-    input = "{design_heading}bungalow,house,0,0,0,10,10,3\n"
-    expect run_command(removal, input: input) == CommandResult {}
+    succeed(removal, "{columns(:designs)}bungalow,house,0,0,0,10,10,3\n")
 
     removed = whole_disk()
     expect run_command("db search --design wing") == refused(1, "no design is named wing")
@@ -724,7 +717,6 @@ const changes_heading = "spot,plant,change,x,y,shade_before,shade_after\n"
 // The tables of the ticket that asked for designs.
 fn put_walled_garden() {
   put_rows(:spots, """
-    name,x,y,z,soil,slope
     s1,0,0,0,loam,2
     s2,3,4,0,loam,12
     s3,0,10,0,loam,2
@@ -733,26 +725,22 @@ fn put_walled_garden() {
     s6,0,9,0,loam,50
     s7,-10,3,0,sand,5
     """)
-  put_rows(:suns, "name,x,y,z,hours\na,0.5,-1,1,2\nb,0.2,-1,1,2\nc,-0.2,-1,1,2\nd,-0.5,-1,1,1.5\n")
-  put_rows(:buildings, "name,min_x,min_y,min_z,max_x,max_y,max_z\nwall,-20,-2,0,20,-1,5\n")
+  put_rows(:suns, "a,0.5,-1,1,2\nb,0.2,-1,1,2\nc,-0.2,-1,1,2\nd,-0.5,-1,1,1.5\n")
+  put_rows(:buildings, "wall,-20,-2,0,20,-1,5\n")
   put_rows(:plants, """
-    name,soils,max_slope,min_shade,max_shade
     fern,loam,30,6,12
     hosta,loam,10,3.5,10
     rush,clay,5,0,12
     thyme,loam;sand,40,0,3.5
     """)
-  put_rows(
-    :designs,
-    "{design_heading}shed,wall,-20,-2,0,20,-1,2\nopen,wall,,,,,,\nshed,shed,-2,6,0,1,8,3\n",
-  )
+  put_rows(:designs, "shed,wall,-20,-2,0,20,-1,2\nopen,wall,,,,,,\nshed,shed,-2,6,0,1,8,3\n")
 }
 
 test "a comparison lists what a design loses and gains, and saves both sides' results"
     with scenarios {
   scenarios.run(main, autostart: false, () => {
     put_walled_garden()
-    compared = run_command("garden compare shed")
+    compared = run_command("db compare shed")
     expect compared.exit_code == 0 and last_line(compared.stderr) == "Lost: 2, gained: 5"
     expect compared.stdout == """
       {changes_heading}s2,fern,lost,3,4,7.5,0
@@ -766,7 +754,7 @@ test "a comparison lists what a design loses and gains, and saves both sides' re
       """
 
     power_loss()
-    searched = run_command("garden search --design shed")
+    searched = run_command("db search --design shed")
     expect searched.exit_code == 0 and last_line(searched.stderr) == reused(6)
     expect searched.stdout == """
       {heading}s1,fern,loam,2,7.5
@@ -781,7 +769,7 @@ test "a comparison lists what a design loses and gains, and saves both sides' re
 
       """
 
-    expect last_line(run_command("garden search").stderr) == reused(6)
+    expect last_line(run_command("db search").stderr) == reused(6)
   })
 }
 
@@ -790,12 +778,12 @@ const summary_heading = "plant,before,after,lost,gained\n"
 test "a summary has a row for each plant that's asked for, in name order" with scenarios {
   scenarios.run(main, autostart: false, () => {
     put_walled_garden()
-    summed = run_command("garden compare shed open --summary --max-slope 10")
+    summed = run_command("db compare shed open --summary --max-slope 10")
     expect summed.exit_code == 0 and summed.stderr.contains("\nAfter:\n{no_buildings}")
     expect summed.stdout
       == "{summary_heading}fern,2,0,2,0\nhosta,3,0,3,0\nrush,0,0,0,0\nthyme,3,5,0,2\n"
 
-    named = run_command("garden compare --summary shed --plant thyme --plant rush --plant thyme")
+    named = run_command("db compare --summary shed --plant thyme --plant rush --plant thyme")
     expect named.stdout == "{summary_heading}rush,0,0,0,0\nthyme,3,4,1,2\n"
     expect last_line(named.stderr) == "Lost: 1, gained: 2"
   })
@@ -803,9 +791,7 @@ test "a summary has a row for each plant that's asked for, in name order" with s
 
 test "a summary's counts are plain digits, and the totals have commas" with scenarios {
   with_store(() => {
-    rows = List.filled_by(1204, at => "s{at},-5,5,0,clay,0\n").join("")
-    input = "name,x,y,z,soil,slope\n{rows}"
-    expect run_command("db put spots - --replace", input: input) == CommandResult {}
+    put_rows(:spots, List.filled_by(1204, at => "s{at},-5,5,0,clay,0\n").join(""), "--replace")
     summed = run_command("db compare gone --summary")
     expect summed.stdout == "{summary_heading}fern,1204,0,1204,0\nthyme,0,0,0,0\n"
     expect last_line(summed.stderr) == "Lost: 1,204, gained: 0"
@@ -839,10 +825,8 @@ test "a spot that fails a limit on one side loses even the plants that would sui
 
 test "a comparison's cells are written as a search's are" with scenarios {
   with_store(() => {
-    spot = "name,x,y,z,soil,slope\n\"a \"\"b\"\"\",-0.05,0.125,0,peat,0\n"
-    plant = "name,soils,max_slope,min_shade,max_shade\n\"moss, grey\",peat,0,1,9\n"
-    expect run_command("db put spots -", input: spot) == CommandResult {}
-    expect run_command("db put plants - --replace", input: plant) == CommandResult {}
+    put_rows(:spots, "\"a \"\"b\"\"\",-0.05,0.125,0,peat,0\n")
+    put_rows(:plants, "\"moss, grey\",peat,0,1,9\n", "--replace")
     expect run_command("db compare gone").stdout
       == "{changes_heading}\"a \"\"b\"\"\",\"moss, grey\",lost,-0.05,0.125,2.5,0\n"
     expect run_command("db compare gone --summary").stdout
@@ -862,7 +846,7 @@ test "a comparison is refused before either side is searched" with scenarios {
     ("pond clear --plant oak", "no plant is named oak"),
   )
   with_store(() => {
-    put_designs("clear,shed,,,,,,\n")
+    put_rows(:designs, "clear,shed,,,,,,\n")
     _ = avoided("--design gone")
     succeed("db remove designs gone")
     before = whole_disk()
@@ -884,7 +868,6 @@ test "a comparison takes one or two designs, and no --design" with scenarios {
 // its wall and roof on its roof, and its canopy is over arbor. The site's own wall covers vault.
 fn put_shed_garden() {
   put_rows(:spots, """
-    name,x,y,z,soil,slope
     arbor,-10,7,0,loam,2
     bed,0,7,0,loam,2
     bog,0,9,0,peat,1
@@ -892,15 +875,14 @@ fn put_shed_garden() {
     roof,0,7,3,loam,2
     vault,0,-1.5,0,loam,2
     """)
-  put_rows(:suns, "name,x,y,z,hours\na,0.5,-1,1,2\nb,0.2,-1,1,2\nc,-0.2,-1,1,2\nd,-0.5,-1,1,1.5\n")
-  put_rows(:buildings, "name,min_x,min_y,min_z,max_x,max_y,max_z\nwall,-20,-2,0,20,-1,5\n")
+  put_rows(:suns, "a,0.5,-1,1,2\nb,0.2,-1,1,2\nc,-0.2,-1,1,2\nd,-0.5,-1,1,1.5\n")
+  put_rows(:buildings, "wall,-20,-2,0,20,-1,5\n")
   put_rows(:plants, """
-    name,soils,max_slope,min_shade,max_shade
     fern,loam,30,6,12
     moss,peat,30,4,12
     thyme,loam,40,0,3.5
     """)
-  put_rows(:designs, "{design_heading}shed,canopy,-14,2,2.5,-6,9,2.7\nshed,shed,-2,6,0,2,8,3\n")
+  put_rows(:designs, "shed,canopy,-14,2,2.5,-6,9,2.7\nshed,shed,-2,6,0,2,8,3\n")
 }
 
 const left_out = "Inside a building, so left out"
@@ -908,7 +890,7 @@ const left_out = "Inside a building, so left out"
 test "a comparison gains nothing inside a building, and still prints both shades" with scenarios {
   scenarios.run(main, autostart: false, () => {
     put_shed_garden()
-    compared = run_command("garden compare shed")
+    compared = run_command("db compare shed")
     expect compared.exit_code == 0 and compared.stdout == """
       {changes_heading}arbor,fern,gained,-10,7,0,7.5
       arbor,thyme,lost,-10,7,0,7.5
@@ -927,7 +909,7 @@ test "a comparison gains nothing inside a building, and still prints both shades
 test "the report counts the spots that only a building kept from matching" with scenarios {
   scenarios.run(main, autostart: false, () => {
     put_shed_garden()
-    ferns = run_command("garden search --design shed --plant fern")
+    ferns = run_command("db search --design shed --plant fern")
     expect ferns.stdout == "{heading}arbor,fern,loam,2,7.5\nedge,fern,loam,2,7.5\n"
     expect ferns.stderr == """
       Plan, from a sample of 3 spots:
@@ -943,7 +925,7 @@ test "the report counts the spots that only a building kept from matching" with 
       """
 
     // It's too dark in there for thyme anyway.
-    thyme = run_command("garden search --design shed --plant thyme")
+    thyme = run_command("db search --design shed --plant thyme")
     expect thyme.stdout == "{heading}roof,thyme,loam,2,0\n" and not thyme.stderr.contains(left_out)
   })
 }
@@ -970,7 +952,7 @@ test "a file isn't refused for its blank rows, padding or unused columns" with s
   scenarios.run(main, autostart: false, () => {
     put_shed_garden()
     before = whole_disk()
-    expect run_command("garden put {table} - --replace", input: input) == CommandResult {}
+    succeed("db put {table} - --replace", input)
     expect whole_disk() == before
   })
 }
@@ -979,7 +961,6 @@ test "a file isn't refused for its blank rows, padding or unused columns" with s
 fn with_seasons(scene: fn()) {
   scenarios.run(main, autostart: false, () => {
     put_rows(:spots, """
-      name,x,y,z,soil,slope
       s1,0,0,0,loam,2
       s2,3,1,0,loam,4
       s3,-2.5,3,0,loam,2
@@ -987,7 +968,6 @@ fn with_seasons(scene: fn()) {
       s5,0,30,0,loam,12
       """)
     put_rows(:suns, """
-      name,x,y,z,hours
       jun-09:30,0.5,-0.25,1,4
       jun-12:00,0,-0.5,1,3
       jun-14:30,-0.5,-0.25,1,4.5
@@ -995,21 +975,20 @@ fn with_seasons(scene: fn()) {
       mid-jun,0,-1,1,1.5
       June,0,-1,0.5,0.25
       """)
-    put_rows(:buildings, "name,min_x,min_y,min_z,max_x,max_y,max_z\nwall,-20,-2,0,20,-1,5\n")
+    put_rows(:buildings, "wall,-20,-2,0,20,-1,5\n")
     put_rows(:plants, """
-      name,soils,max_slope,min_shade,max_shade
       fern,loam,30,7,12
       hosta,loam;sand,10,3,7.5
       thyme,loam;sand,40,0,2
       """)
-    put_rows(:designs, "{design_heading}low,wall,-20,-2,0,20,-1,2.5\ntall,wall,-20,-2,0,20,-1,9\n")
+    put_rows(:designs, "low,wall,-20,-2,0,20,-1,2.5\ntall,wall,-20,-2,0,20,-1,9\n")
     scene()
   })
 }
 
 test "a search counts each direction that starts with a prefix, once" with scenarios {
   with_seasons(() => {
-    result = run_command("garden search --sun jun --sun jun-1")
+    result = run_command("db search --sun jun --sun jun-1")
     expect result.exit_code == 0
     expect result.stdout == """
       {heading}s1,fern,loam,2,11.5
@@ -1024,7 +1003,7 @@ test "a search counts each direction that starts with a prefix, once" with scena
 
 test "a comparison counts the chosen directions on both sides" with scenarios {
   with_seasons(() => {
-    result = run_command("garden compare low tall --sun dec --sun mid --max-slope 10")
+    result = run_command("db compare low tall --sun dec --sun mid --max-slope 10")
     expect result.exit_code == 0 and last_line(result.stderr) == "Lost: 1, gained: 2"
     expect result.stdout == """
       {changes_heading}s3,fern,gained,-2.5,3,6,7.5
@@ -1047,14 +1026,14 @@ test "the first prefix that no direction starts with is refused" with scenarios 
   )
   with_seasons(() => {
     // A search that went on would delete this design's results.
-    expect run_command("garden search --design tall").exit_code == 0
-    succeed("garden remove designs tall")
+    expect run_command("db search --design tall").exit_code == 0
+    succeed("db remove designs tall")
     before = whole_disk()
-    expect run_command("garden {arguments}") == refused(1, "no sun direction starts with {prefix}")
+    expect run_command("db {arguments}") == refused(1, "no sun direction starts with {prefix}")
     expect whole_disk() == before
 
     // A plant's name is written the same way.
-    expect run_command("garden search --plant {prefix}") == refused(1, "no plant is named {prefix}")
+    expect run_command("db search --plant {prefix}") == refused(1, "no plant is named {prefix}")
   })
 }
 
@@ -1107,7 +1086,7 @@ test "a season's results last until their spot, its own suns or the buildings ch
   )
   with_store(() => {
     expect avoided("--sun m") == reused(0)
-    expect run_command("db {command}", input: "name,x,y,z,hours\n{sun}\n") == CommandResult {}
+    succeed("db {command}", "{columns(:suns)}{sun}\n")
     expect avoided("--sun m") == reused(kept)
     expect avoided("--sun m") == reused(3)
   })
@@ -1320,8 +1299,7 @@ test "after any edits, a search matches a model that saves nothing" (rounds: Rou
       apply(edit small, change)
       site = small.site()
       for table in Table.all {
-        expect run_command("db put {table} - --replace", input: tables.as_csv(site, table))
-          == CommandResult {}
+        succeed("db put {table} - --replace", tables.as_csv(site, table))
       }
 
       expected = samples.plain_search(site, Query { min_shade: Hours(min_shade) })
@@ -1341,7 +1319,7 @@ type Drafts = [Draft; 4]
 // Puts the design, and returns the site that making its changes would leave.
 fn put_draft(name: Str, drafts: Drafts, site: Site) -> Site {
   var rows = "{name},b,9,9,0,10,10,1\n", made = copy site
-  tables.apply(edit made, :buildings, :put("{buildings.lines()[0]}\nb,9,9,0,10,10,1\n"))
+  tables.apply(edit made, :buildings, :put("{columns(:buildings)}b,9,9,0,10,10,1\n"))
   for at, draft in drafts {
     if draft is :take_away and at < site.buildings.size {
       rows.add("{name},b{at},,,,,,\n")
@@ -1353,7 +1331,7 @@ fn put_draft(name: Str, drafts: Drafts, site: Site) -> Site {
     }
   }
 
-  put_designs(rows)
+  put_rows(:designs, rows)
   made
 }
 
@@ -1442,8 +1420,7 @@ test "after any edits, a comparison is the difference between really making the 
       apply(edit small, trial.change)
       site = small.site()
       for table in Table.all {
-        expect run_command("db put {table} - --replace", input: tables.as_csv(site, table))
-          == CommandResult {}
+        succeed("db put {table} - --replace", tables.as_csv(site, table))
       }
 
       (query, after) = (trial.limits.query(), put_draft("two", trial.second, site))
@@ -1500,13 +1477,13 @@ test "after any edits, --sun prints what a store with only those directions does
       for (folder, stored) in [("db", copy site), ("twin", samples.with_chosen_suns(site, query))] {
         for table in Table.all {
           input = tables.as_csv(stored, table)
-          expect run_command("{folder} put {table} - --replace", input: input) == CommandResult {}
+          succeed("{folder} put {table} - --replace", input)
         }
       }
 
       _ = put_draft("plan", trial.design, site)
       design = run_command("db list designs").stdout
-      expect run_command("twin put designs -", input: design) == CommandResult {}
+      succeed("twin put designs -", design)
 
       (options, limits) = (options_for(query), options_for(trial.limits.query()))
       whole = run_command("db search{limits}").stdout
