@@ -62,6 +62,91 @@ fn with_store(scene: fn()) {
   })
 }
 
+// It's 5 m tall, and runs from west to east just south of the origin.
+const wall = "wall,-20,-2,0,20,-1,5\n"
+
+// The other tables' rows, for a site whose only building is that wall.
+data Garden { spots: Text, suns: Text, plants: Text, designs: Text }
+
+fn with_garden(garden: Garden, scene: fn()) {
+  scenarios.run(main, autostart: false, () => {
+    put_rows(:spots, garden.spots)
+    put_rows(:suns, garden.suns)
+    put_rows(:buildings, wall)
+    put_rows(:plants, garden.plants)
+    put_rows(:designs, garden.designs)
+    scene()
+  })
+}
+
+const southern_suns = "a,0.5,-1,1,2\nb,0.2,-1,1,2\nc,-0.2,-1,1,2\nd,-0.5,-1,1,1.5\n"
+
+// One design lowers the wall and adds a shed, which moves the shade. The other takes the wall away.
+const redesigned_garden = Garden {
+  spots: """
+    s1,0,0,0,loam,2
+    s2,3,4,0,loam,12
+    s3,0,10,0,loam,2
+    s4,1.5,11,0,loam,2
+    s5,-10,12,0,sand,5
+    s6,0,9,0,loam,50
+    s7,-10,3,0,sand,5
+    """,
+  suns: southern_suns,
+  plants: """
+    fern,loam,30,6,12
+    hosta,loam,10,3.5,10
+    rush,clay,5,0,12
+    thyme,loam;sand,40,0,3.5
+    """,
+  designs: "shed,wall,-20,-2,0,20,-1,2\nopen,wall,,,,,,\nshed,shed,-2,6,0,1,8,3\n",
+}
+
+// The design's shed covers bed, has edge on its wall and roof on its roof, and its canopy is over
+// arbor. The site's own wall covers vault.
+const covered_garden = Garden {
+  spots: """
+    arbor,-10,7,0,loam,2
+    bed,0,7,0,loam,2
+    bog,0,9,0,peat,1
+    edge,0,8,0,loam,2
+    roof,0,7,3,loam,2
+    vault,0,-1.5,0,loam,2
+    """,
+  suns: southern_suns,
+  plants: """
+    fern,loam,30,6,12
+    moss,peat,30,4,12
+    thyme,loam,40,0,3.5
+    """,
+  designs: "shed,canopy,-14,2,2.5,-6,9,2.7\nshed,shed,-2,6,0,2,8,3\n",
+}
+
+// Its suns are named by the month. The last two only look as if `--sun jun` would choose them.
+const seasonal_garden = Garden {
+  spots: """
+    s1,0,0,0,loam,2
+    s2,3,1,0,loam,4
+    s3,-2.5,3,0,loam,2
+    s4,0,10,0,sand,5
+    s5,0,30,0,loam,12
+    """,
+  suns: """
+    jun-09:30,0.5,-0.25,1,4
+    jun-12:00,0,-0.5,1,3
+    jun-14:30,-0.5,-0.25,1,4.5
+    dec-12:00,0,-1,0.25,6
+    mid-jun,0,-1,1,1.5
+    June,0,-1,0.5,0.25
+    """,
+  plants: """
+    fern,loam,30,7,12
+    hosta,loam;sand,10,3,7.5
+    thyme,loam;sand,40,0,2
+    """,
+  designs: "low,wall,-20,-2,0,20,-1,2.5\ntall,wall,-20,-2,0,20,-1,9\n",
+}
+
 fn succeed(command: Str, input: Str = "") {
   expect run_command(command, input: input) == CommandResult {}
 }
@@ -118,7 +203,7 @@ test "names with a dash or a comma can be removed, listed and searched" with sce
     }
 
     put_rows(:suns, "-am,0.5,-1,1,2.5\nnoon,0,-1,0.25,4\n")
-    put_rows(:buildings, "wall,-20,-2,0,20,-1,5\n")
+    put_rows(:buildings, wall)
     put_rows(:plants, """
       fern,loam;sandy loam,12,2.5,12
       hosta,loam;sandy loam,30,0,10
@@ -192,7 +277,7 @@ test "a garden is searched as its tables are put, one at a time" with scenarios 
     put_rows(:plants, "fern,loam,30,6,12\nhosta,loam,10,5,10\n")
     expect search_garden("").starts_with(no_buildings)
 
-    put_rows(:buildings, "wall,-20,-2,0,20,-1,5\n")
+    put_rows(:buildings, wall)
     rows = "s2,fern,loam,2,8\ns2,hosta,loam,2,8\ns3,fern,loam,12,8\n"
     expect search_garden(rows).contains(
       "\nShade traced: 8 (3 for the sample), which a plain scan would do in 32 box tests\n"
@@ -714,32 +799,9 @@ test "a design that's put back before the next search still has its results" wit
 
 const changes_heading = "spot,plant,change,x,y,shade_before,shade_after\n"
 
-// The tables of the ticket that asked for designs.
-fn put_walled_garden() {
-  put_rows(:spots, """
-    s1,0,0,0,loam,2
-    s2,3,4,0,loam,12
-    s3,0,10,0,loam,2
-    s4,1.5,11,0,loam,2
-    s5,-10,12,0,sand,5
-    s6,0,9,0,loam,50
-    s7,-10,3,0,sand,5
-    """)
-  put_rows(:suns, "a,0.5,-1,1,2\nb,0.2,-1,1,2\nc,-0.2,-1,1,2\nd,-0.5,-1,1,1.5\n")
-  put_rows(:buildings, "wall,-20,-2,0,20,-1,5\n")
-  put_rows(:plants, """
-    fern,loam,30,6,12
-    hosta,loam,10,3.5,10
-    rush,clay,5,0,12
-    thyme,loam;sand,40,0,3.5
-    """)
-  put_rows(:designs, "shed,wall,-20,-2,0,20,-1,2\nopen,wall,,,,,,\nshed,shed,-2,6,0,1,8,3\n")
-}
-
 test "a comparison lists what a design loses and gains, and saves both sides' results"
     with scenarios {
-  scenarios.run(main, autostart: false, () => {
-    put_walled_garden()
+  with_garden(redesigned_garden, () => {
     compared = run_command("db compare shed")
     expect compared.exit_code == 0 and last_line(compared.stderr) == "Lost: 2, gained: 5"
     expect compared.stdout == """
@@ -776,8 +838,7 @@ test "a comparison lists what a design loses and gains, and saves both sides' re
 const summary_heading = "plant,before,after,lost,gained\n"
 
 test "a summary has a row for each plant that's asked for, in name order" with scenarios {
-  scenarios.run(main, autostart: false, () => {
-    put_walled_garden()
+  with_garden(redesigned_garden, () => {
     summed = run_command("db compare shed open --summary --max-slope 10")
     expect summed.exit_code == 0 and summed.stderr.contains("\nAfter:\n{no_buildings}")
     expect summed.stdout
@@ -864,32 +925,10 @@ test "a comparison takes one or two designs, and no --design" with scenarios {
   })
 }
 
-// The tables of the ticket about spots inside buildings. The design's shed covers bed, has edge on
-// its wall and roof on its roof, and its canopy is over arbor. The site's own wall covers vault.
-fn put_shed_garden() {
-  put_rows(:spots, """
-    arbor,-10,7,0,loam,2
-    bed,0,7,0,loam,2
-    bog,0,9,0,peat,1
-    edge,0,8,0,loam,2
-    roof,0,7,3,loam,2
-    vault,0,-1.5,0,loam,2
-    """)
-  put_rows(:suns, "a,0.5,-1,1,2\nb,0.2,-1,1,2\nc,-0.2,-1,1,2\nd,-0.5,-1,1,1.5\n")
-  put_rows(:buildings, "wall,-20,-2,0,20,-1,5\n")
-  put_rows(:plants, """
-    fern,loam,30,6,12
-    moss,peat,30,4,12
-    thyme,loam,40,0,3.5
-    """)
-  put_rows(:designs, "shed,canopy,-14,2,2.5,-6,9,2.7\nshed,shed,-2,6,0,2,8,3\n")
-}
-
 const left_out = "Inside a building, so left out"
 
 test "a comparison gains nothing inside a building, and still prints both shades" with scenarios {
-  scenarios.run(main, autostart: false, () => {
-    put_shed_garden()
+  with_garden(covered_garden, () => {
     compared = run_command("db compare shed")
     expect compared.exit_code == 0 and compared.stdout == """
       {changes_heading}arbor,fern,gained,-10,7,0,7.5
@@ -907,8 +946,7 @@ test "a comparison gains nothing inside a building, and still prints both shades
 }
 
 test "the report counts the spots that only a building kept from matching" with scenarios {
-  scenarios.run(main, autostart: false, () => {
-    put_shed_garden()
+  with_garden(covered_garden, () => {
     ferns = run_command("db search --design shed --plant fern")
     expect ferns.stdout == "{heading}arbor,fern,loam,2,7.5\nedge,fern,loam,2,7.5\n"
     expect ferns.stderr == """
@@ -930,7 +968,7 @@ test "the report counts the spots that only a building kept from matching" with 
   })
 }
 
-// That garden's tables, as the ticket wrote them.
+// The covered garden's tables, written untidily.
 const untidy_tables: List<(Table, Str)> = [
   (
     :spots,
@@ -949,45 +987,15 @@ const untidy_tables: List<(Table, Str)> = [
 
 test "a file isn't refused for its blank rows, padding or unused columns" with scenarios {
   (table, input) = each(untidy_tables)
-  scenarios.run(main, autostart: false, () => {
-    put_shed_garden()
+  with_garden(covered_garden, () => {
     before = whole_disk()
     succeed("db put {table} - --replace", input)
     expect whole_disk() == before
   })
 }
 
-// The tables of the ticket that asked for `--sun`.
-fn with_seasons(scene: fn()) {
-  scenarios.run(main, autostart: false, () => {
-    put_rows(:spots, """
-      s1,0,0,0,loam,2
-      s2,3,1,0,loam,4
-      s3,-2.5,3,0,loam,2
-      s4,0,10,0,sand,5
-      s5,0,30,0,loam,12
-      """)
-    put_rows(:suns, """
-      jun-09:30,0.5,-0.25,1,4
-      jun-12:00,0,-0.5,1,3
-      jun-14:30,-0.5,-0.25,1,4.5
-      dec-12:00,0,-1,0.25,6
-      mid-jun,0,-1,1,1.5
-      June,0,-1,0.5,0.25
-      """)
-    put_rows(:buildings, "wall,-20,-2,0,20,-1,5\n")
-    put_rows(:plants, """
-      fern,loam,30,7,12
-      hosta,loam;sand,10,3,7.5
-      thyme,loam;sand,40,0,2
-      """)
-    put_rows(:designs, "low,wall,-20,-2,0,20,-1,2.5\ntall,wall,-20,-2,0,20,-1,9\n")
-    scene()
-  })
-}
-
 test "a search counts each direction that starts with a prefix, once" with scenarios {
-  with_seasons(() => {
+  with_garden(seasonal_garden, () => {
     result = run_command("db search --sun jun --sun jun-1")
     expect result.exit_code == 0
     expect result.stdout == """
@@ -1002,7 +1010,7 @@ test "a search counts each direction that starts with a prefix, once" with scena
 }
 
 test "a comparison counts the chosen directions on both sides" with scenarios {
-  with_seasons(() => {
+  with_garden(seasonal_garden, () => {
     result = run_command("db compare low tall --sun dec --sun mid --max-slope 10")
     expect result.exit_code == 0 and last_line(result.stderr) == "Lost: 1, gained: 2"
     expect result.stdout == """
@@ -1024,7 +1032,7 @@ test "the first prefix that no direction starts with is refused" with scenarios 
     ("search --sun 'jun*'", "\"jun*\""),
     ("search --sun 'jun '", "\"jun \""),
   )
-  with_seasons(() => {
+  with_garden(seasonal_garden, () => {
     // A search that went on would delete this design's results.
     expect run_command("db search --design tall").exit_code == 0
     succeed("db remove designs tall")
