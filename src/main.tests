@@ -1291,6 +1291,18 @@ fn apply(edit small: SmallSite, change: Edit) {
   }
 }
 
+fn put_site(folder: Str, site: Site) {
+  for table in Table.all {
+    succeed("{folder} put {table} - --replace", tables.as_csv(site, table))
+  }
+}
+
+fn expect_plain_matches(printed: Str, site: Site, query: Query) {
+  rows = printed.lines()[1..].map(line => line.split(',').list())
+  expect rows.map(row => "{row[0]} {row[1]} {row[4]}") == samples.plain_search(site, query)
+    .map(((spot, plant, hours)) => "{spot} {plant} {hours.to_int(:down)}")
+}
+
 type Rounds = List<(Edit, Small)> where it.size <= 12
 
 test "after any edits, a search matches a model that saves nothing" (rounds: Rounds)
@@ -1306,16 +1318,11 @@ test "after any edits, a search matches a model that saves nothing" (rounds: Rou
     for (change, min_shade) in rounds {
       apply(edit small, change)
       site = small.site()
-      for table in Table.all {
-        succeed("db put {table} - --replace", tables.as_csv(site, table))
-      }
+      put_site("db", site)
 
-      expected = samples.plain_search(site, Query { min_shade: Hours(min_shade) })
       printed = run_command("db search --min-shade {min_shade}")
-      rows = printed.stdout.lines()[1..].map(line => line.split(',').list())
       expect printed.exit_code == 0
-      expect rows.map(row => "{row[0]} {row[1]} {row[4]}")
-        == expected.map(((spot, plant, hours)) => "{spot} {plant} {hours.to_int(:down)}")
+      expect_plain_matches(printed.stdout, site, Query { min_shade: Hours(min_shade) })
     }
   })
 }
@@ -1427,9 +1434,7 @@ test "after any edits, a comparison is the difference between really making the 
     for trial in trials {
       apply(edit small, trial.change)
       site = small.site()
-      for table in Table.all {
-        succeed("db put {table} - --replace", tables.as_csv(site, table))
-      }
+      put_site("db", site)
 
       (query, after) = (trial.limits.query(), put_draft("two", trial.second, site))
       (before, sides) = match trial.first {
@@ -1482,12 +1487,8 @@ test "after any edits, --sun prints what a store with only those directions does
       apply(edit small, trial.change)
       suns_by_name = List.filled_by(sun_names.size, at => small.suns[at].sun(sun_names[at]))
       (site, query) = (Site { ..small.site(), suns: suns_by_name }, trial.query())
-      for (folder, stored) in [("db", copy site), ("twin", samples.with_chosen_suns(site, query))] {
-        for table in Table.all {
-          input = tables.as_csv(stored, table)
-          succeed("{folder} put {table} - --replace", input)
-        }
-      }
+      put_site("db", site)
+      put_site("twin", samples.with_chosen_suns(site, query))
 
       _ = put_draft("plan", trial.design, site)
       design = run_command("db list designs").stdout
@@ -1503,9 +1504,7 @@ test "after any edits, --sun prints what a store with only those directions does
 
       again = run_command("db search{options}")
       expect again.stderr.contains("\nShade traced: 0 ")
-      rows = again.stdout.lines()[1..].map(line => line.split(',').list())
-      expect rows.map(row => "{row[0]} {row[1]} {row[4]}")
-        == samples.plain_search(site, query).map(it => "{it.0} {it.1} {it.2.to_int(:down)}")
+      expect_plain_matches(again.stdout, site, query)
 
       // None of that has cost the whole table a match or a result.
       after = run_command("db search{limits}")
