@@ -1,169 +1,29 @@
 // These tests run the real main on a simulated machine.
 import file_details
-import ./samples { SmallBuilding, SmallPlant, SmallSite, SmallSpot, SmallSun, Small, SoilKind }
-import ./site { Site, Spot }
 import server/scenarios {
   CommandResult, check_all_or_nothing, check_concurrent, power_loss, read_file_bytes, run_command,
   set_disk_fault, start_command, write_file,
 }
-
-// A house 10 m tall. From it, the morning sun casts a shadow to the west, and the noon sun one to
-// the north.
-const buildings = "name,min_x,min_y,min_z,max_x,max_y,max_z\nhouse,0,0,0,10,10,10\n"
-const suns = "name,x,y,z,hours\nmorning,1,0,1,2.5\nnoon,0,-1,1,4\n"
-const plants = """
-  name,soils,max_slope,min_shade,max_shade
-  fern,clay;loam,30,2,12
-  thyme,loam;sand,20,0,2.5
-
-  """
-
-const spots = """
-  name,x,y,z,soil,slope
-  bank,5,12,0,loam,45
-  lawn,5,-20,0,loam,0
-  north,5,15,0,clay,5
-  west,-5,5,0,loam,10
-
-  """
-
-// A bungalow's shadows don't reach north or west. The wing shades the lawn at noon.
-const design_rows = """
-  name,building,min_x,min_y,min_z,max_x,max_y,max_z
-  bungalow,house,0,0,0,10,10,3
-  gone,house,,,,,,
-  wing,wing,0,-30,0,10,-25,10
-
-  """
-
-table columns(table: Table) -> Str {
-  :spots     => "name,x,y,z,soil,slope\n"
-  :buildings => "name,min_x,min_y,min_z,max_x,max_y,max_z\n"
-  :suns      => "name,x,y,z,hours\n"
-  :plants    => "name,soils,max_slope,min_shade,max_shade\n"
-  :designs   => "name,building,min_x,min_y,min_z,max_x,max_y,max_z\n"
+import ./samples { Small, SmallBuilding, SmallPlant, SmallSite, SmallSpot, SmallSun, SoilKind }
+import ./site { Site, Spot }
+import ./end_to_end/commands {
+  avoided, changes_heading, columns, heading, last_line, no_buildings, own_words, put_rows, refused,
+  results_file, reused, store_files, succeed, summary_heading, whole_disk,
+}
+import ./end_to_end/gardens {
+  covered_garden, house_files, house_spots, redesigned_garden, seasonal_garden, wall, with_garden,
+  with_house,
 }
 
-const files: List<(Str, [u8])> = [
-  ("buildings.csv", buildings),
-  ("suns.csv", suns),
-  ("plants.csv", plants),
-  ("spots.csv", spots),
-  ("designs.csv", design_rows),
-  ("raised.csv", "{columns(:designs)}gone,house,0,0,8,10,10,10\nwing,house,0,0,0,10,10,1\n"),
-  ("moved.csv", "name,x,y,z,soil,slope\nwest,-50,5,0,loam,10\n"),
-]
-
-// Runs a test's commands on a machine that has those tables in the store `db`.
-fn with_store(scene: fn()) {
-  scenarios.run(main, autostart: false, files: files, () => {
-    for table in Table.all { succeed("db put {table} {table}.csv") }
-    scene()
-  })
-}
-
-// It's 5 m tall, and runs from west to east just south of the origin.
-const wall = "wall,-20,-2,0,20,-1,5\n"
-
-// The other tables' rows, for a site whose only building is that wall.
-data Garden { spots: Text, suns: Text, plants: Text, designs: Text }
-
-fn with_garden(garden: Garden, scene: fn()) {
-  scenarios.run(main, autostart: false, () => {
-    put_rows(:spots, garden.spots)
-    put_rows(:suns, garden.suns)
-    put_rows(:buildings, wall)
-    put_rows(:plants, garden.plants)
-    put_rows(:designs, garden.designs)
-    scene()
-  })
-}
-
-const southern_suns = "a,0.5,-1,1,2\nb,0.2,-1,1,2\nc,-0.2,-1,1,2\nd,-0.5,-1,1,1.5\n"
-
-// One design lowers the wall and adds a shed, which moves the shade. The other takes the wall away.
-const redesigned_garden = Garden {
-  spots: """
-    s1,0,0,0,loam,2
-    s2,3,4,0,loam,12
-    s3,0,10,0,loam,2
-    s4,1.5,11,0,loam,2
-    s5,-10,12,0,sand,5
-    s6,0,9,0,loam,50
-    s7,-10,3,0,sand,5
-    """,
-  suns: southern_suns,
-  plants: """
-    fern,loam,30,6,12
-    hosta,loam,10,3.5,10
-    rush,clay,5,0,12
-    thyme,loam;sand,40,0,3.5
-    """,
-  designs: "shed,wall,-20,-2,0,20,-1,2\nopen,wall,,,,,,\nshed,shed,-2,6,0,1,8,3\n",
-}
-
-// The design's shed covers bed, has edge on its wall and roof on its roof, and its canopy is over
-// arbor. The site's own wall covers vault.
-const covered_garden = Garden {
-  spots: """
-    arbor,-10,7,0,loam,2
-    bed,0,7,0,loam,2
-    bog,0,9,0,peat,1
-    edge,0,8,0,loam,2
-    roof,0,7,3,loam,2
-    vault,0,-1.5,0,loam,2
-    """,
-  suns: southern_suns,
-  plants: """
-    fern,loam,30,6,12
-    moss,peat,30,4,12
-    thyme,loam,40,0,3.5
-    """,
-  designs: "shed,canopy,-14,2,2.5,-6,9,2.7\nshed,shed,-2,6,0,2,8,3\n",
-}
-
-// Its suns are named by the month. The last two only look as if `--sun jun` would choose them.
-const seasonal_garden = Garden {
-  spots: """
-    s1,0,0,0,loam,2
-    s2,3,1,0,loam,4
-    s3,-2.5,3,0,loam,2
-    s4,0,10,0,sand,5
-    s5,0,30,0,loam,12
-    """,
-  suns: """
-    jun-09:30,0.5,-0.25,1,4
-    jun-12:00,0,-0.5,1,3
-    jun-14:30,-0.5,-0.25,1,4.5
-    dec-12:00,0,-1,0.25,6
-    mid-jun,0,-1,1,1.5
-    June,0,-1,0.5,0.25
-    """,
-  plants: """
-    fern,loam,30,7,12
-    hosta,loam;sand,10,3,7.5
-    thyme,loam;sand,40,0,2
-    """,
-  designs: "low,wall,-20,-2,0,20,-1,2.5\ntall,wall,-20,-2,0,20,-1,9\n",
-}
-
-fn succeed(command: Str, input: Str = "") {
-  expect run_command(command, input: input) == CommandResult {}
-}
-
-// The rows have no header.
-fn put_rows(table: Table, rows: Str, options: Str = "") {
-  succeed("db put {table} - {options}", "{columns(table)}{rows}")
-}
-
-fn refused(exit_code: u8, message: Str) -> CommandResult {
-  CommandResult { exit_code, stderr: "shadeplan: {message}\n" }
+// The machine's disk starts with just these files.
+pub fn with_machine(files: [(Str, [u8])] = [], scene: fn()) {
+  scenarios.run(main, autostart: false, files: files, scene)
 }
 
 const listings: List<Text> = ["db list spots", "db list buildings", "db list designs", "db search"]
 
 test "tables are kept from one run to the next" with scenarios {
-  with_store(() => {
+  with_house(() => {
     succeed("db put spots moved.csv")
     succeed("db remove spots bank lawn")
     listed = run_command("db list spots").stdout
@@ -181,7 +41,7 @@ test "tables are kept from one run to the next" with scenarios {
 }
 
 test "names with a dash or a comma can be removed, listed and searched" with scenarios {
-  scenarios.run(main, autostart: false, () => {
+  with_machine(() => {
     put_rows(:spots, """
       s2,3,4,0,loam,12
       -old,1,1,0,loam,8
@@ -221,10 +81,8 @@ test "names with a dash or a comma can be removed, listed and searched" with sce
   })
 }
 
-const heading = "spot,plant,soil,slope,shade_hours\n"
-
 test "a search prints its matches, its plan and what it avoided" with scenarios {
-  with_store(() => {
+  with_house(() => {
     result = run_command("db search --max-slope 20 --min-shade 2.5")
     expect result.exit_code == 0
     expect result.stdout
@@ -268,7 +126,7 @@ fn search_garden(rows: Str) -> Text {
 }
 
 test "a garden is searched as its tables are put, one at a time" with scenarios {
-  scenarios.run(main, autostart: false, () => {
+  with_machine(() => {
     put_rows(:spots, bank_spots)
     put_rows(:suns, "a,0.5,-1,1,2\nb,0.2,-1,1,2\nc,-0.2,-1,1,2\nd,-0.5,-1,1,2\n")
     expect run_command("db search --min-shade 6")
@@ -298,23 +156,21 @@ test "each option narrows the search" with scenarios {
     ("--plant thyme", "lawn,thyme,loam,0,0\nwest,thyme,loam,10,2.5\n"),
     ("--soil clay --min-slope 6", ""),
   )
-  with_store(() => {
+  with_house(() => {
     expect run_command("db search {options}").stdout == "{heading}{rows}"
   })
 }
 
 test "a line break at the end of a soil doesn't cost a match" with scenarios {
-  with_store(() => {
+  with_house(() => {
     put_rows(:spots, "bog,5,15,0,\"peat\n\",1\n")
     put_rows(:plants, "moss,\"peat\n\",30,0,12\n")
     expect run_command("db search --plant moss").stdout == "{heading}bog,moss,peat,1,4\n"
   })
 }
 
-const no_buildings = "There are no buildings, so no spot has any shade.\n"
-
 test "a search with no buildings runs, and says so before its plan" with scenarios {
-  with_store(() => {
+  with_house(() => {
     succeed("db remove buildings house")
 
     // The second search has its results saved.
@@ -332,7 +188,7 @@ test "a search with no buildings runs, and says so before its plan" with scenari
 }
 
 test "having no spots brings no refusal or notice of its own" with scenarios {
-  with_store(() => {
+  with_house(() => {
     succeed("db remove spots bank lawn north west")
     is_open_field = each(false, true)
     if is_open_field { succeed("db remove buildings house") }
@@ -345,7 +201,7 @@ test "having no spots brings no refusal or notice of its own" with scenarios {
 }
 
 test "a search that makes no sense is refused" with scenarios {
-  with_store(() => {
+  with_house(() => {
     expect run_command("db search --plant oak") == refused(1, "no plant is named oak")
     for options in [
       "--min-shade 3 --max-shade 2",
@@ -371,7 +227,7 @@ test "the first soil that no spot has is refused, even if the others match" with
     ("search --design pond --sun z --soil peat", "no spot has the soil peat"),
     ("compare wing --sun z --soil loam --soil Peat --soil clay", "no spot has the soil Peat"),
   )
-  with_store(() => {
+  with_house(() => {
     // A search that went on would delete this design's results.
     _ = avoided("--design gone")
     succeed("db remove designs gone")
@@ -385,9 +241,9 @@ test "a soil is refused just if there are spots, and none that's left has it" (
   removed: [Bool; 4],
   asked: List<SoilKind>,
 ) with scenarios {
-  with_store(() => {
+  with_house(() => {
     var soils = List<Text>()
-    for at, line in spots.lines()[1..] {
+    for at, line in house_spots.lines()[1..] {
       cells = line.split(',').list()
       if removed[at] { succeed("db remove spots {cells[0]}") } else { soils.push(cells[4]) }
     }
@@ -402,7 +258,7 @@ test "a soil is refused just if there are spots, and none that's left has it" (
 }
 
 test "each refusal has its message and exit code" with scenarios {
-  with_store(() => {
+  with_house(() => {
     expect run_command("db remove spots pond") == refused(1, "spots: no row is named pond")
     expect run_command("db put suns -", input: [255]) == refused(1, "the rows aren't UTF-8")
     expect run_command("db put suns x") == refused(2, "\"x\": no such file or folder")
@@ -413,20 +269,15 @@ test "each refusal has its message and exit code" with scenarios {
 }
 
 test "a refused put doesn't make the store's folder" with scenarios {
-  with_store(() => {
+  with_house(() => {
     expect run_command("new/garden put spots suns.csv").exit_code == 1
     expect not io.exists("new")
   })
 }
 
-// Every file and folder on the machine, with each file's bytes.
-fn whole_disk() -> List<(Text, List<u8>?)> {
-  io.walk(".", _ => true).map(it => (it.name, read_file_bytes(it.name)))
-}
-
 test "a search with no plants is refused, and leaves the disk as it was" with scenarios {
   command = each("db search", "db search --min-shade 1", "db search --plant fern")
-  with_store(() => {
+  with_house(() => {
     // A search that went on would make the results file, or write it again for the moved spot.
     if each(false, true) { _ = avoided() }
     succeed("db put spots moved.csv")
@@ -455,9 +306,9 @@ test "a command that's refused leaves the whole disk as it was" with scenarios {
     "remove spots bank pond",
     "search --plant oak",
   )
-  with_store(() => {
+  with_house(() => {
     write_file("bad.csv", "name\na\n")
-    write_file("twice.csv", "{spots}west,0,0,0,loam,0\n")
+    write_file("twice.csv", "{house_spots}west,0,0,0,loam,0\n")
     before = whole_disk()
     expect run_command("{folder} {command}").exit_code != 0
     expect whole_disk() == before
@@ -476,7 +327,7 @@ fn damage(path: Path, at: u16, new_byte: u8?) -> List<u8> {
 }
 
 test "damaged tables are refused, and never written over" (at: u16, new_byte: u8?) with scenarios {
-  with_store(() => {
+  with_house(() => {
     file = damage("db/site.db", at, new_byte)
     for command in ["db list spots", "db put spots moved.csv", "db search", "db compare wing"] {
       expect run_command(command)
@@ -486,13 +337,6 @@ test "damaged tables are refused, and never written over" (at: u16, new_byte: u8
     expect read_file_bytes("db/site.db") == file
   })
 }
-
-// Runs a search that needs the shade of lawn, north and west, and returns its last line.
-fn avoided(options: Str = "") -> Text { last_line(run_command("db search {options}").stderr) }
-
-fn last_line(text: Str) -> Text { text.lines().last() else panic("there's a report") }
-
-fn reused(count: Int) -> Text { "Shade avoided: {count + 1} ({count} reused, 1 not needed)" }
 
 test "results last until their spot, the suns or the buildings change" with scenarios {
   (command, kept) = each(
@@ -506,7 +350,7 @@ test "results last until their spot, the suns or the buildings change" with scen
     ("db remove suns morning", 0),
     ("db remove buildings house", 0),
   )
-  with_store(() => {
+  with_house(() => {
     expect avoided() == reused(0)
     expect avoided() == reused(3)
     succeed(command)
@@ -521,7 +365,7 @@ const results_1: [u8] = embed "../test/version_1/results.db"
 const version_1: List<(Str, [u8])> = [("db/site.db", site_1), ("db/results.db", results_1)]
 
 test "a store from version 1 keeps its tables and its results" with scenarios {
-  scenarios.run(main, autostart: false, files: files + version_1, () => {
+  with_machine(files: house_files + version_1, () => {
     for table in Table.all {
       if table is not :designs { succeed("new put {table} {table}.csv") }
       expect run_command("db list {table}") == run_command("new list {table}")
@@ -539,7 +383,7 @@ const results_2: [u8] = embed "../test/version_2/results.db"
 const version_2: List<(Str, [u8])> = [("db/site.db", site_2), ("db/results.db", results_2)]
 
 test "a store from before designs opens with none, and keeps its results" with scenarios {
-  scenarios.run(main, autostart: false, files: files + each(version_1, version_2), () => {
+  with_machine(files: house_files + each(version_1, version_2), () => {
     expect run_command("db list designs").stdout == columns(:designs)
     if each(true, false) { succeed("db put designs designs.csv") }
     expect avoided() == reused(3)
@@ -548,7 +392,7 @@ test "a store from before designs opens with none, and keeps its results" with s
 
 test "a store that can't be written can't be searched, but a copy of its folder can"
     with scenarios {
-  with_store(() => {
+  with_house(() => {
     expected = run_command("db search").stdout
     for name in ["site.db", "results.db"] { file_details.chmod("db/{name}", 0o444) }
     file_details.chmod("db", 0o555)
@@ -564,7 +408,7 @@ test "a store that can't be written can't be searched, but a copy of its folder 
 
 test "a spot that's moved and searched for still has its result when it's moved back"
     with scenarios {
-  with_store(() => {
+  with_house(() => {
     expect avoided() == reused(0)
     succeed("db put spots moved.csv")
     expect avoided() == reused(2)
@@ -574,7 +418,7 @@ test "a spot that's moved and searched for still has its result when it's moved 
 }
 
 test "the results file doesn't grow with spots that keep moving" with scenarios {
-  with_store(() => {
+  with_house(() => {
     _ = avoided()
     first_size = read_file_bytes("db/results.db")?.size else panic("it was saved")
     for x in 20..50 {
@@ -588,7 +432,7 @@ test "the results file doesn't grow with spots that keep moving" with scenarios 
 
 test "damaged results are traced again, if their first words are intact" (at: u16, new_byte: u8?)
     with scenarios {
-  with_store(() => {
+  with_house(() => {
     expected = run_command("db search").stdout
     file = damage("db/results.db", at, new_byte)
 
@@ -608,7 +452,7 @@ const survey = "SQLite format 3, with a survey in it\n"
 const not_ours = "db: results.db isn't a file of saved shade: move it or delete it"
 
 test "a search leaves another program's results.db alone, and says to move it" with scenarios {
-  with_store(() => {
+  with_house(() => {
     write_file("db/results.db", survey)
     expect run_command("db search") == refused(3, not_ours)
     expect read_file_bytes("db/results.db") == survey.bytes
@@ -617,8 +461,6 @@ test "a search leaves another program's results.db alone, and says to move it" w
     expect avoided() == reused(0)
   })
 }
-
-const own_words = "shadeplan results"
 
 fn is_anothers(file: [u8]) -> Bool {
   not file.starts_with(own_words) and not own_words.bytes.starts_with(file)
@@ -645,7 +487,7 @@ test "no command changes a results.db that isn't the store's, and only those tha
   rest: List<u8>,
 ) with scenarios {
   file = concat([own_words[..letters], rest])
-  with_store(() => {
+  with_house(() => {
     // A search that went on would delete this design's results.
     _ = avoided("--design gone")
     succeed("db remove designs gone")
@@ -664,7 +506,7 @@ test "no command changes a results.db that isn't the store's, and only those tha
 
 test "a results.db that's empty, or whose first words are cut short, is the store's own"
     with scenarios {
-  with_store(() => {
+  with_house(() => {
     write_file("db/results.db", own_words[..each(0..=own_words.size)])
     expect run_command("db search").stderr.starts_with("Some saved results were damaged")
     expect avoided() == reused(3)
@@ -678,7 +520,7 @@ test "another program's results.db is refused last" with scenarios {
     ("search --sun m --sun n --sun apr", "no sun direction starts with apr"),
     ("compare pond", "no design is named pond"),
   )
-  with_store(() => {
+  with_house(() => {
     write_file("db/results.db", survey)
     expect run_command("db {arguments}") == refused(1, message)
   })
@@ -691,7 +533,7 @@ test "a search with a design prints what it would if the changes were made" with
     ("gone", "remove buildings house", ""),
   )
   options = each("", " --min-shade 1 --plant fern")
-  with_store(() => {
+  with_house(() => {
     designed = run_command("db search --design nothing --design {design}{options}")
     expect designed.exit_code == 0
     succeed("db {change}", "{columns(:buildings)}{rows}")
@@ -701,7 +543,7 @@ test "a search with a design prints what it would if the changes were made" with
 
 test "the site and each design keep their own results" with scenarios {
   names = ["a/b", "..", "Wing", "wing", "results.db", "w".repeat(300)]
-  with_store(() => {
+  with_house(() => {
     expect avoided() == reused(0)
     for at, name in names {
       put_rows(:designs, "{name},shed,0,0,0,1,1,{at + 1}\n")
@@ -725,7 +567,7 @@ test "a design's results last until its buildings would stand otherwise" with sc
     ("put spots moved.csv", "", 2, 2),
     ("remove suns noon", "", 0, 0),
   )
-  with_store(() => {
+  with_house(() => {
     for name in ["bungalow", "wing"] { expect avoided("--design {name}") == reused(0) }
     succeed("db {command}", rows)
     expect avoided("--design bungalow") == reused(kept_by_bungalow)
@@ -734,7 +576,7 @@ test "a design's results last until its buildings would stand otherwise" with sc
 }
 
 test "a design that can't be used is refused, after a search's own refusals" with scenarios {
-  with_store(() => {
+  with_house(() => {
     put_rows(:designs, "clear,tower,,,,,,\nclear,shed,,,,,,\nclear,house,,,,,,\n")
     before = whole_disk()
     expect run_command("db search --design pond") == refused(1, "no design is named pond")
@@ -749,20 +591,11 @@ test "a design that can't be used is refused, after a search's own refusals" wit
   })
 }
 
-fn store_files() -> List<Text> { io.list_names("db") }
-
-// Runs a search that has no results yet, and returns the name of the file that it makes for them.
-fn results_file(options: Str) -> Text {
-  before = store_files()
-  expect avoided(options) == reused(0)
-  store_files().first_where(it => not before.has(it)) else panic("it has one")
-}
-
 test "a removed design's results are deleted by the next search, and no other file is"
     with scenarios {
   removal = each("db remove designs wing gone", "db put designs - --replace")
   next = each("db search", "db search --design bungalow", "db compare bungalow")
-  with_store(() => {
+  with_house(() => {
     _ = (avoided(), avoided("--design bungalow"))
     for name in ["design-1.db", "design-{"x".repeat(64)}.db", "notes"] {
       write_file("db/{name}", "")
@@ -789,15 +622,13 @@ test "a removed design's results are deleted by the next search, and no other fi
 }
 
 test "a design that's put back before the next search still has its results" with scenarios {
-  with_store(() => {
+  with_house(() => {
     expect avoided("--design wing") == reused(0)
     succeed("db remove designs wing")
     succeed("db put designs designs.csv")
     expect avoided("--design wing") == reused(3)
   })
 }
-
-const changes_heading = "spot,plant,change,x,y,shade_before,shade_after\n"
 
 test "a comparison lists what a design loses and gains, and saves both sides' results"
     with scenarios {
@@ -835,8 +666,6 @@ test "a comparison lists what a design loses and gains, and saves both sides' re
   })
 }
 
-const summary_heading = "plant,before,after,lost,gained\n"
-
 test "a summary has a row for each plant that's asked for, in name order" with scenarios {
   with_garden(redesigned_garden, () => {
     summed = run_command("db compare shed open --summary --max-slope 10")
@@ -851,7 +680,7 @@ test "a summary has a row for each plant that's asked for, in name order" with s
 }
 
 test "a summary's counts are plain digits, and the totals have commas" with scenarios {
-  with_store(() => {
+  with_house(() => {
     put_rows(:spots, List.filled_by(1204, at => "s{at},-5,5,0,clay,0\n").join(""), "--replace")
     summed = run_command("db compare gone --summary")
     expect summed.stdout == "{summary_heading}fern,1204,0,1204,0\nthyme,0,0,0,0\n"
@@ -865,7 +694,7 @@ test "each side of a comparison has the notices and report of a search" with sce
     ("gone wing", " --design gone", " --design wing", "Lost: 0, gained: 4"),
     ("wing wing", " --design wing", " --design wing", "Lost: 0, gained: 0"),
   )
-  with_store(() => {
+  with_house(() => {
     for table in Table.all { succeed("twin put {table} {table}.csv") }
     for folder in ["db", "twin"] { write_file("{folder}/results.db", "{own_words}, damaged") }
     before = run_command("twin search --min-shade 1{first}").stderr
@@ -877,7 +706,7 @@ test "each side of a comparison has the notices and report of a search" with sce
 
 test "a spot that fails a limit on one side loses even the plants that would suit it"
     with scenarios {
-  with_store(() => {
+  with_house(() => {
     expect run_command("db compare bungalow --min-shade 1 --plant thyme").stdout
       == "{changes_heading}west,thyme,lost,-5,5,2.5,0\n"
     expect run_command("db compare bungalow --plant thyme").stdout == changes_heading
@@ -885,7 +714,7 @@ test "a spot that fails a limit on one side loses even the plants that would sui
 }
 
 test "a comparison's cells are written as a search's are" with scenarios {
-  with_store(() => {
+  with_house(() => {
     put_rows(:spots, "\"a \"\"b\"\"\",-0.05,0.125,0,peat,0\n")
     put_rows(:plants, "\"moss, grey\",peat,0,1,9\n", "--replace")
     expect run_command("db compare gone").stdout
@@ -906,7 +735,7 @@ test "a comparison is refused before either side is searched" with scenarios {
     ("clear pond", no_shed),
     ("pond clear --plant oak", "no plant is named oak"),
   )
-  with_store(() => {
+  with_house(() => {
     put_rows(:designs, "clear,shed,,,,,,\n")
     _ = avoided("--design gone")
     succeed("db remove designs gone")
@@ -919,7 +748,7 @@ test "a comparison is refused before either side is searched" with scenarios {
 test "a comparison takes one or two designs, and no --design" with scenarios {
   arguments =
     each("", " wing gone wing", " wing --design gone", " wing --min-shade 2 --max-shade 1")
-  with_store(() => {
+  with_house(() => {
     result = run_command("db compare{arguments}")
     expect result.exit_code == 2 and result.stdout == ""
   })
@@ -1047,7 +876,7 @@ test "the first prefix that no direction starts with is refused" with scenarios 
 
 test "a prefix is refused after a search's other refusals" with scenarios {
   command = "db {each("search", "compare wing")} --sun apr"
-  with_store(() => {
+  with_house(() => {
     expect run_command("{command} --plant oak") == refused(1, "no plant is named oak")
     succeed("db remove plants fern thyme")
     expect run_command(command) == refused(1, "there are no plants, so nothing can match")
@@ -1058,14 +887,14 @@ test "a prefix is refused after a search's other refusals" with scenarios {
 }
 
 test "the help shows --sun" with scenarios {
-  scenarios.run(main, autostart: false, () => {
+  with_machine(() => {
     expect run_command("db {each("search", "compare")} --help").stdout.contains("--sun PREFIX")
   })
 }
 
 test "each season keeps its own results, and costs no other any" with scenarios {
   searches = ["", "--sun m", "--sun n"].flat_map(it => [copy it, "{it} --design wing"].list())
-  with_store(() => {
+  with_house(() => {
     for options in searches { expect avoided(options) == reused(0) }
     expect run_command("db compare bungalow --sun n").exit_code == 0
     power_loss()
@@ -1076,7 +905,7 @@ test "each season keeps its own results, and costs no other any" with scenarios 
 test "prefixes that choose the same directions share their results" with scenarios {
   (first, second) =
     each(("--sun m", "--sun morning --sun mo --sun mo"), ("", "--sun ''"), ("--sun n --sun m", ""))
-  with_store(() => {
+  with_house(() => {
     expect avoided(first) == reused(0)
     expect avoided(second) == reused(3)
   })
@@ -1092,7 +921,7 @@ test "a season's results last until their spot, its own suns or the buildings ch
     ("put spots moved.csv", "", 2),
     ("remove buildings house", "", 0),
   )
-  with_store(() => {
+  with_house(() => {
     expect avoided("--sun m") == reused(0)
     succeed("db {command}", "{columns(:suns)}{sun}\n")
     expect avoided("--sun m") == reused(kept)
@@ -1103,7 +932,7 @@ test "a season's results last until their spot, its own suns or the buildings ch
 test "a removed design's seasons are deleted by the next search, and no others are" with scenarios {
   next = each("db search", "db search --sun m", "db compare bungalow --sun m")
   kept = ["", "--sun m", "--sun m --design bungalow"]
-  with_store(() => {
+  with_house(() => {
     for options in kept { expect avoided(options) == reused(0) }
     before = store_files()
     wing = results_file("--sun m --design wing")
@@ -1133,20 +962,20 @@ table Concurrent | arguments: Str {
 
 test "two commands at once act as if one ran after the other" with scenarios {
   (first, second) = (each(Concurrent.all), each(Concurrent.all))
-  with_store(() => check_concurrent(first.arguments, second.arguments, reads: listings))
+  with_house(() => check_concurrent(first.arguments, second.arguments, reads: listings))
 }
 
 test "so do a season's search and another command" with scenarios {
   other =
     each("db search", "db search --sun m", "db compare wing --sun n", "db remove suns morning")
-  with_store(() => check_concurrent("db search --sun m", other, reads: [
+  with_house(() => check_concurrent("db search --sun m", other, reads: [
     "db search",
     "db search --sun m",
   ]))
 }
 
 test "so do two changes that would each make the store" with scenarios {
-  with_store(() => check_concurrent("new put spots spots.csv", "new put suns suns.csv", reads: [
+  with_house(() => check_concurrent("new put spots spots.csv", "new put suns suns.csv", reads: [
     "new list spots",
     "new list suns",
   ]))
@@ -1154,7 +983,7 @@ test "so do two changes that would each make the store" with scenarios {
 
 // `check_concurrent` doesn't compare the reports, and only they show who traced.
 test "of two searches at once, one traces and the other reuses" with scenarios {
-  with_store(() => {
+  with_house(() => {
     set_disk_fault(:slow(1s))
     searches = [start_command("db search"), start_command("db search")]
     for search in searches { expect search.wait_for_exit(10m) == 0 }
@@ -1169,11 +998,11 @@ test "whatever fails, a change is made whole or not at all" with scenarios {
     "db remove designs gone wing",
     "db put designs raised.csv --replace",
   )
-  with_store(() => check_all_or_nothing(command, reads: listings))
+  with_house(() => check_all_or_nothing(command, reads: listings))
 }
 
 test "so is the change that makes a store" with scenarios {
-  with_store(() => check_all_or_nothing("new put spots spots.csv", reads: ["new list spots"]))
+  with_house(() => check_all_or_nothing("new put spots spots.csv", reads: ["new list spots"]))
 }
 
 test "whatever fails during a search, later ones give the right answer" with scenarios {
@@ -1181,7 +1010,7 @@ test "whatever fails during a search, later ones give the right answer" with sce
 
   // The search under test makes the results file, adds to it, or replaces it.
   earlier = each("", "db put spots moved.csv", "db remove buildings house")
-  with_store(() => {
+  with_house(() => {
     if earlier != "" {
       _ = avoided()
       succeed(earlier)
@@ -1198,7 +1027,7 @@ test "whatever fails during a comparison, later ones give the right answer" with
   set_time_limit(120s)
 
   // It deletes one design's results, and makes another's file.
-  with_store(() => {
+  with_house(() => {
     _ = avoided()
     (gone, wing) = (results_file("--design gone"), results_file("--design wing"))
     io.remove("db/{wing}")
@@ -1213,7 +1042,7 @@ test "whatever fails during a comparison, later ones give the right answer" with
 
 test "a design's damaged results are traced again, and cost no others" (at: u16, new_byte: u8?)
     with scenarios {
-  with_store(() => {
+  with_house(() => {
     path: Path = "db/{results_file("--design wing")}"
     expected = run_command("db compare wing").stdout
     _ = damage(path, at, new_byte)
@@ -1229,7 +1058,7 @@ test "a design's damaged results are traced again, and cost no others" (at: u16,
 
 test "a season's damaged results are traced again, and cost no others" (at: u16, new_byte: u8?)
     with scenarios {
-  with_store(() => {
+  with_house(() => {
     _ = avoided()
     path: Path = "db/{results_file("--sun m")}"
     expected = run_command("db search --sun m").stdout
@@ -1244,7 +1073,7 @@ test "a season's damaged results are traced again, and cost no others" (at: u16,
 
 test "whatever fails during a season's search, later ones give the right answer" with scenarios {
   set_time_limit(120s)
-  with_store(() => {
+  with_house(() => {
     _ = avoided()
     file = results_file("--sun m")
     io.remove("db/{file}")
@@ -1260,7 +1089,7 @@ test "whatever fails during a season's search, later ones give the right answer"
 }
 
 test "the results of a finished search survive a power cut" with scenarios {
-  with_store(() => {
+  with_house(() => {
     expect avoided() == reused(0)
     power_loss()
     expect avoided() == reused(3)
@@ -1314,7 +1143,7 @@ test "after any edits, a search matches a model that saves nothing" (rounds: Rou
     plants: [SmallPlant { soils: [:clay, :loam, :sand], max_slope: 3, min_shade: 0, range: 3 }],
   }
 
-  scenarios.run(main, autostart: false, () => {
+  with_machine(() => {
     for (change, min_shade) in rounds {
       apply(edit small, change)
       site = small.site()
@@ -1430,7 +1259,7 @@ test "after any edits, a comparison is the difference between really making the 
   trials: Trials,
 ) with scenarios {
   var small = small_garden()
-  scenarios.run(main, autostart: false, () => {
+  with_machine(() => {
     for trial in trials {
       apply(edit small, trial.change)
       site = small.site()
@@ -1482,7 +1311,7 @@ test "after any edits, --sun prints what a store with only those directions does
 ) with scenarios {
   var small = small_garden()
   small.suns += small.suns.map(it => SmallSun { ..it, y: 1, is_high: false })
-  scenarios.run(main, autostart: false, () => {
+  with_machine(() => {
     for trial in trials {
       apply(edit small, trial.change)
       suns_by_name = List.filled_by(sun_names.size, at => small.suns[at].sun(sun_names[at]))
@@ -1514,7 +1343,7 @@ test "after any edits, --sun prints what a store with only those directions does
 }
 
 test "a reader that goes away ends the tool with 141" with scenarios {
-  with_store(() => {
+  with_house(() => {
     process = start_command("db list spots")
     process.close_output()
     expect process.wait_for_exit(1m) == 141
