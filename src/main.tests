@@ -1,19 +1,16 @@
 // These tests run the real main on a simulated machine.
 import file_details
 import server/scenarios {
-  CommandResult, check_all_or_nothing, check_concurrent, power_loss, read_file_bytes, run_command,
-  set_disk_fault, start_command, write_file,
+  check_all_or_nothing, check_concurrent, power_loss, read_file_bytes, run_command, set_disk_fault,
+  start_command, write_file,
 }
 import ./samples { Small, SmallBuilding, SmallPlant, SmallSite, SmallSpot, SmallSun, SoilKind }
 import ./site { Site, Spot }
 import ./end_to_end/commands {
-  avoided, changes_heading, columns, heading, last_line, no_buildings, own_words, put_rows, refused,
+  avoided, changes_heading, columns, last_line, no_buildings, own_words, put_rows, refused,
   results_file, reused, store_files, succeed, summary_heading, whole_disk,
 }
-import ./end_to_end/gardens {
-  covered_garden, house_files, house_spots, redesigned_garden, seasonal_garden, wall, with_garden,
-  with_house,
-}
+import ./end_to_end/gardens { house_files, house_spots, seasonal_garden, with_garden, with_house }
 
 // The machine's disk starts with just these files.
 pub fn with_machine(files: [(Str, [u8])] = [], scene: fn()) {
@@ -21,184 +18,6 @@ pub fn with_machine(files: [(Str, [u8])] = [], scene: fn()) {
 }
 
 const listings: List<Text> = ["db list spots", "db list buildings", "db list designs", "db search"]
-
-test "tables are kept from one run to the next" with scenarios {
-  with_house(() => {
-    succeed("db put spots moved.csv")
-    succeed("db remove spots bank lawn")
-    listed = run_command("db list spots").stdout
-    expect listed == """
-      name,x,y,z,soil,slope
-      north,5.000,15.000,0.000,clay,5.000
-      west,-50.000,5.000,0.000,loam,10.000
-
-      """
-
-    succeed("db put spots spots.csv")
-    succeed("db put spots - --replace", listed)
-    expect run_command("db list spots").stdout == listed
-  })
-}
-
-test "names with a dash or a comma can be removed, listed and searched" with scenarios {
-  with_machine(() => {
-    put_rows(:spots, """
-      s2,3,4,0,loam,12
-      -old,1,1,0,loam,8
-      "bed, north",-1.5,2.25,0,sandy loam,5
-      s1,0,0,0,loam,4.999
-      s3,0,4.001,0,loam,5
-      """)
-    expect run_command("db remove spots s1 pond") == refused(1, "spots: no row is named pond")
-    succeed("db remove spots -- -old")
-    expect run_command("db list spots") == CommandResult {
-      stdout: """
-        name,x,y,z,soil,slope
-        "bed, north",-1.500,2.250,0.000,sandy loam,5.000
-        s1,0.000,0.000,0.000,loam,4.999
-        s2,3.000,4.000,0.000,loam,12.000
-        s3,0.000,4.001,0.000,loam,5.000
-
-        """,
-    }
-
-    put_rows(:suns, "-am,0.5,-1,1,2.5\nnoon,0,-1,0.25,4\n")
-    put_rows(:buildings, wall)
-    put_rows(:plants, """
-      fern,loam;sandy loam,12,2.5,12
-      hosta,loam;sandy loam,30,0,10
-      thyme,loam,40,0,2
-      """)
-    result =
-      run_command("db search --sun=-am --min-slope 5 --max-shade 2.5 --plant thyme --plant fern")
-    expect result.exit_code == 0 and result.stderr.contains("\nMatches: 3, at 3 of 4 spots\n")
-    expect result.stdout == """
-      {heading}"bed, north",fern,sandy loam,5,2.5
-      s2,fern,loam,12,2.5
-      s3,thyme,loam,5,0
-
-      """
-  })
-}
-
-test "a search prints its matches, its plan and what it avoided" with scenarios {
-  with_house(() => {
-    result = run_command("db search --max-slope 20 --min-shade 2.5")
-    expect result.exit_code == 0
-    expect result.stdout
-      == "{heading}north,fern,clay,5,4\nwest,fern,loam,10,2.5\nwest,thyme,loam,10,2.5\n"
-
-    // The sample is bank and west.
-    expect result.stderr == """
-      Plan, from a sample of 2 spots:
-      step            cost  passes  cost/rejection  spots in  spots out
-      slope              1   50.0%             2.0         4          3
-      join to plants     1   50.0%             2.0         3          3
-      shade              3   75.0%            12.0         3          2
-      plants' shade                                        2          2
-
-      Matches: 3, at 2 of 4 spots
-      Shade traced: 4 (2 for the sample), which a plain scan would do in 8 box tests
-      Shade avoided: 0 (0 reused, 0 not needed)
-
-      """
-  })
-}
-
-const bank_spots = """
-  s1,0,10,0,loam,2
-  s2,0,0,0,loam,2
-  s3,3,4,0,loam,12
-  s4,0,4.001,0,loam,2
-  s5,5,12,0,loam,20
-  s6,0,14,0,loam,2
-  s7,0,16,0,loam,2
-  s8,0,18,0,loam,30
-  s9,1,1,0,loam,50
-
-  """
-
-// Returns the report.
-fn search_garden(rows: Str) -> Text {
-  result = run_command("db search --min-shade 6")
-  expect result.exit_code == 0 and result.stdout == "{heading}{rows}"
-  result.stderr
-}
-
-test "a garden is searched as its tables are put, one at a time" with scenarios {
-  with_machine(() => {
-    put_rows(:spots, bank_spots)
-    put_rows(:suns, "a,0.5,-1,1,2\nb,0.2,-1,1,2\nc,-0.2,-1,1,2\nd,-0.5,-1,1,2\n")
-    expect run_command("db search --min-shade 6")
-      == refused(1, "there are no plants, so nothing can match")
-
-    put_rows(:plants, "fern,loam,30,6,12\nhosta,loam,10,5,10\n")
-    expect search_garden("").starts_with(no_buildings)
-
-    put_rows(:buildings, wall)
-    rows = "s2,fern,loam,2,8\ns2,hosta,loam,2,8\ns3,fern,loam,12,8\n"
-    expect search_garden(rows).contains(
-      "\nShade traced: 8 (3 for the sample), which a plain scan would do in 32 box tests\n"
-    )
-    expect last_line(search_garden(rows)) == "Shade avoided: 9 (8 reused, 1 not needed)"
-  })
-}
-
-test "each option narrows the search" with scenarios {
-  (options, rows) = each(
-    ("--soil clay", "north,fern,clay,5,4\n"),
-    (
-      "--soil clay --soil loam --min-shade 1 --plant fern",
-      "north,fern,clay,5,4\nwest,fern,loam,10,2.5\n",
-    ),
-    ("--min-slope 10 --plant fern", "west,fern,loam,10,2.5\n"),
-    ("--max-shade 2.499", "lawn,thyme,loam,0,0\n"),
-    ("--plant thyme", "lawn,thyme,loam,0,0\nwest,thyme,loam,10,2.5\n"),
-    ("--soil clay --min-slope 6", ""),
-  )
-  with_house(() => {
-    expect run_command("db search {options}").stdout == "{heading}{rows}"
-  })
-}
-
-test "a line break at the end of a soil doesn't cost a match" with scenarios {
-  with_house(() => {
-    put_rows(:spots, "bog,5,15,0,\"peat\n\",1\n")
-    put_rows(:plants, "moss,\"peat\n\",30,0,12\n")
-    expect run_command("db search --plant moss").stdout == "{heading}bog,moss,peat,1,4\n"
-  })
-}
-
-test "a search with no buildings runs, and says so before its plan" with scenarios {
-  with_house(() => {
-    succeed("db remove buildings house")
-
-    // The second search has its results saved.
-    for _ in 0..2 {
-      result = run_command("db search")
-      expect result.exit_code == 0
-      expect result.stdout == "{heading}lawn,thyme,loam,0,0\nwest,thyme,loam,10,0\n"
-      expect result.stderr.starts_with("{no_buildings}Plan, ")
-    }
-
-    write_file("db/results.db", "{own_words}, damaged")
-    report = run_command("db search").stderr
-    expect report.starts_with("Some saved results") and report.contains("\n{no_buildings}Plan, ")
-  })
-}
-
-test "having no spots brings no refusal or notice of its own" with scenarios {
-  with_house(() => {
-    succeed("db remove spots bank lawn north west")
-    is_open_field = each(false, true)
-    if is_open_field { succeed("db remove buildings house") }
-
-    result = run_command("db search --min-shade 1")
-    notice = if is_open_field { no_buildings } else { "" }
-    expect result.exit_code == 0 and result.stdout == heading
-    expect result.stderr.starts_with("{notice}Plan, from a sample of 0 spots:\n")
-  })
-}
 
 test "a search that makes no sense is refused" with scenarios {
   with_house(() => {
@@ -526,21 +345,6 @@ test "another program's results.db is refused last" with scenarios {
   })
 }
 
-test "a search with a design prints what it would if the changes were made" with scenarios {
-  (design, change, rows) = each(
-    ("bungalow", "put buildings -", "house,0,0,0,10,10,3\n"),
-    ("wing", "put buildings -", "wing,0,-30,0,10,-25,10\n"),
-    ("gone", "remove buildings house", ""),
-  )
-  options = each("", " --min-shade 1 --plant fern")
-  with_house(() => {
-    designed = run_command("db search --design nothing --design {design}{options}")
-    expect designed.exit_code == 0
-    succeed("db {change}", "{columns(:buildings)}{rows}")
-    expect run_command("db search{options}") == designed
-  })
-}
-
 test "the site and each design keep their own results" with scenarios {
   names = ["a/b", "..", "Wing", "wing", "results.db", "w".repeat(300)]
   with_house(() => {
@@ -630,100 +434,6 @@ test "a design that's put back before the next search still has its results" wit
   })
 }
 
-test "a comparison lists what a design loses and gains, and saves both sides' results"
-    with scenarios {
-  with_garden(redesigned_garden, () => {
-    compared = run_command("db compare shed")
-    expect compared.exit_code == 0 and last_line(compared.stderr) == "Lost: 2, gained: 5"
-    expect compared.stdout == """
-      {changes_heading}s2,fern,lost,3,4,7.5,0
-      s2,thyme,gained,3,4,7.5,0
-      s3,fern,gained,0,10,0,7.5
-      s3,hosta,gained,0,10,0,7.5
-      s3,thyme,lost,0,10,0,7.5
-      s4,hosta,gained,1.5,11,0,3.5
-      s7,thyme,gained,-10,3,7.5,0
-
-      """
-
-    power_loss()
-    searched = run_command("db search --design shed")
-    expect searched.exit_code == 0 and last_line(searched.stderr) == reused(6)
-    expect searched.stdout == """
-      {heading}s1,fern,loam,2,7.5
-      s1,hosta,loam,2,7.5
-      s2,thyme,loam,12,0
-      s3,fern,loam,2,7.5
-      s3,hosta,loam,2,7.5
-      s4,hosta,loam,2,3.5
-      s4,thyme,loam,2,3.5
-      s5,thyme,sand,5,0
-      s7,thyme,sand,5,0
-
-      """
-
-    expect last_line(run_command("db search").stderr) == reused(6)
-  })
-}
-
-test "a summary has a row for each plant that's asked for, in name order" with scenarios {
-  with_garden(redesigned_garden, () => {
-    summed = run_command("db compare shed open --summary --max-slope 10")
-    expect summed.exit_code == 0 and summed.stderr.contains("\nAfter:\n{no_buildings}")
-    expect summed.stdout
-      == "{summary_heading}fern,2,0,2,0\nhosta,3,0,3,0\nrush,0,0,0,0\nthyme,3,5,0,2\n"
-
-    named = run_command("db compare --summary shed --plant thyme --plant rush --plant thyme")
-    expect named.stdout == "{summary_heading}rush,0,0,0,0\nthyme,3,4,1,2\n"
-    expect last_line(named.stderr) == "Lost: 1, gained: 2"
-  })
-}
-
-test "a summary's counts are plain digits, and the totals have commas" with scenarios {
-  with_house(() => {
-    put_rows(:spots, List.filled_by(1204, at => "s{at},-5,5,0,clay,0\n").join(""), "--replace")
-    summed = run_command("db compare gone --summary")
-    expect summed.stdout == "{summary_heading}fern,1204,0,1204,0\nthyme,0,0,0,0\n"
-    expect last_line(summed.stderr) == "Lost: 1,204, gained: 0"
-  })
-}
-
-test "each side of a comparison has the notices and report of a search" with scenarios {
-  (sides, first, second, totals) = each(
-    ("gone", "", " --design gone", "Lost: 3, gained: 0"),
-    ("gone wing", " --design gone", " --design wing", "Lost: 0, gained: 4"),
-    ("wing wing", " --design wing", " --design wing", "Lost: 0, gained: 0"),
-  )
-  with_house(() => {
-    for table in Table.all { succeed("twin put {table} {table}.csv") }
-    for folder in ["db", "twin"] { write_file("{folder}/results.db", "{own_words}, damaged") }
-    before = run_command("twin search --min-shade 1{first}").stderr
-    after = run_command("twin search --min-shade 1{second}").stderr
-    expect run_command("db compare {sides} --min-shade 1").stderr
-      == "Before:\n{before}After:\n{after}{totals}\n"
-  })
-}
-
-test "a spot that fails a limit on one side loses even the plants that would suit it"
-    with scenarios {
-  with_house(() => {
-    expect run_command("db compare bungalow --min-shade 1 --plant thyme").stdout
-      == "{changes_heading}west,thyme,lost,-5,5,2.5,0\n"
-    expect run_command("db compare bungalow --plant thyme").stdout == changes_heading
-  })
-}
-
-test "a comparison's cells are written as a search's are" with scenarios {
-  with_house(() => {
-    put_rows(:spots, "\"a \"\"b\"\"\",-0.05,0.125,0,peat,0\n")
-    put_rows(:plants, "\"moss, grey\",peat,0,1,9\n", "--replace")
-    expect run_command("db compare gone").stdout
-      == "{changes_heading}\"a \"\"b\"\"\",\"moss, grey\",lost,-0.05,0.125,2.5,0\n"
-    expect run_command("db compare gone --summary").stdout
-      == "{summary_heading}\"moss, grey\",1,0,1,0\n"
-  })
-}
-
 test "a comparison is refused before either side is searched" with scenarios {
   no_shed = "design clear takes away shed, which the site doesn't have"
   (arguments, message) = each(
@@ -751,103 +461,6 @@ test "a comparison takes one or two designs, and no --design" with scenarios {
   with_house(() => {
     result = run_command("db compare{arguments}")
     expect result.exit_code == 2 and result.stdout == ""
-  })
-}
-
-const left_out = "Inside a building, so left out"
-
-test "a comparison gains nothing inside a building, and still prints both shades" with scenarios {
-  with_garden(covered_garden, () => {
-    compared = run_command("db compare shed")
-    expect compared.exit_code == 0 and compared.stdout == """
-      {changes_heading}arbor,fern,gained,-10,7,0,7.5
-      arbor,thyme,lost,-10,7,0,7.5
-      bed,thyme,lost,0,7,0,7.5
-      bog,moss,gained,0,9,0,7.5
-      edge,fern,gained,0,8,0,7.5
-      edge,thyme,lost,0,8,0,7.5
-
-      """
-
-    expect compared.stderr.lines().filter(it => it.starts_with(left_out))
-      == ["{left_out}: 1", "{left_out}: 2"]
-  })
-}
-
-test "the report counts the spots that only a building kept from matching" with scenarios {
-  with_garden(covered_garden, () => {
-    ferns = run_command("db search --design shed --plant fern")
-    expect ferns.stdout == "{heading}arbor,fern,loam,2,7.5\nedge,fern,loam,2,7.5\n"
-    expect ferns.stderr == """
-      Plan, from a sample of 3 spots:
-      step            cost  passes  cost/rejection  spots in  spots out
-      join to plants     1   80.0%             5.0         6          5
-      plants' shade                                        5          4
-
-      {left_out}: 2
-      Matches: 2, at 2 of 6 spots
-      Shade traced: 5 (0 for the sample), which a plain scan would do in 44 box tests
-      Shade avoided: 1 (0 reused, 1 not needed)
-
-      """
-
-    // It's too dark in there for thyme anyway.
-    thyme = run_command("db search --design shed --plant thyme")
-    expect thyme.stdout == "{heading}roof,thyme,loam,2,0\n" and not thyme.stderr.contains(left_out)
-  })
-}
-
-// The covered garden's tables, written untidily.
-const untidy_tables: List<(Table, Str)> = [
-  (
-    :spots,
-    ",,,,,\nname,x,y,z,soil,slope\n \narbor,-10,7,0,loam,2\n\"bed\" ,0,7,0, \"loam\",2\n, , , , ,\nbog,0,9,0,\"peat\n\",1\n,,\nedge,0,8,0,loam,2\nroof,0,7,3,loam,2\nvault,0,-1.5,0,loam,2\n",
-  ),
-  (:suns, "\t\nname,x,y,z,hours\na,0.5,-1,1,2\nb,0.2,-1,1,2\nc,-0.2,-1,1,2\nd,-0.5,-1,1,1.5\n"),
-  (
-    :buildings,
-    "note,name,min_x,min_y,min_z,max_x,max_y,max_z,note\nbrick,wall,-20,-2,0,20,-1,5, \"old, listed\"\n",
-  ),
-  (
-    :plants,
-    "name,soils,max_slope,min_shade,max_shade\nfern,loam,30,6,12\n\"moss\r\n\",\"peat\n\",30,4,12\nthyme,loam,40,0,3.5\n",
-  ),
-]
-
-test "a file isn't refused for its blank rows, padding or unused columns" with scenarios {
-  (table, input) = each(untidy_tables)
-  with_garden(covered_garden, () => {
-    before = whole_disk()
-    succeed("db put {table} - --replace", input)
-    expect whole_disk() == before
-  })
-}
-
-test "a search counts each direction that starts with a prefix, once" with scenarios {
-  with_garden(seasonal_garden, () => {
-    result = run_command("db search --sun jun --sun jun-1")
-    expect result.exit_code == 0
-    expect result.stdout == """
-      {heading}s1,fern,loam,2,11.5
-      s2,hosta,loam,4,3
-      s3,thyme,loam,2,0
-      s4,thyme,sand,5,0
-      s5,thyme,loam,12,0
-
-      """
-  })
-}
-
-test "a comparison counts the chosen directions on both sides" with scenarios {
-  with_garden(seasonal_garden, () => {
-    result = run_command("db compare low tall --sun dec --sun mid --max-slope 10")
-    expect result.exit_code == 0 and last_line(result.stderr) == "Lost: 1, gained: 2"
-    expect result.stdout == """
-      {changes_heading}s3,fern,gained,-2.5,3,6,7.5
-      s4,hosta,gained,0,10,0,6
-      s4,thyme,lost,0,10,0,6
-
-      """
   })
 }
 

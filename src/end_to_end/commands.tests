@@ -16,6 +16,7 @@ pub const changes_heading = "spot,plant,change,x,y,shade_before,shade_after\n"
 pub const summary_heading = "plant,before,after,lost,gained\n"
 
 pub const no_buildings = "There are no buildings, so no spot has any shade.\n"
+pub const left_out = "Inside a building, so left out"
 
 // Every results file starts with these.
 pub const own_words = "shadeplan results"
