@@ -1,27 +1,21 @@
-// A file of results: the site's or a design's, for all the sun directions or for one season. Its
-// first two frames are a table of spots and a scene. Each later one is a batch of results that were
-// traced for those spots against that scene.
+// Reads and writes a file of results. Its first two frames are a table of spots and a scene. Each
+// later one is a batch of results that were traced for those spots against that scene.
 //
 // Changes to the tables never touch this file. Each search compares it with the tables instead, so
 // no crash can come between a change and the dropping of the results that it spoiled.
 import bytes { Bytes }
-import codec
-import file_trees
 import io
-import sha256
 import system { Disk }
-import ./cache {
-  Batch, Cache, Result, Saved, are_true, are_true_shades, is_shade_of, is_true_batch,
-}
+import ./cache { Batch, Cache, Result, Saved, are_true, are_true_shades, is_true_batch }
 import ./frames
-import ./seasons { Season }
+import ./results_file { first_words }
 import ./shade { Scene, Shade }
-import ./site { Hours, Name, Site }
+import ./site { Hours, Site }
 import ./spots { SpotId, SpotTable }
 
 // If tracing is ever to give other answers, change this and stop reading version 1, so that older
 // results are dropped.
-const label = "shadeplan results 2\n"
+const label = "{first_words} 2\n"
 
 data Preface { scene: Scene, others: List<Result> }
 
@@ -67,65 +61,6 @@ pub spec fn Found.is_for(self, site: Site) -> Bool {
 }
 
 const unreadable = Found { saved: none, is_damaged: true, writer: none }
-
-// The file that has this design's results, or with none the site's own.
-pub fn path_of(folder: Path, design: Text?, season: Season?) -> Path {
-  stem = if design is some(name) { stem_of(name) } else { "results" }
-  suffix = if season is some(it) { suffix_of(it) } else { "" }
-  "{folder}/{stem}{suffix}.db"
-}
-
-fn stem_of(design: Str) -> Text { "design-{digest_of(design)}" }
-
-// The sizes show where each name ends, since a name may have any character.
-fn suffix_of(season: Season) -> Text {
-  "-suns-{digest_of(season.names.map(it => "{it.size}:{it}").join(""))}"
-}
-
-// A name may be of any length, have slashes, or differ from another only in case.
-fn digest_of(name: Str) -> Text { codec.hex(sha256.sha256(name)) }
-
-const digest_size = digest_of("").size
-const hex_digits = ascii_set("0123456789abcdef")
-
-fn is_digest(text: Str) -> Bool {
-  text.size == digest_size and text.bytes.all(it => hex_digits.has(it))
-}
-
-// Returns the design's stem, if this is one of a design's files or an unfinished save of one.
-fn design_stem_in(entry: Str) -> Str? {
-  name = if file_trees.is_unfinished(entry) {
-    (saved, some(_)) = entry.trim_prefix(".").cut_text(".db") else return none
-    saved
-  } else {
-    try entry.strip_suffix(".db")
-  }
-
-  (stem, season) = name.cut_text("-suns-")
-  if season is some(digest) and not is_digest(digest) { return none }
-  if is_digest(try stem.strip_prefix("design-")) { stem } else { none }
-}
-
-// Deletes the results of every design but these. The caller has to hold the store's lock.
-pub fn sweep(folder: Path, designs: [Name]) {
-  kept = Set.of(designs.map(it => stem_of(it)))
-  unwanted =
-    io.list_names(folder).filter(it => design_stem_in(it) is some(stem) and not kept.has(stem))
-  for name in unwanted { io.remove("{folder}/{name}", durable: false) }
-  if not unwanted.is_empty() { io.sync(folder) }
-}
-
-// Every version's label starts with these.
-const first_words = "shadeplan results"
-
-// Whether it's some other program's file. A damaged one of ours may be empty, or cut short.
-pub fn is_foreign(path: Path) -> Bool {
-  file = io.open(path) catch io.Error { reason: :missing, .. } { return false }
-
-  var start = List<u8>()
-  file.read_with(max_bytes: first_words.size, piece => start.extend(piece))
-  not first_words.bytes.starts_with(start)
-}
 
 pub fn read(path: Path) -> Found {
   file = io.read(path) catch io.Error { reason: :missing, .. } {
@@ -192,7 +127,7 @@ fn decode_batch(payload: [u8], edit shades: [Shade?]) -> ()? {
 }
 
 // Version 1 had a scene, and then batches that had each result's whole spot.
-const label_1 = "shadeplan results 1\n"
+const label_1 = "{first_words} 1\n"
 
 data BatchV1 { results: List<Result> }
 

@@ -6,9 +6,10 @@ import io
 import ./cache { Cache, are_true_shades, is_true_batch }
 import ./designs
 import ./query { Query }
+import ./results_file { ResultsFile }
 import ./results_log
 import ./search { Answer }
-import ./seasons { Season }
+import ./seasons
 import ./shade { Scene, Shade, scene_of }
 import ./site { Site }
 import ./site_file { Loaded }
@@ -96,24 +97,25 @@ spec fn is_checked(site: Site, query: Query) -> Bool {
 // This side doesn't use results.db, or else that was found not to be another program's.
 spec fn may_use_results(design: Text?) -> Bool {
   last seasons.choose returned season
-    and (design is not none or season is not none or results_log.is_foreign returned false)
+    and if ResultsFile.results_db.is_for(design, season) {
+      results_file.has_foreign_results_db returned false
+    }
 }
 
 // It's what `search_side` found, given this design's buildings and its results. So it's right if
 // the saved results were true.
 spec fn is_search_of(side: Side, site: Site, design: Text?, query: Query) -> Bool {
   any designs.buildings_with(tables, name) returned buildings {
-    tables == site
-      and name == design
-      and any search_side(_, owner, _, searched, asked) returned found {
-        owner == design
-          and searched == Site { ..site, buildings }
-          and asked == query
-          and identical(found, side)
-          and if every results_log.read returned it { it.is_true() } {
-            side.is_right(searched, query)
-          }
-      }
+    tables == site and name == design and any search_side(_, file, searched, asked) returned found {
+      last seasons.choose returned season
+        and file.is_for(design, season)
+        and searched == Site { ..site, buildings }
+        and asked == query
+        and identical(found, side)
+        and if every results_log.read returned it { it.is_true() } {
+          side.is_right(searched, query)
+        }
+    }
   }
 }
 
@@ -126,29 +128,28 @@ pub fn search_site(folder: Path, query: Query, design: Text? = none) -> Searched
   // A search that's refused never gets as far as any results file, and its own refusals come first.
   claim before seasons.choose(_, _) { search.check returned _ }
   claim before designs.buildings_with(site, _) { is_checked(site, query) }
-  claim before results_log.is_foreign(_) {
+  claim before results_file.has_foreign_results_db(_) {
     last load returned loaded
       and designs.buildings_with(in_season(loaded.site, query), design) returned _
   }
 
-  claim before results_log.sweep(_, kept) {
+  claim before results_file.sweep(_, kept) {
     last load returned loaded
       and kept == loaded.design_names
       and designs.buildings_with(in_season(loaded.site, query), design) returned _
       and may_use_results(design)
   }
 
-  claim before results_log.read(_) { results_log.sweep returned _ }
+  claim before results_log.read(_) { results_file.sweep returned _ }
 
   // It searches the tables that were read, with the design's buildings and the chosen suns, and
   // uses the results of that design and season.
-  claim before search_side(_, owner, season, searched, _) {
+  claim before search_side(_, file, searched, _) {
     last load returned loaded
       and last designs.buildings_with(in_season(loaded.site, query), design) returned buildings
       and searched == Site { ..in_season(loaded.site, query), buildings }
-      and owner == design
-      and last seasons.choose returned made
-      and season == made
+      and last seasons.choose returned season
+      and file.is_for(design, season)
   }
 
   // If the saved results were true, the answer is right for the tables that were read, with the
@@ -172,9 +173,10 @@ pub fn search_site(folder: Path, query: Query, design: Text? = none) -> Searched
   search.check(site, query)
   season = seasons.choose(edit site.suns, query.sun_prefixes)
   site.buildings = designs.buildings_with(site, design)
-  check_results_file(folder, design, season)
-  results_log.sweep(folder, design_names)
-  side = search_side(folder, design, season, site, query)
+  file = ResultsFile.of(design, season)
+  check_results_file(folder, file)
+  results_file.sweep(folder, design_names)
+  side = search_side(folder, file, site, query)
   Searched { spots: site.spots, side }
 }
 
@@ -189,13 +191,13 @@ pub fn compare_sides(folder: Path, query: Query, first: Text?, second: Text) -> 
   // Both designs are checked, after the search and before any results file is touched.
   claim before seasons.choose(_, _) { search.check returned _ }
   claim before designs.buildings_with(site, _) { is_checked(site, query) }
-  claim before results_log.is_foreign(_) {
+  claim before results_file.has_foreign_results_db(_) {
     last load returned loaded
       and designs.buildings_with(in_season(loaded.site, query), first) returned _
       and designs.buildings_with(in_season(loaded.site, query), second) returned _
   }
 
-  claim before results_log.sweep(_, kept) {
+  claim before results_file.sweep(_, kept) {
     last load returned loaded
       and kept == loaded.design_names
       and designs.buildings_with(in_season(loaded.site, query), first) returned _
@@ -203,9 +205,10 @@ pub fn compare_sides(folder: Path, query: Query, first: Text?, second: Text) -> 
       and may_use_results(first)
   }
 
-  claim before results_log.read(_) { results_log.sweep returned _ }
-  claim before search_side(_, owner, season, _, _) {
-    (owner == first or owner == second) and last seasons.choose returned made and season == made
+  claim before results_log.read(_) { results_file.sweep returned _ }
+  claim before search_side(_, file, _, _) {
+    last seasons.choose returned season
+      and (file.is_for(first, season) or file.is_for(second, season))
   }
 
   claim if succeeds {
@@ -222,30 +225,29 @@ pub fn compare_sides(folder: Path, query: Query, first: Text?, second: Text) -> 
   season = seasons.choose(edit site.suns, query.sun_prefixes)
   first_buildings = designs.buildings_with(site, first)
   second_buildings = designs.buildings_with(site, second)
-  check_results_file(folder, first, season)
-  results_log.sweep(folder, design_names)
+  first_file = ResultsFile.of(first, season)
+  check_results_file(folder, first_file)
+  results_file.sweep(folder, design_names)
 
   site.buildings = first_buildings
-  before = search_side(folder, first, season, site, query)
+  before = search_side(folder, first_file, site, query)
   site.buildings = second_buildings
-  after = search_side(folder, second, season, site, query)
+  after = search_side(folder, ResultsFile.of(second, season), site, query)
   Compared { spots: site.spots, before, after }
 }
 
-// The other results files have a hash in their names, so only results.db can be another program's.
-fn check_results_file(folder: Path, design: Text?, season: Season?) {
-  if design is not none or season is not none { return }
-  if results_log.is_foreign(results_log.path_of(folder, design, season)) {
+fn check_results_file(folder: Path, file: ResultsFile) {
+  if file is :results_db and results_file.has_foreign_results_db(folder) {
     fail Unusable.foreign_results
   }
 }
 
 // `site` has the design's buildings and the season's suns already. The caller holds the lock.
-fn search_side(folder: Path, design: Text?, season: Season?, site: Site, query: Query) -> Side {
+fn search_side(folder: Path, file: ResultsFile, site: Site, query: Query) -> Side {
   // The only file that it reads or writes is this side's own.
-  claim before results_log.read(path) { is_own_file(path, design, season) }
-  claim before results_log.rewrite(path, _, _) { is_own_file(path, design, season) }
-  claim before results_log.open(path, _) { is_own_file(path, design, season) }
+  claim before results_log.read(path) { is_path_of(path, file) }
+  claim before results_log.rewrite(path, _, _) { is_path_of(path, file) }
+  claim before results_log.open(path, _) { is_path_of(path, file) }
   claim never uses files except [
     results_log.read,
     results_log.rewrite,
@@ -290,7 +292,7 @@ fn search_side(folder: Path, design: Text?, season: Season?, site: Site, query: 
       and if found.is_true() { result.is_right(site, query) }
   }
 
-  (path, scene) = (results_log.path_of(folder, design, season), Scene.of(site))
+  (path, scene) = (file.path(folder), Scene.of(site))
   found = results_log.read(path)
   (writer, found_damage) = (found.writer_for(scene, site.spots), found.is_damaged)
   var cache = Cache.restore(take found.saved, scene, site.spots)
@@ -304,8 +306,8 @@ fn search_side(folder: Path, design: Text?, season: Season?, site: Site, query: 
   }
 }
 
-spec fn is_own_file(path: Path, design: Text?, season: Season?) -> Bool {
-  last results_log.path_of(_, design, season) returned own and identical(path, own)
+spec fn is_path_of(path: Path, file: ResultsFile) -> Bool {
+  last ResultsFile.path(file, _) returned own and identical(path, own)
 }
 
 fn lock(folder: Path) -> io.Lock {
