@@ -3,6 +3,8 @@
 //
 // Changes to the tables never touch this file. Each search compares it with the tables instead, so
 // no crash can come between a change and the dropping of the results that it spoiled.
+part results_log_v1
+
 import bytes { Bytes }
 import io
 import system { Disk }
@@ -124,25 +126,6 @@ fn decode_batch(payload: [u8], edit shades: [Shade?]) -> ()? {
   }
 
   some(())
-}
-
-// Version 1 had a scene, and then batches that had each result's whole spot.
-const label_1 = "{first_words} 1\n"
-
-data BatchV1 { results: List<Result> }
-
-BatchV1 is Bytes { is_saved = true }
-
-fn decode_version_1(file: [u8]) -> Found? {
-  contents = frames.read(label_1, file)
-  scene = try bytes.try_decode<Scene>(try contents.payloads.first())
-  var others = List<Result>()
-  for payload in contents.payloads[1..] {
-    others.append((try bytes.try_decode<BatchV1>(payload)).results)
-  }
-
-  saved = Saved { scene, spots: SpotTable.of([]), shades: [], others }
-  Found { saved, is_damaged: not contents.is_whole, writer: none }
 }
 
 // Returns none if the file has to be written again: because it's missing or damaged, or it's for
