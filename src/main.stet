@@ -13,7 +13,8 @@ import ./search
 import ./seasons
 import ./shade
 import ./site { Hours, Slope }
-import ./store { Compared, Searched, Side }
+import ./store
+import ./stored_search { Compared, Searched, Side }
 import ./tables { Table }
 import ./tracer
 
@@ -27,8 +28,8 @@ claim never uses shade.trace_spot
 claim never uses files except [
   files.read,
   store.change_site,
-  store.search_site,
-  store.compare_sides,
+  stored_search.search_site,
+  stored_search.compare_sides,
 ]
 
 // Finds planting spots by soil, slope and hours of shade.
@@ -117,17 +118,17 @@ fn change(folder: Path, table: Table, change: tables.Change) {
 fn find(folder: Path, query: Query, design: Text?) {
   // What's printed and reported is what the search found.
   claim before rows.print(matches, table, index, _) {
-    last store.search_site(_, query, design) returned found
+    last stored_search.search_site(_, query, design) returned found
       and matches == found.side.answer.outcome.matches
       and table == found.spots
       and identical(index, found.side.answer.index)
   }
 
   claim before report.account(reported, _) {
-    last store.search_site returned found and identical(reported, found.side.answer)
+    last stored_search.search_site returned found and identical(reported, found.side.answer)
   }
 
-  Searched { spots, side } = store.search_site(folder, query, design)
+  Searched { spots, side } = stored_search.search_site(folder, query, design)
   var pairs: Size = 0
   print(add => {
     pairs = rows.print(side.answer.outcome.matches, spots, side.answer.index, add)
@@ -141,7 +142,7 @@ fn compare(folder: Path, query: Query, first: Text?, second: Text, options: Comp
   claim before differences.print(compared, _) { is_what_was_found(compared, query, first, second) }
   claim before Comparison.tallies(compared) { is_what_was_found(compared, query, first, second) }
 
-  Compared { spots, before, after } = store.compare_sides(folder, query, first, second)
+  Compared { spots, before, after } = stored_search.compare_sides(folder, query, first, second)
   compared = Comparison {
     spots,
     index: before.answer.index,
@@ -165,7 +166,7 @@ fn compare(folder: Path, query: Query, first: Text?, second: Text, options: Comp
 }
 
 spec fn is_what_was_found(it: Comparison, query: Query, first: Text?, second: Text) -> Bool {
-  last store.compare_sides(_, query, first, second) returned found
+  last stored_search.compare_sides(_, query, first, second) returned found
     and it.spots == found.spots
     and identical(it.index, found.before.answer.index)
     and it.before.are_of(found.before.answer.outcome.matches, found.before.shades)
