@@ -14,7 +14,7 @@ import ./seasons
 import ./shade
 import ./site { Hours, Slope }
 import ./store
-import ./stored_search { Compared, Searched, Side }
+import ./stored_search { Searched, Side }
 import ./tables { Table }
 import ./tracer
 
@@ -24,13 +24,8 @@ claim never uses tracer.Tracer.trace_on_all_cores except [cache.trace_while_savi
 claim never uses cache.trace_while_saving except [search.run]
 claim never uses shade.trace_spot
 
-// Files are only written by the three functions that hold the store's lock.
-claim never uses files except [
-  files.read,
-  store.change_site,
-  stored_search.search_site,
-  stored_search.compare_sides,
-]
+// Files are only written by the two functions that hold the store's lock.
+claim never uses files except [files.read, store.change_site, stored_search.run]
 
 // Finds planting spots by soil, slope and hours of shade.
 // STORE is a folder, and TABLE is spots, buildings, suns, plants or designs.
@@ -118,17 +113,23 @@ fn change(folder: Path, table: Table, change: tables.Change) {
 fn find(folder: Path, query: Query, design: Text?) {
   // What's printed and reported is what the search found.
   claim before rows.print(matches, table, index, _) {
-    last stored_search.search_site(_, query, design) returned found
-      and matches == found.side.answer.outcome.matches
+    last stored_search.run(_, query, asked) returned found
+      and asked.size == 1
+      and asked[0] == design
+      and found.sides is [only]
+      and matches == only.answer.outcome.matches
       and table == found.spots
-      and identical(index, found.side.answer.index)
+      and identical(index, only.answer.index)
   }
 
   claim before report.account(reported, _) {
-    last stored_search.search_site returned found and identical(reported, found.side.answer)
+    last stored_search.run returned found
+      and found.sides is [only]
+      and identical(reported, only.answer)
   }
 
-  Searched { spots, side } = stored_search.search_site(folder, query, design)
+  Searched { spots, sides } = stored_search.run(folder, query, [design])
+  side = sides[0]
   var pairs: Size = 0
   print(add => {
     pairs = rows.print(side.answer.outcome.matches, spots, side.answer.index, add)
@@ -142,7 +143,8 @@ fn compare(folder: Path, query: Query, first: Text?, second: Text, options: Comp
   claim before differences.print(compared, _) { is_what_was_found(compared, query, first, second) }
   claim before Comparison.tallies(compared) { is_what_was_found(compared, query, first, second) }
 
-  Compared { spots, before, after } = stored_search.compare_sides(folder, query, first, second)
+  Searched { spots, sides } = stored_search.run(folder, query, [first, second])
+  (before, after) = (sides[0], sides[1])
   compared = Comparison {
     spots,
     index: before.answer.index,
@@ -166,11 +168,15 @@ fn compare(folder: Path, query: Query, first: Text?, second: Text, options: Comp
 }
 
 spec fn is_what_was_found(it: Comparison, query: Query, first: Text?, second: Text) -> Bool {
-  last stored_search.compare_sides(_, query, first, second) returned found
+  last stored_search.run(_, query, asked) returned found
+    and asked.size == 2
+    and asked[0] == first
+    and asked[1] == second
+    and found.sides is [before, after]
     and it.spots == found.spots
-    and identical(it.index, found.before.answer.index)
-    and it.before.are_of(found.before.answer.outcome.matches, found.before.shades)
-    and it.after.are_of(found.after.answer.outcome.matches, found.after.shades)
+    and identical(it.index, before.answer.index)
+    and it.before.are_of(before.answer.outcome.matches, before.shades)
+    and it.after.are_of(after.answer.outcome.matches, after.shades)
 }
 
 fn print_report(side: Side, pairs: Size) {

@@ -1,13 +1,14 @@
-// Searches a store's tables, with the shade that earlier searches saved there.
+// Searches a store's tables, with the shade that earlier searches saved there. A plain search has
+// one side, and a comparison two.
 import ./cache { Cache, are_true_shades, is_true_batch }
 import ./designs
 import ./query { Query }
 import ./results_file { ResultsFile }
 import ./results_log
 import ./search { Answer }
-import ./seasons
+import ./seasons { Season }
 import ./shade { Scene, Shade, scene_of }
-import ./site { Site }
+import ./site { Building, Site }
 import ./site_file { Loaded }
 import ./spots { SpotTable }
 import ./store { Unusable, load, lock }
@@ -33,152 +34,127 @@ spec fn is_checked(site: Site, query: Query) -> Bool {
     and site == in_season(loaded.site, query)
 }
 
-// This side doesn't use results.db, or else that was found not to be another program's.
-spec fn may_use_results(design: Text?) -> Bool {
-  last seasons.choose returned season
-    and if ResultsFile.results_db.is_for(design, season) {
+// None of these designs was refused.
+spec fn are_usable(asked: [Text?], query: Query) -> Bool {
+  last load returned loaded and every design in asked {
+    designs.buildings_with(in_season(loaded.site, query), design) returned _
+  }
+}
+
+// No side uses results.db, or else that was found not to be another program's.
+spec fn may_use_results(asked: [Text?]) -> Bool {
+  last seasons.choose returned season and every design in asked {
+    if ResultsFile.results_db.is_for(design, season) {
       results_file.has_foreign_results_db returned false
     }
-}
-
-// It's what `search_side` found, given this design's buildings and its results. So it's right if
-// the saved results were true.
-spec fn is_search_of(side: Side, site: Site, design: Text?, query: Query) -> Bool {
-  any designs.buildings_with(tables, name) returned buildings {
-    tables == site and name == design and any search_side(_, file, searched, asked) returned found {
-      last seasons.choose returned season
-        and file.is_for(design, season)
-        and searched == Site { ..site, buildings }
-        and asked == query
-        and identical(found, side)
-        and if every results_log.read returned it { it.is_true() } {
-          side.is_right(searched, query)
-        }
-    }
   }
 }
 
-pub data Searched { spots: SpotTable, side: Side }
+// They're the tables that were read, with this design's buildings and only the chosen suns, and
+// it's the file for that design and season.
+spec fn is_set_up_for(design: Text?, query: Query, searched: Site, file: ResultsFile) -> Bool {
+  last load returned loaded
+    and last seasons.choose returned season
+    and file.is_for(design, season)
+    and any designs.buildings_with(tables, name) returned buildings {
+      tables == in_season(loaded.site, query)
+        and name == design
+        and searched == Site { ..tables, buildings }
+    }
+}
 
-// Everything that was traced is durable once this returns.
-pub fn search_site(folder: Path, query: Query, design: Text? = none) -> Searched {
+// It's what `search_side` found for this design. So it's right if the saved results were true.
+spec fn is_search_of(side: Side, design: Text?, query: Query) -> Bool {
+  any search_side(_, file, searched, used) returned found {
+    is_set_up_for(design, query, searched, file)
+      and used == query
+      and identical(found, side)
+      and side.has_buildings == (searched.buildings.size > 0)
+      and if every results_log.read returned it { it.is_true() } { side.is_right(searched, query) }
+  }
+}
+
+pub data Searched { spots: SpotTable, sides: List<Side> }
+
+// All that differs from one side to another.
+data Layout { buildings: List<Building>, file: ResultsFile }
+
+spec fn are_layouts_of(layouts: [Layout], asked: [Text?], site: Site, season: Season?) -> Bool {
+  layouts.size == asked.size and every at, layout in layouts {
+    layout.file.is_for(asked[at], season)
+      and any designs.buildings_with(tables, name) returned buildings {
+        tables == site and name == asked[at] and buildings == layout.buildings
+      }
+  }
+}
+
+// Searches a side for each of the designs that are asked for, in order, where none stands for the
+// site as it is. Everything that was traced is durable once this returns.
+pub fn run(folder: Path, query: Query, asked: [Text?]) -> Searched {
+  // Every side has the same tables, which are read under the lock.
   claim before load(_, _) { lock returned _ }
+  claim load.calls.size <= 1
 
-  // A search that's refused never gets as far as any results file, and its own refusals come first.
+  // The search's own refusals come first, then each design's, and then that of results.db. One
+  // that's refused never reads or deletes any results.
   claim before seasons.choose(_, _) { search.check returned _ }
   claim before designs.buildings_with(site, _) { is_checked(site, query) }
-  claim before results_file.has_foreign_results_db(_) {
-    last load returned loaded
-      and designs.buildings_with(in_season(loaded.site, query), design) returned _
-  }
-
+  claim before results_file.has_foreign_results_db(_) { are_usable(asked, query) }
   claim before results_file.sweep(_, kept) {
     last load returned loaded
       and kept == loaded.design_names
-      and designs.buildings_with(in_season(loaded.site, query), design) returned _
-      and may_use_results(design)
+      and are_usable(asked, query)
+      and may_use_results(asked)
   }
 
   claim before results_log.read(_) { results_file.sweep returned _ }
 
-  // It searches the tables that were read, with the design's buildings and the chosen suns, and
-  // uses the results of that design and season.
   claim before search_side(_, file, searched, _) {
-    last load returned loaded
-      and last designs.buildings_with(in_season(loaded.site, query), design) returned buildings
-      and searched == Site { ..in_season(loaded.site, query), buildings }
-      and last seasons.choose returned season
-      and file.is_for(design, season)
+    any design in asked { is_set_up_for(design, query, searched, file) }
   }
 
-  // If the saved results were true, the answer is right for the tables that were read, with the
-  // design's buildings and only the chosen suns.
   claim if succeeds {
     last load returned loaded
-      and last designs.buildings_with(in_season(loaded.site, query), design) returned buildings
-      and last search_side returned side
-      and last results_log.read returned found
-      and identical(result.side, side)
       and result.spots == loaded.site.spots
-      and result.side.has_buildings == (buildings.size > 0)
-      and result.side.answer.index.soils == loaded.site.spots.soils
-      and if found.is_true() {
-        result.side.is_right(Site { ..in_season(loaded.site, query), buildings }, query)
+      and result.sides.size == asked.size
+      and results_log.read.calls.size == asked.size
+      and every at, side in result.sides {
+        side.answer.index.soils == loaded.site.spots.soils and is_search_of(side, asked[at], query)
       }
   }
 
   _lock = lock(folder)
-  var Loaded { site, design_names } = load(folder, with_designs: design is not none)
+  var Loaded { site, design_names } = load(folder, with_designs: asked.any(it => it is not none))
   search.check(site, query)
   season = seasons.choose(edit site.suns, query.sun_prefixes)
-  site.buildings = designs.buildings_with(site, design)
-  file = ResultsFile.of(design, season)
-  check_results_file(folder, file)
-  results_file.sweep(folder, design_names)
-  side = search_side(folder, file, site, query)
-  Searched { spots: site.spots, side }
-}
+  var layouts = List<Layout>()
+  for done, design in asked {
+    invariant are_layouts_of(layouts, asked[..done], site, season)
 
-pub data Compared { spots: SpotTable, before: Side, after: Side }
-
-// Makes two searches under one lock. With no first design, that side is the site as it is.
-pub fn compare_sides(folder: Path, query: Query, first: Text?, second: Text) -> Compared {
-  // Both sides have the same tables.
-  claim before load(_, _) { lock returned _ }
-  claim load.calls.size <= 1
-
-  // Both designs are checked, after the search and before any results file is touched.
-  claim before seasons.choose(_, _) { search.check returned _ }
-  claim before designs.buildings_with(site, _) { is_checked(site, query) }
-  claim before results_file.has_foreign_results_db(_) {
-    last load returned loaded
-      and designs.buildings_with(in_season(loaded.site, query), first) returned _
-      and designs.buildings_with(in_season(loaded.site, query), second) returned _
+    buildings = designs.buildings_with(site, design)
+    layouts.push(Layout { buildings, file: ResultsFile.of(design, season) })
   }
 
-  claim before results_file.sweep(_, kept) {
-    last load returned loaded
-      and kept == loaded.design_names
-      and designs.buildings_with(in_season(loaded.site, query), first) returned _
-      and designs.buildings_with(in_season(loaded.site, query), second) returned _
-      and may_use_results(first)
-  }
-
-  claim before results_log.read(_) { results_file.sweep returned _ }
-  claim before search_side(_, file, _, _) {
-    last seasons.choose returned season
-      and (file.is_for(first, season) or file.is_for(second, season))
-  }
-
-  claim if succeeds {
-    last load returned loaded
-      and result.spots == loaded.site.spots
-      and result.before.answer.index.soils == loaded.site.spots.soils
-      and is_search_of(result.before, in_season(loaded.site, query), first, query)
-      and is_search_of(result.after, in_season(loaded.site, query), second, query)
-  }
-
-  _lock = lock(folder)
-  var Loaded { site, design_names } = load(folder, with_designs: true)
-  search.check(site, query)
-  season = seasons.choose(edit site.suns, query.sun_prefixes)
-  first_buildings = designs.buildings_with(site, first)
-  second_buildings = designs.buildings_with(site, second)
-  first_file = ResultsFile.of(first, season)
-  check_results_file(folder, first_file)
-  results_file.sweep(folder, design_names)
-
-  site.buildings = first_buildings
-  before = search_side(folder, first_file, site, query)
-  site.buildings = second_buildings
-  after = search_side(folder, ResultsFile.of(second, season), site, query)
-  Compared { spots: site.spots, before, after }
-}
-
-fn check_results_file(folder: Path, file: ResultsFile) {
-  if file is :results_db and results_file.has_foreign_results_db(folder) {
+  if layouts.any(it => it.file is :results_db) and results_file.has_foreign_results_db(folder) {
     fail Unusable.foreign_results
   }
+
+  results_file.sweep(folder, design_names)
+
+  var sides = List<Side>()
+  spec checked = site
+  for done, layout in take layouts {
+    invariant site == Site { ..checked, buildings: site.buildings }
+    invariant sides.size == done and results_log.read.calls.size == done
+    invariant every at, side in sides {
+      side.answer.index.soils == checked.spots.soils and is_search_of(side, asked[at], query)
+    }
+
+    site.buildings = layout.buildings
+    sides.push(search_side(folder, layout.file, site, query))
+  }
+
+  Searched { spots: site.spots, sides }
 }
 
 // `site` has the design's buildings and the season's suns already. The caller holds the lock.

@@ -25,17 +25,19 @@ fn garden() -> Site {
   }.site()
 }
 
+fn search_site(query: Query) -> Searched { run("db", query, [none]) }
+
 // Makes a store whose results file is ready to be added to, and has no results yet.
 fn make_store() {
   store.change_site("db", may_create: true, (edit site) => site = garden())
-  _ = search_site("db", Query { min_slope: 1 })
+  _ = search_site(Query { min_slope: 1 })
 }
 
 fn search_rightly() -> Side {
-  found = search_site("db", Query {})
-  expect found.side.answer.outcome.matches.map(it => (found.spots.spot(it.spot).name, it.hours))
+  Searched { spots, sides } = search_site(Query {})
+  expect sides[0].answer.outcome.matches.map(it => (spots.spot(it.spot).name, it.hours))
     == samples.plain_search(garden(), Query {}).map(it => (it.0, it.2))
-  found.side
+  sides[0]
 }
 
 fn expect_all_saved() {
@@ -48,7 +50,7 @@ fn expect_all_saved() {
 // a write, and a sync.
 fn changes_to_open() -> Int {
   before = Disk.changes_tried
-  _ = search_site("db", Query { min_slope: 1 })
+  _ = search_site(Query { min_slope: 1 })
   Disk.changes_tried - before
 }
 
@@ -63,7 +65,7 @@ test "a save that fails ends the search, and leaves just the batches before it" 
   make_store()
   change = each(0..8)
   Disk.failing_changes = [changes_to_open() + change]
-  expect search_site("db", Query {}) fails io.Error { .. }
+  expect search_site(Query {}) fails io.Error { .. }
 
   if each(true, false) { Disk.restart(0) }
   found = search_rightly()
@@ -75,7 +77,7 @@ test "a power cut loses no batch that was synced, and half of none" {
   make_store()
   change = each(0..8)
   (Disk.power_loss_after, Disk.garbles_torn_writes) = (changes_to_open() + change, true)
-  expect search_site("db", Query {}) fails io.Error { .. }
+  expect search_site(Query {}) fails io.Error { .. }
 
   Disk.restart(each(0..4))
   expect batch_ends[change / 2..=(change + 1) / 2].has(search_rightly().answer.reused)
@@ -96,8 +98,8 @@ fn expect_repeats_to_trace_nothing(small: SmallSite, searches: [SmallQuery]) {
   stored = SmallSite { ..small, spots: small.spots + filling }.site()
   store.change_site("db", may_create: true, (edit site) => site = stored)
   for asked in searches {
-    first = search_site("db", asked.query()).side.answer
-    second = search_site("db", asked.query()).side.answer
+    first = search_site(asked.query()).sides[0].answer
+    second = search_site(asked.query()).sides[0].answer
     expect second.traced == 0 and second.outcome.matches == first.outcome.matches
   }
 }
