@@ -32,7 +32,7 @@ pub fn change_site<E>(folder: Path, may_create: Bool, change: fn(edit Site) fail
 
   // What's saved is the change's result, and the change was made to any tables that were read.
   claim before site_file.write(saved, _) {
-    last changed(from) returned made
+    last site_after(from) returned made
       and saved == made
       and every load_site returned stored { from == stored }
   }
@@ -40,7 +40,7 @@ pub fn change_site<E>(folder: Path, may_create: Bool, change: fn(edit Site) fail
   claim if succeeds { io.save_with returned _ }
 
   // A new store's tables are made first, so that a refused change leaves no folder behind.
-  first = if may_create and not io.exists(folder) { changed(Site {}, change) } else { none }
+  first = if may_create and not io.exists(folder) { site_after(Site {}, change) } else { none }
   if may_create { io.make_folders(folder) }
 
   // Another command may have made the store by now.
@@ -51,14 +51,14 @@ pub fn change_site<E>(folder: Path, may_create: Bool, change: fn(edit Site) fail
   }
 
   site = match take stored {
-    some(tables) => changed(tables, change)
-    none => first else changed(Site {}, change)
+    some(tables) => site_after(tables, change)
+    none => first else site_after(Site {}, change)
   }
 
   io.save_with("{folder}/site.db", add => site_file.write(site, add))
 }
 
-fn changed<E>(take site: Site, change: fn(edit Site) fails E) -> Site {
+fn site_after<E>(take site: Site, change: fn(edit Site) fails E) -> Site {
   change(edit site)
   site
 }

@@ -62,23 +62,27 @@ pub fn apply(edit site: Site, table: Table, change: Change) {
   claim table is :designs or site.designs == old site.designs
 
   match table {
-    :spots => site.spots = changed_spots(site.spots, change)
-    :buildings => site.buildings = changed(site.buildings, change)
-    :suns => site.suns = changed(site.suns, change)
-    :plants => site.plants = changed(site.plants, change)
-    :designs => site.designs = changed_by(site.designs, change, text => parse_designs(text))
+    :spots => site.spots = spots_after(site.spots, change)
+    :buildings => site.buildings = rows_after(site.buildings, change)
+    :suns => site.suns = rows_after(site.suns, change)
+    :plants => site.plants = rows_after(site.plants, change)
+    :designs => site.designs = designs_after(site.designs, change)
   }
 }
 
+// The name of the row that replaces a stored one. It only differs if an earlier version stored the
+// name with a line break or a form feed around it, which a file's cells now lose.
+fn name_as_put(stored: Str) -> Str { stored.trim() }
+
 // It first tries a way that builds no record or text for a spot. The general way words any refusal.
-fn changed_spots(table: SpotTable, change: Change) -> SpotTable {
+fn spots_after(table: SpotTable, change: Change) -> SpotTable {
   quick = match change {
     :put(text) => put_usual_spots(table, text)
     :replace(text) => put_usual_spots(SpotTable.of([]), text)
     :remove(names) => remove_known_spots(table, Set.of(names))
   }
 
-  quick else SpotTable.of(changed(table.all(), change))
+  quick else SpotTable.of(rows_after(table.all(), change))
 }
 
 // Returns none if a name is unknown.
@@ -93,7 +97,8 @@ fn remove_known_spots(table: SpotTable, names: Set<Text>) -> SpotTable? {
   if kept.size == table.size - names.size { SpotTable.of_rows(kept) } else { none }
 }
 
-// Returns none if the file or a stored name is unusual, or the file repeats a name.
+// Returns none if the file is unusual or repeats a name, or if a stored name isn't as it would be
+// put, since the merge relies on the two sorting alike.
 fn put_usual_spots(table: SpotTable, text: Str) -> SpotTable? {
   var rows = try spot_csv.parse(text)
   rows.sort_by(row => row.name)
@@ -106,7 +111,7 @@ fn put_usual_spots(table: SpotTable, text: Str) -> SpotTable? {
   var merged = List<SpotRow>(), next: Size = 0
   for at in 0..table.size {
     kept = table.row(at)
-    if kept.name.trim().size < kept.name.size { return none }
+    if name_as_put(kept.name).size < kept.name.size { return none }
 
     while next < rows.size and rows[next].name <= kept.name {
       merged.push(rows[next])
@@ -120,11 +125,16 @@ fn put_usual_spots(table: SpotTable, text: Str) -> SpotTable? {
   SpotTable.of_rows(merged)
 }
 
-fn changed<T: Row + Csv + Owned + Copy>(rows: [T], change: Change) -> List<T> {
-  changed_by(rows, change, text => parse<T>(text))
+// For a table that has one row for each name.
+fn rows_after<T: Row + Csv + Owned + Copy>(rows: [T], change: Change) -> List<T> {
+  apply_by_name(rows, change, text => parse_rows<T>(text))
 }
 
-fn changed_by<T: Row + Owned + Copy, E>(
+fn designs_after(stored: [Design], change: Change) -> List<Design> {
+  apply_by_name(stored, change, text => parse_designs(text))
+}
+
+fn apply_by_name<T: Row + Owned + Copy, E>(
   rows: [T],
   change: Change,
   read_rows: fn(Str) -> Map<Text, T> fails E,
@@ -132,9 +142,8 @@ fn changed_by<T: Row + Owned + Copy, E>(
   var by_name = Map.of(rows, row => (row.key(), row))
   match change {
     :put(text) => {
-      // An earlier version may have stored a name with a line break around it.
       new_rows = read_rows(text)
-      by_name.retain((name, _) => not new_rows.has(name.trim()))
+      by_name.retain((name, _) => not new_rows.has(name_as_put(name)))
       for name, row in new_rows { by_name[name] = row }
     }
     :replace(text) => by_name = read_rows(text)
@@ -146,7 +155,7 @@ fn changed_by<T: Row + Owned + Copy, E>(
   by_name.values().sorted_by(row => row.key())
 }
 
-fn parse<T: Row + Csv + Owned>(text: Str) -> Map<Text, T> {
+fn parse_rows<T: Row + Csv + Owned>(text: Str) -> Map<Text, T> {
   var by_name = Map<Text, T>()
   for row in take decode<T>(text) {
     name = row.key()

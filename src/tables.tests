@@ -37,7 +37,7 @@ fn rows_named(numbers: [u8], soil: Str) -> Text {
 
 test "spots are put as the rows of any table are" (first: List<u8>, second: List<u8>) {
   stored = SpotTable.of(
-    changed(List<Spot>(), :put(rows_named(Set.of(first.map(it => it % 20)).keys(), "clay")))
+    rows_after(List<Spot>(), :put(rows_named(Set.of(first.map(it => it % 20)).keys(), "clay")))
   )
   change: Change = if each(true, false) {
     :put(rows_named(second, "loam"))
@@ -45,12 +45,12 @@ test "spots are put as the rows of any table are" (first: List<u8>, second: List
     :replace(rows_named(second, "loam"))
   }
 
-  plain = changed(stored.all(), change) catch e {
-    expect changed_spots(stored, change) fails BadRow.repeated(_)
+  plain = rows_after(stored.all(), change) catch e {
+    expect spots_after(stored, change) fails BadRow.repeated(_)
     return
   }
 
-  expect changed_spots(stored, change) == SpotTable.of(plain)
+  expect spots_after(stored, change) == SpotTable.of(plain)
 }
 
 test "removing a missing row removes none" {
