@@ -3,7 +3,7 @@
 import ./site { Sun }
 
 pub const lanes = 16
-pub type Row = [F32; lanes]
+pub type Lanes = [F32; lanes]  // A number for each of 16 rays, or of 16 boxes.
 
 // Stands for a ray that doesn't move along an axis. It takes it longer to go a millimeter that way
 // than to rise past any building.
@@ -22,8 +22,8 @@ pub data Sector { heading: Heading, fans: List<Fan> }
 // The spare lanes repeat the last sun, and count for nothing.
 pub data Fan {
   suns: List<Sun>,
-  rise_x: Row,  // How far each ray rises as it goes a unit along x.
-  rise_y: Row,
+  rise_x: Lanes,  // How far each ray rises as it goes a unit along x.
+  rise_y: Lanes,
   hours: [u32; lanes],  // In thousandths.
   limits: Limits,
 }

@@ -30,25 +30,25 @@ pub BadRow is Shown {
 }
 
 // What a table adds, replaces or removes whole. For designs, that's all the rows with one name.
-trait Row { key(self) -> Text }
+trait Named { key(self) -> Text }
 
-Spot is Row {
+Spot is Named {
   fn key(self) -> Text { @name }
 }
 
-Building is Row {
+Building is Named {
   fn key(self) -> Text { @name }
 }
 
-Sun is Row {
+Sun is Named {
   fn key(self) -> Text { @name }
 }
 
-Plant is Row {
+Plant is Named {
   fn key(self) -> Text { @name }
 }
 
-Design is Row {
+Design is Named {
   fn key(self) -> Text { @name }
 }
 
@@ -126,7 +126,7 @@ fn put_usual_spots(table: SpotTable, text: Str) -> SpotTable? {
 }
 
 // For a table that has one row for each name.
-fn rows_after<T: Row + Csv + Owned + Copy>(rows: [T], change: Change) -> List<T> {
+fn rows_after<T: Named + Csv + Owned + Copy>(rows: [T], change: Change) -> List<T> {
   apply_by_name(rows, change, text => parse_rows<T>(text))
 }
 
@@ -134,7 +134,7 @@ fn designs_after(stored: [Design], change: Change) -> List<Design> {
   apply_by_name(stored, change, text => parse_designs(text))
 }
 
-fn apply_by_name<T: Row + Owned + Copy, E>(
+fn apply_by_name<T: Named + Owned + Copy, E>(
   rows: [T],
   change: Change,
   read_rows: fn(Str) -> Map<Text, T> fails E,
@@ -155,7 +155,7 @@ fn apply_by_name<T: Row + Owned + Copy, E>(
   by_name.values().sorted_by(row => row.key())
 }
 
-fn parse_rows<T: Row + Csv + Owned>(text: Str) -> Map<Text, T> {
+fn parse_rows<T: Named + Csv + Owned>(text: Str) -> Map<Text, T> {
   var by_name = Map<Text, T>()
   for row in take decode<T>(text) {
     name = row.key()

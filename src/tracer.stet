@@ -7,7 +7,7 @@ part proofs/tracer
 
 import masks
 import parallel
-import ./fans { Fan, Heading, Limits, Row, Sector, lanes }
+import ./fans { Fan, Heading, Lanes, Limits, Sector, lanes }
 import ./geometry { Block, Point }
 import ./rough { Gap, max_offset, past_start, to_far, to_near }
 import ./shade { Scene, Shade, blocks, boxes_tried, hours_lost }
@@ -25,17 +25,17 @@ pub type Tracer { pub readonly scene: read Scene, sectors: List<Sector>, walls: 
 data Walls { low: [[F64; lanes]; 3], high: [[F64; lanes]; 3] }
 
 // How far a ray has to go along each axis to enter and to leave each of 16 boxes.
-data Gaps { near_x: Row, far_x: Row, near_y: Row, far_y: Row, near_z: Row, far_z: Row }
+data Gaps { near_x: Lanes, far_x: Lanes, near_y: Lanes, far_y: Lanes, near_z: Lanes, far_z: Lanes }
 
-const no_row = [F32(0); lanes]
+const zero_lanes = [F32(0); lanes]
 
 const no_gaps = Gaps {
-  near_x: no_row,
-  far_x: no_row,
-  near_y: no_row,
-  far_y: no_row,
-  near_z: no_row,
-  far_z: no_row,
+  near_x: zero_lanes,
+  far_x: zero_lanes,
+  near_y: zero_lanes,
+  far_y: zero_lanes,
+  near_z: zero_lanes,
+  far_z: zero_lanes,
 }
 
 // A number for each spot of a tile.
@@ -54,10 +54,10 @@ data SpotGaps {
 }
 
 // A tile as a sector's rays see it, so that they run forward on every axis from its corner.
-data Tile { points: [Point], x: Side, y: Side, z: Side }
+data Tile { points: [Point], x: TileAxis, y: TileAxis, z: TileAxis }
 
 // One axis of a tile, along which the rays go this way.
-data Side { sign: Int, corner: Int, width: F32, offsets: Column }
+data TileAxis { sign: Int, corner: Int, width: F32, offsets: Column }
 
 // For each ray of a fan, 0 if it's clear, and otherwise twice the number of the first building that
 // may block it, counted from 1. That has 1 added if it's too close to call.
@@ -176,13 +176,13 @@ fn Tile.of(points: [Point], heading: Heading) -> Tile {
 
   Tile {
     points,
-    x: Side.of(points, 0, heading.x),
-    y: Side.of(points, 1, heading.y),
-    z: Side.of(points, 2, 1),
+    x: TileAxis.of(points, 0, heading.x),
+    y: TileAxis.of(points, 1, heading.y),
+    z: TileAxis.of(points, 2, 1),
   }
 }
 
-inline fn Side.of(points: [Point], axis: Axis, sign: Int) -> Side {
+inline fn TileAxis.of(points: [Point], axis: Axis, sign: Int) -> TileAxis {
   proved require is_compact(points)
   claim result.sign == sign and 1 <= points.size <= tile_size
   claim every at in 0..points.size { result.holds(at, units(points[at])[axis]) }
@@ -200,7 +200,7 @@ inline fn Side.of(points: [Point], axis: Axis, sign: Int) -> Side {
   corner = if sign < 0 { high } else { low }
   var offsets = no_column
   for at, point in points { offsets[at] = F32(F64((units(point)[axis] - corner).abs())) }
-  Side { sign, corner, width: F32(F64(high - low)), offsets }
+  TileAxis { sign, corner, width: F32(F64(high - low)), offsets }
 }
 
 simd fn Tracer.trace_tile(self, points: [Point], edit gaps: [Gaps]) -> List<Shade> {
@@ -294,6 +294,7 @@ inline fn sum(row: [u32; lanes]) -> Int {
   total
 }
 
+// Only the proof reads `_buildings`. It needs them to say whose gaps these are.
 inline fn measure_all(walls: [Walls], _buildings: [Building], tile: Tile, edit gaps: [Gaps]) {
   proved require are_walls_of(walls, _buildings), gaps.size == walls.size, tile.is_sound()
   claim tile.has_measured(gaps, _buildings)
@@ -325,22 +326,22 @@ inline fn measure(walls: Walls, tile: Tile, edit gaps: Gaps) {
 inline fn measure_axis(
   low: [F64; lanes],
   high: [F64; lanes],
-  side: Side,
-  edit near: Row,
-  edit far: Row,
+  axis: TileAxis,
+  edit near: Lanes,
+  edit far: Lanes,
 ) {
-  proved require is_coordinate(side.corner)
+  proved require is_coordinate(axis.corner)
   claim every lane in 0..lanes {
-    side.has_subtracted(near[lane], far[lane], low[lane], high[lane])
+    axis.has_subtracted(near[lane], far[lane], low[lane], high[lane])
   }
 
-  from = F64(side.corner)
-  if side.sign < 0 {
+  from = F64(axis.corner)
+  if axis.sign < 0 {
     for lane in 0..lanes { near[lane] = F32(from - high[lane]) }
     for lane in 0..lanes { far[lane] = F32(from - low[lane]) }
   } else {
     // A ray that runs along the far face is in the box, so the box is widened to take it in.
-    behind = F64(side.corner - Int(side.sign == 0))
+    behind = F64(axis.corner - Int(axis.sign == 0))
     for lane in 0..lanes { near[lane] = F32(low[lane] - from) }
     for lane in 0..lanes { far[lane] = F32(high[lane] - behind) }
   }
@@ -507,8 +508,8 @@ inline fn spots_in_row(gaps: SpotGaps, start: Size, limits: Limits) -> u16 {
 inline fn mark_spots(
   spots: u64,
   gaps: SpotGaps,
-  rise_x: Row,
-  rise_y: Row,
+  rise_x: Lanes,
+  rise_y: Lanes,
   number: Size,
   edit blockers: [Blockers; tile_size],
 ) {
@@ -544,8 +545,8 @@ inline fn mark_spots(
 inline fn tested(
   before: Blockers,
   gap: Gap,
-  rise_x: Row,
-  rise_y: Row,
+  rise_x: Lanes,
+  rise_y: Lanes,
   sure: u32,
   unsure: u32,
 ) -> Blockers {

@@ -32,7 +32,7 @@ spec fn is_compact(points: [Point]) -> Bool {
 }
 
 // This is where the spot with this place in the tile lies.
-spec fn Side.holds(self, at: Int, coordinate: Int) -> Bool {
+spec fn TileAxis.holds(self, at: Int, coordinate: Int) -> Bool {
   offset = if @sign < 0 { @corner - coordinate } else { coordinate - @corner }
   0 <= at < tile_size
     and is_coordinate(@corner)
@@ -55,7 +55,7 @@ spec fn Tile.is_sound(self) -> Bool {
 
 spec fn Tile.heading(self) -> Heading { Heading { x: @x.sign, y: @y.sign } }
 
-spec fn Side.measures(self, near: F32, far: F32, low: Int, high: Int) -> Bool {
+spec fn TileAxis.measures(self, near: F32, far: F32, low: Int, high: Int) -> Bool {
   is_coordinate(@corner)
     and is_coordinate(low)
     and is_coordinate(high)
@@ -78,7 +78,7 @@ spec fn Tile.has_measured(self, gaps: [Gaps], buildings: [Building]) -> Bool {
   }
 }
 
-spec fn Side.has_subtracted(self, near: F32, far: F32, low: F64, high: F64) -> Bool {
+spec fn TileAxis.has_subtracted(self, near: F32, far: F32, low: F64, high: F64) -> Bool {
   require is_coordinate(@corner)
 
   if @sign < 0 {
@@ -98,17 +98,25 @@ proof fn subtraction_is_exact(a: F64, b: F64, exact_a: Int, exact_b: Int) {
   prove F64(exact_a) - F64(exact_b) == F64(exact_a - exact_b)
 }
 
-proof fn side_is_measured(side: Side, near: F32, far: F32, a: F64, b: F64, low: Int, high: Int) {
-  require is_coordinate(side.corner), is_coordinate(low), is_coordinate(high)
-  require side.has_subtracted(near, far, a, b), identical(a, F64(low)), identical(b, F64(high))
-  claim side.measures(near, far, low, high)
+proof fn axis_is_measured(
+  axis: TileAxis,
+  near: F32,
+  far: F32,
+  a: F64,
+  b: F64,
+  low: Int,
+  high: Int,
+) {
+  require is_coordinate(axis.corner), is_coordinate(low), is_coordinate(high)
+  require axis.has_subtracted(near, far, a, b), identical(a, F64(low)), identical(b, F64(high))
+  claim axis.measures(near, far, low, high)
 
-  behind = if side.sign == 0 { side.corner - 1 } else { side.corner }
-  if side.sign < 0 {
-    subtraction_is_exact(F64(side.corner), b, side.corner, high)
-    subtraction_is_exact(F64(side.corner), a, side.corner, low)
+  behind = if axis.sign == 0 { axis.corner - 1 } else { axis.corner }
+  if axis.sign < 0 {
+    subtraction_is_exact(F64(axis.corner), b, axis.corner, high)
+    subtraction_is_exact(F64(axis.corner), a, axis.corner, low)
   } else {
-    subtraction_is_exact(a, F64(side.corner), low, side.corner)
+    subtraction_is_exact(a, F64(axis.corner), low, axis.corner)
     subtraction_is_exact(b, F64(behind), high, behind)
   }
 }
@@ -126,9 +134,9 @@ proof fn lane_is_measured(tile: Tile, walls: Walls, lane: Int, box: Gap, it: Bui
 
   claim tile.measures(box, it)
 
-  side_is_measured(tile.x, box.near_x, box.far_x, low[0], high[0], it.min_x.units, it.max_x.units)
-  side_is_measured(tile.y, box.near_y, box.far_y, low[1], high[1], it.min_y.units, it.max_y.units)
-  side_is_measured(tile.z, box.near_z, box.far_z, low[2], high[2], it.min_z.units, it.max_z.units)
+  axis_is_measured(tile.x, box.near_x, box.far_x, low[0], high[0], it.min_x.units, it.max_x.units)
+  axis_is_measured(tile.y, box.near_y, box.far_y, low[1], high[1], it.min_y.units, it.max_y.units)
+  axis_is_measured(tile.z, box.near_z, box.far_z, low[2], high[2], it.min_z.units, it.max_z.units)
 }
 
 // The three rough tests, for a tile, a spot and a ray.
@@ -147,8 +155,8 @@ spec fn is_tested(
   after: Blockers,
   before: Blockers,
   gap: Gap,
-  x: Row,
-  y: Row,
+  x: Lanes,
+  y: Lanes,
   number: Int,
 ) -> Bool {
   opaque
@@ -164,31 +172,39 @@ spec fn is_tested(
   }
 }
 
-proof fn face_is_close(side: Side, at: Int, coordinate: Int, face: F32, distance: Int) {
-  spec offset = if side.sign < 0 { side.corner - coordinate } else { coordinate - side.corner }
+proof fn face_is_close(axis: TileAxis, at: Int, coordinate: Int, face: F32, distance: Int) {
+  spec offset = if axis.sign < 0 { axis.corner - coordinate } else { coordinate - axis.corner }
 
-  require side.holds(at, coordinate),
+  require axis.holds(at, coordinate),
     -2_000_000_000_001 <= distance - offset,
     distance <= 2_000_000_000_001
   require face == F32(F64(distance))
 
-  claim rough.is_close(face - side.offsets[at], distance - offset)
-  claim -3e12 <= face - side.width <= face - side.offsets[at] <= face <= 3e12
+  claim rough.is_close(face - axis.offsets[at], distance - offset)
+  claim -3e12 <= face - axis.width <= face - axis.offsets[at] <= face <= 3e12
 
   rough.difference_is_close(distance, offset)
   prove -2.1e12 <= face <= 2.1e12
-  prove face - side.offsets[at] == F32(F64(distance)) - F32(F64(offset))
+  prove face - axis.offsets[at] == F32(F64(distance)) - F32(F64(offset))
 }
 
-proof fn side_is_close(side: Side, at: Int, from: Int, near: F32, far: F32, low: Int, high: Int) {
-  require side.holds(at, from), is_coordinate(from), side.measures(near, far, low, high)
-  claim rough.is_close(near - side.offsets[at], to_near(side.sign, from, low, high))
-  claim rough.is_close(far - side.offsets[at], to_far(side.sign, from, low, high))
-  claim -3e12 <= near - side.width <= near - side.offsets[at] <= 3e12
-  claim -3e12 <= far - side.offsets[at] <= far <= 3e12
+proof fn axis_is_close(
+  axis: TileAxis,
+  at: Int,
+  from: Int,
+  near: F32,
+  far: F32,
+  low: Int,
+  high: Int,
+) {
+  require axis.holds(at, from), is_coordinate(from), axis.measures(near, far, low, high)
+  claim rough.is_close(near - axis.offsets[at], to_near(axis.sign, from, low, high))
+  claim rough.is_close(far - axis.offsets[at], to_far(axis.sign, from, low, high))
+  claim -3e12 <= near - axis.width <= near - axis.offsets[at] <= 3e12
+  claim -3e12 <= far - axis.offsets[at] <= far <= 3e12
 
-  face_is_close(side, at, from, near, to_near(side.sign, side.corner, low, high))
-  face_is_close(side, at, from, far, to_far(side.sign, side.corner, low, high))
+  face_is_close(axis, at, from, near, to_near(axis.sign, axis.corner, low, high))
+  face_is_close(axis, at, from, far, to_far(axis.sign, axis.corner, low, high))
 }
 
 proof fn gap_is_close(tile: Tile, at: Int, box: Gap, it: Building) {
@@ -199,9 +215,9 @@ proof fn gap_is_close(tile: Tile, at: Int, box: Gap, it: Building) {
   claim gap.is_in_range() and gap.encloses(gap) and tile.widest_gap(box).encloses(gap)
 
   spot = tile.points[at]
-  side_is_close(tile.x, at, spot.x.units, box.near_x, box.far_x, it.min_x.units, it.max_x.units)
-  side_is_close(tile.y, at, spot.y.units, box.near_y, box.far_y, it.min_y.units, it.max_y.units)
-  side_is_close(tile.z, at, spot.z.units, box.near_z, box.far_z, it.min_z.units, it.max_z.units)
+  axis_is_close(tile.x, at, spot.x.units, box.near_x, box.far_x, it.min_x.units, it.max_x.units)
+  axis_is_close(tile.y, at, spot.y.units, box.near_y, box.far_y, it.min_y.units, it.max_y.units)
+  axis_is_close(tile.z, at, spot.z.units, box.near_z, box.far_z, it.min_z.units, it.max_z.units)
 }
 
 // A building that blocks a ray gets past all three tests, and one that's sure to really does.
