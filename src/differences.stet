@@ -1,7 +1,7 @@
 // Prints a comparison as CSV.
 import ./comparison { Comparison, Tally }
+import ./csv_output { cell, cell_of, send, sent }
 import ./geometry { Point }
-import ./rows { cell, cell_of, send, sent }
 import ./site { Hours, Plant }
 
 const heading = "spot,plant,change,x,y,shade_before,shade_after\n"

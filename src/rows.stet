@@ -4,9 +4,9 @@
 // lies between that and the next row's.
 part proofs/rows
 
-import csv
 import masks
 import cpu/simd512
+import ./csv_output { cell, cell_of, is_plain, is_plain_text, send, sent }
 import ./executor { Match }
 import ./join { Candidates, PlantIndex, allows, run_size }
 import ./site { Hours, Plant, Slope, Spot }
@@ -17,9 +17,6 @@ const most_rows_in_piece = 8192
 
 // Short texts are copied in one move of this size, so each is followed by this much room.
 const move_size = 32
-
-// A cell that has only these needs no quotes.
-const plain = ascii_set_where(c => c is 'a'..='z' | 'A'..='Z' | '0'..='9' | '-' | '_' | '.' | '/')
 
 // Cells as they're printed, end to end.
 data Cells { bytes: List<u8>, spans: List<Span> }
@@ -68,9 +65,6 @@ spec fn row_end(spot: Spot, hours: Hours) -> [u8] {
   [','] + cell_of(spot.soil) + number_text(spot.slope.units) + number_text(hours.units) + ['\n']
 }
 
-// All that has been passed to `add`.
-pub spec fn sent() -> [u8] { send.calls.flat_map(call => call.result else []) }
-
 // Its buffers are used again for later pieces.
 data Piece { out: List<u8> = [], size: Size = 0, rows: Size = 0, between: List<u8> = [] }
 
@@ -103,14 +97,6 @@ pub fn print<E>(
   }
 
   rows
-}
-
-// A claim can't name a parameter's calls, so it names this function's.
-pub fn send<E>(bytes: [u8], add: fn([u8]) fails E) -> ProofOnly<List<u8>> {
-  claim if succeeds { result == bytes }
-
-  add(bytes)
-  proof_only(bytes)
 }
 
 fn Printer.of(spots: SpotTable, index: PlantIndex) -> Printer {
@@ -335,26 +321,4 @@ fn cells(texts: [Text]) -> Cells {
 
   bytes.grow_by(move_size, 0)
   Cells { bytes, spans }
-}
-
-fn is_plain(text: [u8]) -> Bool {
-  claim result == is_plain_text(text)
-
-  text.skip(0, plain) == text.size
-}
-
-pub fn cell(text: [u8]) -> List<u8> {
-  claim result == cell_of(text)
-
-  if is_plain(text) { text } else { quoted(text) else panic("it was a text") }
-}
-
-// The cell as the csv library writes it.
-fn quoted(text: [u8]) -> List<u8>? {
-  // The first cell of a file has rules of its own, so this one goes on a second row.
-  var writer = csv.Writer.for_programs(',', line_ending: :lf)
-  writer.write_row(["x"])
-  writer.write_row([try text.utf8()])
-  written = writer.take_text()
-  written.bytes[2..written.size - 1]
 }

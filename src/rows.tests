@@ -1,3 +1,4 @@
+import csv
 import sim
 import ./cache { Cache }
 import ./executor { Order }

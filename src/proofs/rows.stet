@@ -1,16 +1,7 @@
 // Why the printer's moves and masks add up to each match's rows.
 part of rows
 
-// How a cell is quoted, and the digits in the two tables, are only tested.
-
-spec fn is_plain_text(text: [u8]) -> Bool {
-  every byte in text { plain.has(byte) }
-}
-
-pub spec fn cell_of(text: [u8]) -> [u8] {
-  opaque
-  if is_plain_text(text) { text } else { quoted(text) else [] }
-}
+// The digits in the two tables are only tested.
 
 spec fn Short.bytes(self) -> [u8] {
   [u8.wrap(@word), u8.wrap(@word >> 8), u8.wrap(@word >> 16), u8.wrap(@word >> 24)][..@size]
