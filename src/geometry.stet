@@ -3,9 +3,11 @@
 
 pub type Meters = Decimal(3)
 
+pub const max_coordinate: Meters = 1_000_000_000
+
 // The ranges of these two keep a distance times a component inside an Int.
 pub type Coordinate = Meters
-  where -1_000_000_000 <= it <= 1_000_000_000, "has to be within a billion meters of 0"
+  where -max_coordinate <= it <= max_coordinate, "has to be within a billion meters of 0"
 
 pub type Component = Decimal(6) where -1 <= it <= 1, "has to be from -1 to 1"
 

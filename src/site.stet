@@ -22,10 +22,12 @@ pub data Building {
   max_z: Coordinate,
 } where min_x < max_x and min_y < max_y and min_z < max_z, "each min has to be below its max"
 
+pub const max_sun_hours: Hours = 8784
+
 // A direction toward the sun, and how long the sun is taken to stay there.
 pub data Sun { name: Name, x: Component, y: Component, z: Component, hours: Hours }
   where z > 0, "z has to be above 0, since a sun on or below the horizon gives no light",
-    hours <= 8784, "hours can't be more than a year's 8784"
+    hours <= max_sun_hours, "hours can't be more than a year's 8784"
 
 pub data Plant { name: Name, soils: Soils, max_slope: Slope, min_shade: Hours, max_shade: Hours }
   where min_shade <= max_shade, "min_shade is above max_shade"

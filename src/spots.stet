@@ -3,11 +3,10 @@
 part proofs/spots
 
 import bytes { Bytes }
-import ./geometry { Coordinate, Meters, Point }
+import ./geometry { Coordinate, Meters, Point, max_coordinate }
 import ./site { Slope, Soil, Spot }
 
 const word_size = 8
-const max_coordinate: Coordinate = 1_000_000_000
 
 // A spot's place in its table.
 pub type SpotId = u32

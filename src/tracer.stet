@@ -11,9 +11,7 @@ import ./fans { Fan, Heading, Lanes, Limits, Sector, lanes }
 import ./geometry { Block, Point }
 import ./rough { Gap, max_offset, past_start, to_far, to_near }
 import ./shade { Scene, Shade, blocks, boxes_tried, hours_lost }
-import ./site { Building, Hours, Sun }
-
-const max_sun_hours: Hours = 8784  // The limit in `site.Sun`.
+import ./site { Building, Hours, Sun, max_sun_hours }
 
 const tile_rows = 4
 pub const tile_size = tile_rows * lanes
