@@ -243,7 +243,7 @@ Within those limits:
 - Which edits a season's results survive, and that it costs no other season, nor the whole table, a
   result. After random edits, `--sun` is checked against a store that has only the chosen directions.
   test/seasons.sh does that on the campus.
-- Size and threads. test/run.sh searches 50,000 spots, kills one search part of the way through, and
+- Size and threads. test/large_site.sh searches 50,000 spots, kills one search part of the way through, and
   leaves another no room to save. test/steep.sh searches 10,000 spots twice, and counts the traces.
   test/campus.sh checks that the campus's day prints just the matches that version 1 printed, less
   those inside a building, on one core and on four.

@@ -1,5 +1,6 @@
 #!/bin/sh
-# Runs the built program, $PROGRAM, on a large site and a real disk. It runs in an empty folder.
+# Searches 50,000 spots on a real disk, with the built program, $PROGRAM. The saved results have to
+# be reused after a whole search, a killed one, one with no room to save and a simultaneous one.
 set -eu
 
 fail() { echo "$1"; exit 1; }
