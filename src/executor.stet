@@ -12,8 +12,8 @@ pub data Order { before_join: List<Filter>, after_join: List<Filter> }
 // A spot that some plant suits. The index finds which, as they're printed.
 pub data Match { spot: SpotId, hours: Hours }
 
-// How many spots got past each step.
-pub data Passed { filters: Map<Filter, Int> = Map(), join: Int = 0 }
+// How many spots got past each step, whether or not they're inside a building.
+pub data Passed { filters: Map<Filter, Int> = Map(), join: Int = 0, plants_shade: Int = 0 }
 
 pub data Outcome {
   matches: List<Match>,
@@ -154,7 +154,9 @@ pub fn execute<E>(
 
   proof steps_add_up(order, query, index.plants, cache.scene)
   inside = take_inside(edit left, cache)
-  Outcome { matches: suited(left, index, cache), left_out: suited(inside, index, cache), passed }
+  (matches, left_out) = (suited(left, index, cache), suited(inside, index, cache))
+  passed.plants_shade = matches.size + left_out.size
+  Outcome { matches, left_out, passed }
 }
 
 // Removes the spots that are inside a building, and returns them.
