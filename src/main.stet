@@ -113,9 +113,7 @@ fn change(folder: Path, table: Table, change: tables.Change) {
 fn find(folder: Path, query: Query, design: Text?) {
   // What's printed and reported is what the search found.
   claim before rows.print(matches, table, index, _) {
-    last stored_search.run(_, query, asked) returned found
-      and asked.size == 1
-      and asked[0] == design
+    last stored_search.run(_, query, [design]) returned found
       and found.sides is [only]
       and matches == only.answer.outcome.matches
       and table == found.spots
@@ -168,10 +166,7 @@ fn compare(folder: Path, query: Query, first: Text?, second: Text, options: Comp
 }
 
 spec fn is_what_was_found(it: Comparison, query: Query, first: Text?, second: Text) -> Bool {
-  last stored_search.run(_, query, asked) returned found
-    and asked.size == 2
-    and asked[0] == first
-    and asked[1] == second
+  last stored_search.run(_, query, [first, second]) returned found
     and found.sides is [before, after]
     and it.spots == found.spots
     and identical(it.index, before.answer.index)
