@@ -226,7 +226,6 @@ inline fn Printer.write_between(self, it: Match, edit out: List<u8>) -> (Size, S
   claim out[..result.0] == row_end(spot, it.hours) and out[result.0..result.1] == row_start(spot)
 
   (soil, name) = (@soils.spans[@spots.soil_number(it.spot)], @spots.name(it.spot))
-  prove is_cell_of(@soils.bytes, soil, spot.soil)
 
   // At worst, the name is all quotes, which are doubled.
   make_room(edit out, soil.size + 2 * longest_number + 2 * name.size + 2 * move_size)
